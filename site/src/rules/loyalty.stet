@@ -1,0 +1,136 @@
+// Where each snapper lives, which shelters it remembers, and when it moves. Other modules can only
+// change a Society through these methods, and only `choose` changes a fish's home.
+import ./nutrients { FishId, Ledger, ShelterId, fish_count, shelter_limit }
+import ./rating { Alarm, Prospect, Temperament, max_alarm }
+
+pub const memory_days = 14
+pub const max_loyalty = 30
+
+pub type Days = Int where 0 <= it <= memory_days
+pub type Loyalty = Int where 0 <= it <= max_loyalty
+
+// `memory` has the days that are left until the fish forgets each shelter. `loyalty` is the margin
+// by which another shelter has to beat its home, and builds up while it stays.
+pub data Mind {
+  home: ShelterId,
+  temperament: Temperament,
+  loyalty: Loyalty = 0,
+  memory: [Days; shelter_limit] = [0; shelter_limit],
+}
+
+pub fn Mind.remembers(self, shelter: ShelterId) -> Bool { @memory[shelter] > 0 }
+
+pub type Society {
+  pub readonly minds: List<Mind>,
+  pub readonly residents: List<Size>,
+  pub readonly alarms: List<Alarm>,
+}
+  where minds.size == fish_count
+    and residents.size == shelter_limit
+    and alarms.size == shelter_limit
+  // The company that a fish counts on is really there.
+  claim every shelter in 0..shelter_limit {
+    @residents[shelter] == @minds.count(mind => mind.home == shelter)
+  }
+
+pub fn Society.new(take minds: List<Mind>) -> Society {
+  require minds.size == fish_count
+
+  residents: List<Size> =
+    List.filled_by(shelter_limit, shelter => minds.count(mind => mind.home == shelter))
+  Society { minds, residents, alarms: List.filled(shelter_limit, 0) }
+}
+
+pub fn Society.home_of(self, fish: FishId) -> ShelterId { @minds[fish].home }
+
+spec fn have_same_homes(a: Society, b: Society) -> Bool {
+  every fish in 0..fish_count { a.minds[fish].home == b.minds[fish].home }
+}
+
+// A fish has just laid eyes on a shelter. Nothing else puts one in its memory.
+pub fn Society.notice(edit self, fish: FishId, shelter: ShelterId) {
+  claim have_same_homes(self, old self)
+  claim every id in 0..fish_count {
+    every place in 0..shelter_limit {
+      @minds[id].remembers(place)
+        == ((old @minds)[id].remembers(place) or (id == fish and place == shelter))
+    }
+  }
+
+  @minds[fish].memory[shelter] = memory_days
+}
+
+pub fn Society.disturb(edit self, shelter: ShelterId) {
+  claim identical(@minds, old @minds)
+
+  @alarms[shelter] = min(@alarms[shelter] + 1, max_alarm)
+}
+
+// Alarms and memories fade, and habits deepen.
+pub fn Society.pass_day(edit self) {
+  claim have_same_homes(self, old self)
+  claim every fish in 0..fish_count {
+    every shelter in 0..shelter_limit {
+      @minds[fish].memory[shelter] == max((old @minds)[fish].memory[shelter] - 1, 0)
+    }
+  }
+
+  for edit alarm in @alarms { alarm = alarm * 5 / 6 }
+  for edit mind in @minds {
+    mind.loyalty = min(mind.loyalty + 3, max_loyalty)
+    for edit days in mind.memory { days = max(days - 1, 0) }
+  }
+}
+
+// What a fish thinks of a shelter right now.
+pub fn Society.rating(self, fish: FishId, shelter: ShelterId, ledger: Ledger) -> Int {
+  mind = @minds[fish]
+  neighbors = @residents[shelter] - (if mind.home == shelter { 1 } else { 0 })
+  mind.temperament.rate(Prospect {
+    coral: ledger.corals[shelter],
+    neighbors,
+    alarm: @alarms[shelter],
+  })
+}
+
+// A fish picks its shelter for the day. Fish choose one at a time, so each finds the room and the
+// company that the earlier ones have left.
+pub fn Society.choose(edit self, fish: FishId, ledger: Ledger) {
+  spec before = old self
+  spec mind = before.minds[fish]
+  spec home_rating = before.rating(fish, mind.home, ledger)
+
+  // It moves only to a shelter that it has seen and now rates higher.
+  claim if @home_of(fish) != mind.home {
+    mind.remembers(@home_of(fish)) and before.rating(fish, @home_of(fish), ledger) > home_rating
+  }
+
+  // It moves just when such a shelter outweighs its loyalty, and then to the best that it knows.
+  claim (@home_of(fish) != mind.home) == (any shelter in 0..shelter_limit {
+    mind.remembers(shelter) and before.rating(fish, shelter, ledger) > home_rating + mind.loyalty
+  })
+
+  claim every shelter in 0..shelter_limit {
+    if @home_of(fish) != mind.home and mind.remembers(shelter) {
+      before.rating(fish, shelter, ledger) <= before.rating(fish, @home_of(fish), ledger)
+    }
+  }
+
+  // Choosing teaches it nothing, and moves nobody else.
+  claim @minds[fish].memory == mind.memory
+  claim every other in 0..fish_count { other == fish or @minds[other] == before.minds[other] }
+
+  home = @minds[fish].home
+  var best = home, to_beat = @rating(fish, home, ledger) + @minds[fish].loyalty
+  for shelter in 0..shelter_limit {
+    if not @minds[fish].remembers(shelter) { continue }
+    score = @rating(fish, shelter, ledger)
+    if score > to_beat { (best, to_beat) = (shelter, score) }
+  }
+
+  if best == home { return }
+  @residents[home] -= 1
+  @residents[best] += 1
+  @minds[fish].home = best
+  @minds[fish].loyalty = 0
+}

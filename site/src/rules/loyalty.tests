@@ -1,0 +1,58 @@
+// Every fish lives on shelter 0, which is a bare rock and so is badly overcrowded.
+fn crowded() -> Society {
+  mind = Mind { home: 0, temperament: Temperament { sociability: 2, timidity: 2 } }
+  Society(List.filled(fish_count, mind))
+}
+
+test "a fish stays in a crowd until it has seen somewhere better" {
+  var society = crowded()
+  society.choose(5, Ledger())
+  expect society.minds[5].home == 0
+
+  society.notice(5, 3)
+  society.choose(5, Ledger())
+  expect society.minds[5].home == 3
+  expect society.residents == [419, 0, 0, 1, 0, 0, 0, 0, 0]
+}
+
+test "a shelter is forgotten after two weeks" {
+  var society = crowded()
+  society.notice(5, 3)
+  for _ in 0..13 { society.pass_day() }
+  expect society.minds[5].remembers(3)
+
+  society.pass_day()
+  society.choose(5, Ledger())
+  expect society.minds[5].home == 0
+}
+
+test "of two shelters a fish takes the calmer, and then the one with company" {
+  var society = crowded()
+  for fish in 0..2 {
+    for shelter in 1..3 { society.notice(fish, shelter) }
+  }
+
+  society.disturb(1)
+  society.choose(0, Ledger())
+  expect society.minds[0].home == 2
+
+  society.pass_day()
+  expect society.alarms[1] == 0
+  society.minds[1].temperament.sociability = 3
+  society.choose(1, Ledger())
+  expect society.minds[1].home == 2
+}
+
+test "a settled fish puts up with a disturbance that drives a newcomer out" {
+  for days_settled in [0, 10] {
+    var society = crowded()
+    society.notice(0, 1)
+    society.choose(0, Ledger())
+    for _ in 0..days_settled { society.pass_day() }
+
+    society.notice(0, 2)
+    for _ in 0..10 { society.disturb(1) }
+    society.choose(0, Ledger())
+    expect society.minds[0].home == (if days_settled == 0 { 2 } else { 1 })
+  }
+}
