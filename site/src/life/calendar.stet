@@ -1,0 +1,34 @@
+// The time of day. A day begins at first light, and an `hour` runs from 0.0 to 1.0 through it.
+
+pub const day_seconds: F32 = 80
+
+pub table Phase | label: Str | begins: F32 {
+  dawn          | "Dawn"     | 0.0
+  day           | "Day"      | 0.1
+  dusk          | "Dusk"     | 0.48
+  night         | "Night"    | 0.62
+}
+
+// The story opens in the afternoon, shortly before the schools set out.
+pub data Calendar { day: Int = 1, hour: F32 = 0.34 }
+
+// Returns whether a new day has begun.
+pub fn Calendar.advance(edit self, seconds: F32) -> Bool {
+  @hour += seconds / day_seconds
+  if @hour < 1 { return false }
+  @hour -= 1
+  @day += 1
+  true
+}
+
+pub fn Calendar.phase(self) -> Phase {
+  Phase.all.last_where(phase => phase.begins <= @hour) else :dawn
+}
+
+test "dusk, night and dawn follow the first afternoon" {
+  var calendar = Calendar {}
+  expect calendar.phase() == :day
+  expect not calendar.advance(12) and calendar.phase() == :dusk
+  expect not calendar.advance(12) and calendar.phase() == :night
+  expect calendar.advance(30) and calendar.phase() == :dawn and calendar.day == 2
+}

@@ -1,0 +1,68 @@
+// The parts of the lagoon that stay put. Seagrass takes nutrients up from the water, and coral
+// slowly wears away into it.
+import random { Rng }
+import shading { Vec2, noise, smoothstep, vec2 }
+import ../rules/nutrients { Ledger, PatchId, ShelterId, patch_capacity, patch_count }
+import ./calendar { day_seconds }
+import ./seabed
+import ./shelter { Shelter }
+
+// These are shares of a whole store, for each day.
+const uptake: F32 = 1.1
+const erosion: F32 = 1.0 / 18
+
+const first_corals = [8200, 6400, 5600]
+const first_water = 1500
+
+pub data Habitat { ledger: Ledger, shelters: List<Shelter> }
+
+// The first reefs were built as any other is, of units that fish carried in from the meadow.
+pub fn Habitat.new(edit rng: Rng) -> Habitat {
+  var habitat = Habitat { ledger: Ledger(), shelters: shelter.natural_shelters() }
+  for id, coral in first_corals {
+    for _ in 0..coral {
+      _ = habitat.ledger.pass(:water, :meadow(0))
+      _ = habitat.ledger.pass(:meadow(0), :belly(0))
+      _ = habitat.ledger.pass(:belly(0), :coral(id))
+    }
+  }
+
+  while habitat.ledger.water > first_water { habitat.tend(rng.below(patch_count)) }
+  habitat
+}
+
+pub fn Habitat.coral(self, id: ShelterId) -> Size { @ledger.corals[id] }
+
+pub fn Habitat.grass_at(self, at: Vec2) -> Size { @ledger.meadow[seabed.patch_at(at)] }
+
+pub fn Habitat.step(edit self, seconds: F32, edit rng: Rng) {
+  days = seconds / day_seconds
+  for _ in 0..round_at_random(F32(@ledger.water) * uptake * days, edit rng) {
+    @tend(rng.below(patch_count))
+  }
+
+  for id in 0..@shelters.size {
+    for _ in 0..round_at_random(F32(@coral(id)) * erosion * days, edit rng) {
+      _ = @ledger.pass(:coral(id), :water)
+    }
+  }
+}
+
+// Grass grows by a unit if the ground can bear more, and withers by one if it bears too much.
+fn Habitat.tend(edit self, patch: PatchId) {
+  (grass, most) = (@ledger.meadow[patch], @most_grass_at(seabed.center_of(patch)))
+  if grass < most { _ = @ledger.pass(:water, :meadow(patch)) }
+  if grass > most { _ = @ledger.pass(:meadow(patch), :water) }
+}
+
+// Channels of poor sand wind through the meadow.
+fn Habitat.most_grass_at(self, at: Vec2) -> Int {
+  if @shelters.any(place => place.keeps_bare(@coral(place.id), at)) { return 0 }
+  soil = smoothstep(0.2, 0.45, noise(at * vec2(0.04, 0.09) + vec2(3.3, 7.1)))
+  (soil * F32(patch_capacity)).to_int_clamped(0, patch_capacity)
+}
+
+// Turns 2.3 into 3 three times in ten and otherwise into 2, so whole units keep the average rate.
+pub fn round_at_random(amount: F32, edit rng: Rng) -> Int {
+  (amount + F32(rng.float())).floor().to_int_clamped()
+}
