@@ -1,0 +1,128 @@
+// The whole living lagoon. It runs on the CPU, and knows nothing of how it's drawn.
+import random { Rng }
+import shading { vec2 }
+import ../rules/loyalty { Mind, Society }
+import ../rules/nutrients { FishId, ShelterId, fish_count }
+import ../rules/rating { Temperament }
+import ./calendar { Calendar }
+import ./habitat { Habitat }
+import ./routine
+import ./school { School }
+import ./seabed
+import ./snapper { Snapper }
+
+// Swimming is only smooth and stable in steps up to this long.
+const longest_step: F32 = 0.125
+
+// Looking about, digesting and growing are slow, so they happen once a tick.
+const tick_seconds: F32 = 0.25
+
+// In each tick that a fish spends at rest, this is the chance that it passes a unit, and this share
+// of those units drift past the coral.
+const digestion_chance = 0.05
+const spilled_share = 0.15
+
+// `time` is in seconds, and only sets the rhythm of the swaying.
+pub type Lagoon {
+  pub readonly habitat: Habitat,
+  pub readonly society: Society,
+  pub readonly snappers: List<Snapper>,
+  pub readonly calendar: Calendar = Calendar {},
+  time: F32 = 0,
+  until_tick: F32 = 0,
+  rng: Rng,
+}
+
+pub fn Lagoon.new(seed: Int) -> Lagoon {
+  var rng = random.new(seed), minds = List<Mind>(), snappers = List<Snapper>()
+  for id in 0..fish_count {
+    temperament = Temperament { sociability: rng.between(1, 3), timidity: rng.between(1, 3) }
+    minds.push(Mind { home: first_home(id), temperament, loyalty: loyalty.max_loyalty })
+    snappers.push(Snapper(id, edit rng))
+  }
+
+  habitat = Habitat(edit rng)
+  var lagoon = Lagoon { habitat, society: Society(minds), snappers, rng }
+  lagoon.seat_fish()
+  lagoon
+}
+
+table first_home(fish: FishId) -> ShelterId {
+  0..=169   => 0
+  170..=302 => 1
+  else      => 2
+}
+
+fn Lagoon.seat_fish(edit self) {
+  schools = @schools()
+  for edit fish in @snappers {
+    goal = schools[@society.home_of(fish.id)].resting_place(fish, @time)
+    (fish.at, fish.altitude, fish.facing) = (goal.at, goal.altitude, shading.sign(goal.facing))
+  }
+}
+
+pub fn Lagoon.schools(self) -> List<School> {
+  @habitat.shelters.map(
+    place => School(place, @habitat.coral(place.id), @society.residents[place.id], @calendar.day)
+  )
+}
+
+pub fn Lagoon.run(edit self, seconds: F32) {
+  steps = (seconds / longest_step).ceil().to_int_clamped()
+  for _ in 0..steps { @step(seconds / F32(steps)) }
+}
+
+fn Lagoon.step(edit self, seconds: F32) {
+  // An F32 would be too coarse to count hours of seconds.
+  @time = shading.modulo(@time + seconds, 8000)
+  if @calendar.advance(seconds) { @society.pass_day() }
+
+  schools = @schools()
+  for id in 0..fish_count {
+    @follow_routine(id, seconds)
+    edit fish = @snappers[id]
+    fish.swim(routine.goal_of(fish, schools[@society.home_of(id)], @time), seconds)
+  }
+
+  @until_tick -= seconds
+  if @until_tick <= 0 {
+    @until_tick += tick_seconds
+    @tick(schools)
+  }
+}
+
+fn Lagoon.follow_routine(edit self, id: FishId, seconds: F32) {
+  edit fish = @snappers[id]
+  if not routine.is_time_to_shelter(fish, @calendar.hour) {
+    if routine.forage(edit fish, @habitat, seconds, edit @rng) {
+      _ = @habitat.ledger.pass(:meadow(seabed.patch_at(fish.foot())), :belly(id))
+    }
+  } else if fish.activity is not :sheltering {
+    @society.choose(id, @habitat.ledger)
+    fish.activity = :sheltering
+  }
+}
+
+fn Lagoon.tick(edit self, schools: [School]) {
+  @habitat.step(tick_seconds, edit @rng)
+  for id in 0..fish_count {
+    @look_about(id)
+    if schools[@society.home_of(id)].holds(@snappers[id]) { @digest(id) }
+  }
+}
+
+fn Lagoon.look_about(edit self, id: FishId) {
+  foot = @snappers[id].foot()
+  for place in @habitat.shelters {
+    if place.is_visible_from(@habitat.coral(place.id), foot) { @society.notice(id, place.id) }
+  }
+}
+
+fn Lagoon.digest(edit self, id: FishId) {
+  if not @rng.chance(digestion_chance) { return }
+  is_spilled = @rng.chance(spilled_share)
+  _ = @habitat.ledger.pass(
+    :belly(id),
+    if is_spilled { :water } else { :coral(@society.home_of(id)) },
+  )
+}

@@ -1,0 +1,49 @@
+import ./calendar { day_seconds }
+
+// Runs on to the next time that the day reaches this hour.
+pub fn run_until(edit lagoon: Lagoon, hour: F32) {
+  lagoon.run(shading.fract(hour - lagoon.calendar.hour) * day_seconds)
+}
+
+fn count_at_rest(lagoon: Lagoon) -> Int {
+  schools = lagoon.schools()
+  lagoon.snappers.count(fish => schools[lagoon.society.home_of(fish.id)].holds(fish))
+}
+
+// How far each fish is from the next, on average.
+fn spacing(lagoon: Lagoon) -> F32 {
+  var sum: F32 = 0
+  for fish in lagoon.snappers {
+    others = lagoon.snappers.filter(other => other.id != fish.id)
+    sum += others.map(other => (other.at - fish.at).length()).min() else 0
+  }
+
+  sum / F32(fish_count)
+}
+
+test "the fish pack by day, file out at dusk, scatter by night and regroup in the morning" {
+  var lagoon = Lagoon(1)
+  expect count_at_rest(lagoon) == fish_count and spacing(lagoon) < 0.8
+
+  run_until(edit lagoon, 0.54)
+  expect 100 < count_at_rest(lagoon) < 320
+  expect lagoon.snappers.count(fish => fish.activity is :filing(_)) > 80
+
+  run_until(edit lagoon, 0.9)
+  expect lagoon.snappers.all(fish => fish.activity is :hunting(_, _)) and spacing(lagoon) > 1.6
+
+  run_until(edit lagoon, 0.25)
+  expect count_at_rest(lagoon) == fish_count and spacing(lagoon) < 0.8
+}
+
+test "what's eaten by night reaches the coral by day, and only where fish rest" {
+  var lagoon = Lagoon(1)
+  run_until(edit lagoon, 0.999)
+  night = copy lagoon.habitat.ledger
+  expect night.bellies.sum() > 1400 and night.corals[0] < 8200
+
+  run_until(edit lagoon, 0.47)
+  day = lagoon.habitat.ledger
+  expect day.bellies.sum() < 300
+  for id in 0..5 { expect (day.corals[id] > night.corals[id]) == (id < 3) }
+}

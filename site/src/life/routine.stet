@@ -1,0 +1,64 @@
+// A snapper's round: it shelters by day, files out at dusk, hunts alone, and goes home at dawn.
+import math { tau }
+import random { Rng }
+import shading { Vec2, direction, fract, vec2 }
+import ./calendar { Phase }
+import ./habitat { Habitat }
+import ./school { School, filing_speed, trail_length }
+import ./seabed
+import ./snapper { Activity, Goal, Snapper }
+
+const hunting_altitude: F32 = 2.4
+const hunting_stride: F32 = 13
+
+// Each fish comes in and goes out at its own moment, in the order of their turns.
+pub fn is_time_to_shelter(fish: Snapper, hour: F32) -> Bool {
+  fish.turn * Phase.day.begins * 0.7 <= hour < Phase.dusk.begins + fish.turn * 0.12
+}
+
+pub fn goal_of(fish: Snapper, school: School, time: F32) -> Goal {
+  match fish.activity {
+    :sheltering => school.resting_place(fish, time)
+    :filing(distance) => school.place_on_trail(fish, distance)
+    :hunting(spot, _) => Goal {
+      at: spot - vec2(0, hunting_altitude),
+      altitude: hunting_altitude,
+      top_speed: 5 + fish.turn * 2,
+      facing: fish.facing,
+      pitch: 0.7,
+    }
+  }
+}
+
+// Carries on with the night's outing. Returns true at the moment when the fish bites.
+pub fn forage(edit fish: Snapper, habitat: Habitat, seconds: F32, edit rng: Rng) -> Bool {
+  match fish.activity {
+    :sheltering => fish.activity = :filing(0)
+    :filing(distance) if distance < trail_length * (0.6 + fract(fish.turn * 91) * 0.4) =>
+      fish.activity = :filing(distance + filing_speed * seconds)
+    :filing(_) => fish.activity = next_hunt(fish, habitat, edit rng)
+    :hunting(spot, patience) if patience > 0 => {
+      has_arrived = (fish.foot() - spot).length() < 2
+      fish.activity = :hunting(spot, patience - seconds * (if has_arrived { 1 } else { 0.2 }))
+    }
+    :hunting(_, _) => {
+      fish.activity = next_hunt(fish, habitat, edit rng)
+      return true
+    }
+  }
+
+  false
+}
+
+// It looks at two spots nearby, and makes for the one with more grass.
+fn next_hunt(fish: Snapper, habitat: Habitat, edit rng: Rng) -> Activity {
+  (first, second) = (spot_near(fish.foot(), edit rng), spot_near(fish.foot(), edit rng))
+  spot = if habitat.grass_at(second) > habitat.grass_at(first) { second } else { first }
+  :hunting(spot, 1.5 + F32(rng.float()) * 2)
+}
+
+fn spot_near(at: Vec2, edit rng: Rng) -> Vec2 {
+  (angle, reach) = rng.float32_pair()
+  stride = hunting_stride * (0.5 + reach)
+  seabed.keep_inside(seabed.point_around(at, direction(angle * tau), stride), 2)
+}
