@@ -12,12 +12,12 @@ const uptake: F32 = 1.1
 const erosion: F32 = 1.0 / 18
 
 const first_corals = [8200, 6400, 5600]
-const first_water = 1500
+const first_grass = 24
 
 pub data Habitat { ledger: Ledger, shelters: List<Shelter> }
 
 // The first reefs were built as any other is, of units that fish carried in from the meadow.
-pub fn Habitat.new(edit rng: Rng) -> Habitat {
+pub fn Habitat.new() -> Habitat {
   var habitat = Habitat { ledger: Ledger(), shelters: shelter.natural_shelters() }
   for id, coral in first_corals {
     for _ in 0..coral {
@@ -27,7 +27,10 @@ pub fn Habitat.new(edit rng: Rng) -> Habitat {
     }
   }
 
-  while habitat.ledger.water > first_water { habitat.tend(rng.below(patch_count)) }
+  for _ in 0..first_grass {
+    for patch in 0..patch_count { habitat.tend(patch) }
+  }
+
   habitat
 }
 

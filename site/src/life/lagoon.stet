@@ -41,8 +41,7 @@ pub fn Lagoon.new(seed: Int) -> Lagoon {
     snappers.push(Snapper(id, edit rng))
   }
 
-  habitat = Habitat(edit rng)
-  var lagoon = Lagoon { habitat, society: Society(minds), snappers, rng }
+  var lagoon = Lagoon { habitat: Habitat(), society: Society(minds), snappers, rng }
   lagoon.seat_fish()
   lagoon
 }
