@@ -12,9 +12,13 @@ fn open_lagoon() -> BrowserTab {
   tab.resize(800, 450)
   tab.visit("/")
   tab.set_frame_rate(4)
-  tab.set_gpu_drawing(false)
-  wait(500ms)
+  pass_time(tab, 500ms)
   tab
+}
+
+fn pass_time(tab: BrowserTab, time: Duration) {
+  tab.set_gpu_drawing(false)
+  wait(time)
 }
 
 fn look(tab: BrowserTab) {
@@ -22,25 +26,50 @@ fn look(tab: BrowserTab) {
   wait(260ms)
 }
 
-// The colors along a level line through a point in the lagoon, which reaches `reach` each way.
-fn colors_near(tab: BrowserTab, x: F64, y: F64, reach: F64 = 4.0) -> List<TestColor> {
-  List.filled_by(
-    9,
-    k => tab.color_at(css("canvas"), (x + F64(k - 4) / 4.0 * reach) * zoom, y * zoom),
-  )
+// The colors at 25 points around a place in the lagoon, up to `reach` to each side and half as far
+// above and below.
+fn colors_near(tab: BrowserTab, x: F64, y: F64, reach: F64) -> List<TestColor> {
+  List.filled_by(25, k => {
+    (across, down) = (F64(k % 5 - 2) * reach / 2.0, F64(k / 5 - 2) * reach / 4.0)
+    tab.color_at(css("canvas"), (x + across) * zoom, (y + down) * zoom)
+  })
 }
 
-fn is_water(color: TestColor) -> Bool { color.b > color.g and Int(color.g) > Int(color.r) + 60 }
-fn is_grass(color: TestColor) -> Bool { color.g > color.b and Int(color.g) > Int(color.r) + 35 }
+fn is_water(color: TestColor) -> Bool { color.b > color.g and color.g > color.r + 60 }
+fn is_grass(color: TestColor) -> Bool { color.g > color.b and color.g > color.r + 35 }
 fn is_sand(color: TestColor) -> Bool { color.r > 110 and color.g > color.r and color.b > 130 }
+fn is_coral(color: TestColor) -> Bool { color.r > 90 and max(color.r, color.b) > color.g + 40 }
+fn is_stone(color: TestColor) -> Bool { color.r > 60 and color.g < min(color.r + 25, 190) }
+fn is_snapper(color: TestColor) -> Bool { color.g > 110 and min(color.r, color.g) > color.b + 45 }
 
-test "the first picture has water above, a meadow below, and sand around a shelter" {
-  set_time_limit(120s)
+test "the first picture has water, a meadow, three reefs on sand, and a bare rock" {
+  set_time_limit(3m)
   tab = open_lagoon()
   look(tab)
-  expect colors_near(tab, 30.0, 20.0).all(is_water)
-  expect colors_near(tab, 95.0, 76.0).count(is_grass) >= 6
-  expect colors_near(tab, 48.0, 102.0).count(is_sand) >= 6
+  expect colors_near(tab, 30.0, 20.0, 4.0).all(is_water)
+  expect colors_near(tab, 95.0, 76.0, 4.0).count(is_grass) >= 18
+  expect colors_near(tab, 68.0, 103.0, 3.0).count(is_sand) >= 18
+  for (x, y) in [(48.0, 87.0), (126.0, 56.0), (160.0, 90.0)] {
+    expect colors_near(tab, x, y, 8.0).count(is_coral) >= 6
+  }
+
+  expect colors_near(tab, 104.0, 93.5, 3.0).count(is_stone) >= 18
+  expect not colors_near(tab, 104.0, 89.0, 6.0).any(is_coral)
+}
+
+test "snappers cover their reef by day, and are out over the dark meadow by night" {
+  set_time_limit(3m)
+  tab = open_lagoon()
+  look(tab)
+  expect colors_near(tab, 48.0, 75.0, 12.0).count(is_snapper) >= 8
+  expect not colors_near(tab, 100.0, 82.0, 22.0).any(is_snapper)
+
+  pass_time(tab, 36s)
+  look(tab)
+  expect colors_near(tab, 30.0, 20.0, 4.0).all(color => color.g < 80)
+  expect colors_near(tab, 48.0, 75.0, 12.0).count(is_snapper) <= 2
+  meadow = [88.0, 94.0, 100.0, 106.0, 112.0].flat_map(x => colors_near(tab, x, x - 18.0, 22.0))
+  expect meadow.count(is_snapper) >= 3
 }
 
 test "a browser without WebGPU is told so" {

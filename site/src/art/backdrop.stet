@@ -3,7 +3,7 @@ import shading { Rgb, Vec2, direction, floor, noise, random, rgb, sin, smoothste
 import ../life/seabed
 import ./light { Light }
 
-const sand = rgb(0.5, 0.56, 0.48)
+const sand = rgb(0.66, 0.68, 0.48)
 const turf = rgb(0.02, 0.1, 0.05)
 
 // `grass` is how thick the meadow is at this point, from 0.0 to 1.0.
@@ -25,7 +25,7 @@ fn far_reefs_at(at: Vec2, light: Light) -> F32 {
     ridge = smoothstep(0.3, 0.9, noise(vec2(x * 0.035, 2.5))) * 13
     knobs = noise(vec2(x, at.y) * 0.3) * 3 + noise(vec2(x, at.y * 0.6) * 0.95) * 1.6
     outside = foot - ridge * (0.7 + knobs * 0.12) + 2.5 - knobs - at.y
-    shadow += light.coverage(outside * 0.35) * smoothstep(foot + 5, foot - 8, at.y) * 0.2
+    shadow += light.coverage(outside * 0.15) * smoothstep(foot + 5, foot - 8, at.y) * 0.2
   }
 
   shadow

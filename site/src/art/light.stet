@@ -26,8 +26,8 @@ const noon = Palette {
 const dusk = Palette {
   sun: rgb(1.15, 0.58, 0.24),
   sky: rgb(0.13, 0.22, 0.36),
-  shallows: rgb(0.5, 0.3, 0.27),
-  depths: rgb(0.025, 0.11, 0.24),
+  shallows: rgb(0.8, 0.3, 0.13),
+  depths: rgb(0.015, 0.09, 0.25),
   night: 0.15,
 }
 
@@ -59,8 +59,8 @@ pub fn Light.coverage(self, outside: F32) -> F32 {
 }
 
 pub fn Light.open_water(self, at: Vec2) -> Rgb {
-  glare = shading.exp(-(vec2(at.x - @sun_x, at.y * 1.8).length() / 55))
-  @palette.depths.mix(@palette.shallows, smoothstep(44, -8, at.y) * 0.75)
+  glare = shading.exp(-(vec2(at.x - @sun_x, at.y * 2.6).length() / 50))
+  @palette.depths.mix(@palette.shallows, smoothstep(48, -8, at.y).powi(2) * 0.8)
     + @palette.shallows * (glare * 0.4)
 }
 

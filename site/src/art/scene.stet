@@ -3,18 +3,26 @@ import browser
 import gpu
 import graphics { Frame, RenderPass }
 import math
-import shading { Camera2d }
+import shading { Camera2d, vec2 }
 import ../life/lagoon { Lagoon }
 import ../life/seabed
+import ../rules/nutrients { ShelterId, belly_capacity, shelter_limit }
 import ./backdrop
+import ./coral { Stand }
 import ./film
+import ./fish { Figure }
 import ./grass { Blade }
 import ./light { Light }
+import ./reef { Part }
+import ./shadow { Shadow }
 
 // What's kept on the GPU from frame to frame. It can all be made again if the GPU is lost.
-pub type Scene { blades: gpu.Buffer<Blade> }
+pub type Scene { blades: gpu.Buffer<Blade>, reefs: List<List<gpu.Buffer<Part>>> }
 
-pub fn Scene.new() -> Scene { Scene { blades: grass.blades() } }
+pub fn Scene.new() -> Scene {
+  reefs = List.filled_by(shelter_limit, id => reef.plan(id).map(row => gpu.Buffer.of(row)))
+  Scene { blades: grass.blades(), reefs }
+}
 
 // `time` is in real seconds.
 pub fn Scene.draw(self, canvas: HTMLCanvasElement, lagoon: Lagoon, view: Camera2d, time: F32) {
@@ -27,9 +35,12 @@ pub fn Scene.draw(self, canvas: HTMLCanvasElement, lagoon: Lagoon, view: Camera2
     sun_x: seabed.width * (0.5 - shading.cos((hour - 0.04) * math.tau) * 0.25),
   }
 
+  figures = figures_of(lagoon)
   picture = frame.render_to_texture(frame.width, frame.height, shading.transparent, (edit pass) => {
     pass.camera = view
     @draw_seabed(edit pass, lagoon, lighting)
+    draw_shadows(edit pass, lagoon, figures)
+    @draw_layers(edit pass, lagoon, figures, lighting)
     draw_shafts(edit pass, lighting)
   })
 
@@ -49,6 +60,66 @@ fn Scene.draw_seabed(self, edit pass: RenderPass, lagoon: Lagoon, lighting: Ligh
     blade => blade.quad(meadow, lighting),
     (pixel, blade) => blade.color_at(pixel, lighting),
   )
+}
+
+// The fish, from far to near.
+fn figures_of(lagoon: Lagoon) -> List<Figure> {
+  bellies = lagoon.habitat.ledger.bellies
+  lagoon.snappers
+    .map(snapper => Figure(snapper, F32(bellies[snapper.id]) / F32(belly_capacity)))
+    .sorted_by(figure => figure.foot_y)
+}
+
+fn draw_shadows(edit pass: RenderPass, lagoon: Lagoon, figures: [Figure]) {
+  var shadows = lagoon.habitat.shelters.map(place => {
+    size = vec2(1.35, 0.62) * place.radius(lagoon.habitat.coral(place.id))
+    Shadow { at: place.at + vec2(0.5, 0.8), size, darkness: 0.9 }
+  })
+
+  shadows.append(figures.map(figure => figure.shadow()))
+  pass.draw_quads(
+    gpu.Buffer.of(shadows),
+    :multiply,
+    shadow => shadow.quad(),
+    (pixel, shadow) => shadow.tint_at(pixel).opaque(),
+  )
+}
+
+// Something that hides whatever stands behind `foot_y`.
+data Layer { foot_y: F32, subject: Subject }
+type Subject = reef_row(id: ShelterId, row: Int)
+
+fn layers_of(lagoon: Lagoon) -> List<Layer> {
+  var layers = List<Layer>()
+  for place in lagoon.habitat.shelters {
+    for row, offset in reef.row_offsets {
+      foot_y = place.at.y + offset * place.scale()
+      layers.push(Layer { foot_y, subject: :reef_row(place.id, row) })
+    }
+  }
+
+  layers.sorted_by(layer => layer.foot_y)
+}
+
+fn Scene.draw_layers(
+  self,
+  edit pass: RenderPass,
+  lagoon: Lagoon,
+  figures: [Figure],
+  lighting: Light,
+) {
+  var drawn = 0
+  for layer in layers_of(lagoon) {
+    behind = figures.partition_point(figure => figure.foot_y < layer.foot_y)
+    fish.draw(edit pass, figures[drawn..behind], lighting)
+    drawn = behind
+    match layer.subject {
+      :reef_row(id, row) =>
+        coral.draw(edit pass, @reefs[id][row], Stand(lagoon.habitat, id), lighting)
+    }
+  }
+
+  fish.draw(edit pass, figures[drawn..], lighting)
 }
 
 fn draw_shafts(edit pass: RenderPass, lighting: Light) {

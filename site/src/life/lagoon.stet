@@ -6,7 +6,7 @@ import ../rules/nutrients { FishId, ShelterId, fish_count }
 import ../rules/rating { Temperament }
 import ./calendar { Calendar }
 import ./habitat { Habitat }
-import ./routine
+import ./routine { Hunters }
 import ./school { School }
 import ./seabed
 import ./snapper { Snapper }
@@ -28,6 +28,7 @@ pub type Lagoon {
   pub readonly society: Society,
   pub readonly snappers: List<Snapper>,
   pub readonly calendar: Calendar = Calendar {},
+  hunters: Hunters = Hunters.among([]),
   time: F32 = 0,
   until_tick: F32 = 0,
   rng: Rng,
@@ -93,7 +94,7 @@ fn Lagoon.step(edit self, seconds: F32) {
 fn Lagoon.follow_routine(edit self, id: FishId, seconds: F32) {
   edit fish = @snappers[id]
   if not routine.is_time_to_shelter(fish, @calendar.hour) {
-    if routine.forage(edit fish, @habitat, seconds, edit @rng) {
+    if routine.forage(edit fish, @habitat, edit @hunters, seconds, edit @rng) {
       _ = @habitat.ledger.pass(:meadow(seabed.patch_at(fish.foot())), :belly(id))
     }
   } else if fish.activity is not :sheltering {
@@ -104,6 +105,7 @@ fn Lagoon.follow_routine(edit self, id: FishId, seconds: F32) {
 
 fn Lagoon.tick(edit self, schools: [School]) {
   @habitat.step(tick_seconds, edit @rng)
+  @hunters = Hunters.among(@snappers)
   for id in 0..fish_count {
     @look_about(id)
     if schools[@society.home_of(id)].holds(@snappers[id]) { @digest(id) }

@@ -23,17 +23,17 @@ fn spacing(lagoon: Lagoon) -> F32 {
 
 test "the fish pack by day, file out at dusk, scatter by night and regroup in the morning" {
   var lagoon = Lagoon(1)
-  expect count_at_rest(lagoon) == fish_count and spacing(lagoon) < 0.8
+  expect count_at_rest(lagoon) == fish_count and spacing(lagoon) < 1
 
   run_until(edit lagoon, 0.54)
   expect 100 < count_at_rest(lagoon) < 320
   expect lagoon.snappers.count(fish => fish.activity is :filing(_)) > 80
 
   run_until(edit lagoon, 0.9)
-  expect lagoon.snappers.all(fish => fish.activity is :hunting(_, _)) and spacing(lagoon) > 1.6
+  expect lagoon.snappers.all(fish => fish.activity is :hunting(_, _)) and spacing(lagoon) > 2.2
 
   run_until(edit lagoon, 0.25)
-  expect count_at_rest(lagoon) == fish_count and spacing(lagoon) < 0.8
+  expect count_at_rest(lagoon) == fish_count and spacing(lagoon) < 1
 }
 
 test "what's eaten by night reaches the coral by day, and only where fish rest" {

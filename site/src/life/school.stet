@@ -4,7 +4,7 @@ import ./seabed
 import ./shelter { Shelter }
 import ./snapper { Goal, Snapper }
 
-pub const trail_length: F32 = 46
+pub const trail_length: F32 = 58
 pub const filing_speed: F32 = 11
 
 // `size` is the half width and half height of the pack, which hovers `altitude` above `foot`.
@@ -12,10 +12,10 @@ pub const filing_speed: F32 = 11
 pub data School { foot: Vec2, altitude: F32, size: Vec2, trails: [Vec2; 2] }
 
 pub fn School.new(place: Shelter, coral: Size, residents: Size, day: Int) -> School {
-  size = vec2(1.25, 0.5) * ((0.8 + sqrt(F32(residents))) * place.scale())
+  size = vec2(1.55, 0.6) * ((0.8 + sqrt(F32(residents))) * place.scale())
   School {
     foot: place.at,
-    altitude: place.radius(coral) * 0.22 + size.y + 1.5 * place.scale(),
+    altitude: place.radius(coral) * 0.16 + size.y + 1.5 * place.scale(),
     size,
     trails: [trail_end(place, day, 0), trail_end(place, day, 1)],
   }
@@ -50,7 +50,7 @@ pub fn School.resting_place(self, fish: Snapper, time: F32) -> Goal {
   at = @center() + (fish.slot + sway) * @size + fidget
 
   // Some fish lie behind the coral, some among its branches and some in front.
-  nearness = (shading.fract(fish.turn * 37) - 0.3) * @size.x * 0.6
+  nearness = (shading.fract(fish.turn * 37) - 0.3) * @size.x * 0.45
   Goal {
     at,
     altitude: @foot.y + nearness - at.y,
@@ -66,7 +66,7 @@ pub fn School.place_on_trail(self, fish: Snapper, distance: F32) -> Goal {
   bend = (end - @foot).perpendicular() * (sin(along * 6.5 + end.x) * along * 0.11)
   altitude = shading.mix(@altitude, 3, along)
   Goal {
-    at: @foot.mix(end, along) + bend + fish.slot * 0.7 - vec2(0, altitude),
+    at: @foot.mix(end, along) + bend + fish.slot * 1.1 - vec2(0, altitude),
     altitude,
     top_speed: filing_speed * 1.5,
     facing: end.x - @foot.x,

@@ -17,7 +17,7 @@ pub fn natural_shelters() -> List<Shelter> {
 }
 
 // Half the width of a reef that has this much coral, before it's scaled for its distance.
-pub fn spread_of(coral: Size) -> F32 { 4.5 + sqrt(F32(coral)) * 0.17 }
+pub fn spread_of(coral: Size) -> F32 { 4.5 + sqrt(F32(coral)) * 0.21 }
 
 pub fn Shelter.scale(self) -> F32 { seabed.scale_at(@at.y) }
 
@@ -25,7 +25,7 @@ pub fn Shelter.radius(self, coral: Size) -> F32 { spread_of(coral) * @scale() }
 
 // A reef stands in a ring of bare sand, which widens as it grows.
 pub fn Shelter.keeps_bare(self, coral: Size, at: Vec2) -> Bool {
-  seabed.distance(at, @at) < @radius(coral) * 1.15 + 5
+  seabed.distance(at, @at) < @radius(coral) + 5
 }
 
 pub fn Shelter.is_visible_from(self, coral: Size, at: Vec2) -> Bool {
