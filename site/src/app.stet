@@ -1,51 +1,19 @@
-// The page: it runs the lagoon, and draws it on each frame.
+// The page: a canvas that fills the window, with the controls laid over it.
 import browser
-import gpu
-import graphics
-import shading { vec2 }
-import ./art/camera
-import ./art/scene { Scene }
-import ./life/lagoon { Lagoon }
-
-var screen: HTMLCanvasElement? = none
-var has_gpu: Bool? = none
-
-// A browser may take its GPU away, as after a long sleep, and then have none for a while.
-task find_gpu {
-  loop {
-    @has_gpu = await gpu.start()
-    if @has_gpu == true {
-      await gpu.lost()
-      @has_gpu = none
-    }
-
-    await sleep(2s)
-  }
-}
-
-task play {
-  run while @has_gpu == true and @screen is some(canvas)
-
-  scene = Scene()
-  var lagoon = Lagoon(1), time: F32 = 0
-  var last_frame = await Window.next_frame()
-  loop {
-    now = await Window.next_frame()
-
-    // A hidden tab gets no frames, so the gap is limited.
-    seconds = F32(min(now - last_frame, 250.0) / 1000.0)
-    last_frame = now
-    time += seconds
-    lagoon.run(seconds)
-    graphics.resize_to_display(canvas)
-    aspect = F32(canvas.width) / F32(max(canvas.height, 1))
-    scene.draw(canvas, lagoon, camera.view_around(vec2(100, 70), aspect), time)
-  }
-}
+import ./play
 
 view Page() {
-  <main>
-    <canvas role="img" aria-label="A lagoon" on.mount={@screen = element}></canvas>
-    if @has_gpu == false { <p>"This page needs WebGPU."</p> }
+  <main on.keydown={play.hold_key(event, true)} on.keyup={play.hold_key(event, false)}>
+    <canvas
+      role="img"
+      aria-label="A lagoon where yellow snappers shelter in coral by day and hunt over seagrass by night. Press anywhere, or use the arrow keys, to swim there as a diver."
+      on.mount={play.attach(element)}
+      on.pointerdown={play.press(event)}
+      on.pointermove={play.drag(event)}
+      on.pointerup={play.release()}
+      on.pointercancel={play.release()}
+      on.wheel={if event.dy != 0.0 { play.look_closely(event.dy < 0.0) }}
+    ></canvas>
+    if play.has_gpu == false { <p>"This page needs WebGPU."</p> }
   </main>
 }

@@ -77,3 +77,43 @@ test "a browser without WebGPU is told so" {
   wait(100ms)
   expect tab.is_visible("This page needs WebGPU.")
 }
+
+// The suit is dark, though the setting sun reddens it.
+fn is_wetsuit(color: TestColor) -> Bool { color.r < 120 and color.g < 90 and color.b < 115 }
+
+fn press_at(tab: BrowserTab, x: F64, y: F64) {
+  tab.point_at(css("canvas"), x * zoom, y * zoom)
+  tab.pointer_down()
+  tab.pointer_up()
+}
+
+test "the diver swims to a press, parts the school there, and leaves by the arrow keys" {
+  set_time_limit(3m)
+  tab = open_lagoon()
+  look(tab)
+  expect colors_near(tab, 88.5, 40.0, 1.0).count(is_wetsuit) >= 12
+
+  press_at(tab, 48.0, 75.0)
+  pass_time(tab, 7s)
+  look(tab)
+  expect not colors_near(tab, 88.5, 40.0, 1.0).any(is_wetsuit)
+  expect colors_near(tab, 47.5, 75.0, 1.0).count(is_wetsuit) >= 12
+  expect not colors_near(tab, 48.0, 75.0, 7.0).any(is_snapper)
+
+  tab.key_down("up")
+  pass_time(tab, 8s)
+  tab.key_up("up")
+  look(tab)
+  expect colors_near(tab, 47.5, 9.0, 1.0).count(is_wetsuit) >= 12
+}
+
+test "the picture comes back after the GPU is lost, with the diver where they were" {
+  set_time_limit(3m)
+  tab = open_lagoon()
+  press_at(tab, 130.0, 20.0)
+  pass_time(tab, 7s)
+  tab.lose_gpu(missing_for: 1s)
+  pass_time(tab, 5s)
+  look(tab)
+  expect colors_near(tab, 130.5, 20.0, 1.0).count(is_wetsuit) >= 12
+}

@@ -97,8 +97,10 @@ fn stone_at(part: Part, limb: Limb, at: Vec2, offset: Vec2) -> Surface {
   (lumps, pits) = (noise(at * 0.8), noise(at * 2.6))
   crust = smoothstep(0.55, 0.7, noise(at * 1.1 + 9) * 0.7 + pits * 0.3)
   Surface {
-    color: part.color.mix(rgb(0.4, 0.17, 0.3), crust * 0.8)
-      * (0.3 + pits * 0.25 + saturate(0.2 - offset.y) * 0.5),
+    color: part.color.mix(rgb(0.4, 0.17, 0.3), crust * 0.8) * (
+      0.12 + smoothstep(0.15, 0.4, pits) * 0.2 + noise(at * 7) * 0.2
+        + saturate(0.2 - offset.y) * 0.6
+    ),
     sun: sun_on(offset * 0.9 + (lumps - noise(at * 0.8 + 0.3)) * 0.9),
     outside: (mound(offset) + (lumps - 0.5) * 0.3 + (pits - 0.5) * 0.08) * limb.to_radius,
   }

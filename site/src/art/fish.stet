@@ -7,8 +7,8 @@ import ../life/snapper { Snapper }
 import ./light { Light }
 import ./shadow { Shadow }
 
-const yellow = rgb(1, 0.68, 0.015)
-const gold = rgb(0.95, 0.52, 0.005)
+const yellow = rgb(1.2, 0.68, 0.008)
+const gold = rgb(1.15, 0.52, 0.004)
 const stripe_blue = rgb(0.12, 0.5, 0.95)
 
 // A fish as the GPU gets it. `size` is half its length, and `fullness` runs from 0.0 to 1.0.

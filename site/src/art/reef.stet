@@ -24,7 +24,7 @@ pub fn Part.age(self, growth: F32) -> F32 { shading.saturate((growth - @born) / 
 
 // Each reef has its own three colors of staghorn, which also tint its other colonies.
 const hues: [u32; 7] = [0xff5f8f, 0xff7a55, 0xe0489f, 0xa068ff, 0x7d8cff, 0xff8fb8, 0xff4f5e]
-const stone_color = srgb(0x8c8a80)
+const stone_color = srgb(0x857a72)
 
 // The parts of each row, from far to near.
 pub fn plan(id: ShelterId) -> List<List<Part>> {

@@ -9,6 +9,7 @@ import ../life/seabed
 import ../rules/nutrients { ShelterId, belly_capacity, shelter_limit }
 import ./backdrop
 import ./coral { Stand }
+import ./diver_figure
 import ./film
 import ./fish { Figure }
 import ./grass { Blade }
@@ -41,6 +42,7 @@ pub fn Scene.draw(self, canvas: HTMLCanvasElement, lagoon: Lagoon, view: Camera2
     @draw_seabed(edit pass, lagoon, lighting)
     draw_shadows(edit pass, lagoon, figures)
     @draw_layers(edit pass, lagoon, figures, lighting)
+    diver_figure.draw(edit pass, lagoon.diver, lighting)
     draw_shafts(edit pass, lighting)
   })
 
@@ -76,6 +78,7 @@ fn draw_shadows(edit pass: RenderPass, lagoon: Lagoon, figures: [Figure]) {
     Shadow { at: place.at + vec2(0.5, 0.8), size, darkness: 0.9 }
   })
 
+  shadows.push(diver_figure.shadow(lagoon.diver))
   shadows.append(figures.map(figure => figure.shadow()))
   pass.draw_quads(
     gpu.Buffer.of(shadows),

@@ -1,10 +1,11 @@
 // The whole living lagoon. It runs on the CPU, and knows nothing of how it's drawn.
 import random { Rng }
-import shading { vec2 }
+import shading
 import ../rules/loyalty { Mind, Society }
-import ../rules/nutrients { FishId, ShelterId, fish_count }
+import ../rules/nutrients { FishId, ShelterId, fish_count, shelter_limit }
 import ../rules/rating { Temperament }
 import ./calendar { Calendar }
+import ./diver { Diver }
 import ./habitat { Habitat }
 import ./routine { Hunters }
 import ./school { School }
@@ -18,9 +19,12 @@ const longest_step: F32 = 0.125
 const tick_seconds: F32 = 0.25
 
 // In each tick that a fish spends at rest, this is the chance that it passes a unit, and this share
-// of those units drift past the coral.
+// of those units drift past the coral. A frightened fish's all do.
 const digestion_chance = 0.05
 const spilled_share = 0.15
+
+// In each tick that a school is disturbed, this is the chance that its alarm rises by one.
+const alarm_chance = 0.35
 
 // `time` is in seconds, and only sets the rhythm of the swaying.
 pub type Lagoon {
@@ -28,6 +32,7 @@ pub type Lagoon {
   pub readonly society: Society,
   pub readonly snappers: List<Snapper>,
   pub readonly calendar: Calendar = Calendar {},
+  pub diver: Diver = Diver {},
   hunters: Hunters = Hunters.among([]),
   time: F32 = 0,
   until_tick: F32 = 0,
@@ -77,11 +82,11 @@ fn Lagoon.step(edit self, seconds: F32) {
   @time = shading.modulo(@time + seconds, 8000)
   if @calendar.advance(seconds) { @society.pass_day() }
 
-  schools = @schools()
+  (schools, intruders) = (@schools(), [@diver.intruder()])
   for id in 0..fish_count {
     @follow_routine(id, seconds)
     edit fish = @snappers[id]
-    fish.swim(routine.goal_of(fish, schools[@society.home_of(id)], @time), seconds)
+    fish.swim(routine.goal_of(fish, schools[@society.home_of(id)], @time), intruders, seconds)
   }
 
   @until_tick -= seconds
@@ -110,6 +115,21 @@ fn Lagoon.tick(edit self, schools: [School]) {
     @look_about(id)
     if schools[@society.home_of(id)].holds(@snappers[id]) { @digest(id) }
   }
+
+  @raise_alarms(schools)
+}
+
+// A shelter is disturbed while more than a few of the fish that rest there are frightened.
+fn Lagoon.raise_alarms(edit self, schools: [School]) {
+  var frightened = [0; shelter_limit]
+  for fish in @snappers {
+    home = @society.home_of(fish.id)
+    if fish.is_frightened() and schools[home].holds(fish) { frightened[home] += 1 }
+  }
+
+  for id, count in frightened {
+    if count * 25 > @society.residents[id] and @rng.chance(alarm_chance) { @society.disturb(id) }
+  }
 }
 
 fn Lagoon.look_about(edit self, id: FishId) {
@@ -121,7 +141,7 @@ fn Lagoon.look_about(edit self, id: FishId) {
 
 fn Lagoon.digest(edit self, id: FishId) {
   if not @rng.chance(digestion_chance) { return }
-  is_spilled = @rng.chance(spilled_share)
+  is_spilled = @snappers[id].is_frightened() or @rng.chance(spilled_share)
   _ = @habitat.ledger.pass(
     :belly(id),
     if is_spilled { :water } else { :coral(@society.home_of(id)) },

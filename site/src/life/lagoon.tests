@@ -1,3 +1,4 @@
+import shading { Vec2, vec2 }
 import ./calendar { day_seconds }
 
 // Runs on to the next time that the day reaches this hour.
@@ -46,4 +47,21 @@ test "what's eaten by night reaches the coral by day, and only where fish rest" 
   day = lagoon.habitat.ledger
   expect day.bellies.sum() < 300
   for id in 0..5 { expect (day.corals[id] > night.corals[id]) == (id < 3) }
+}
+
+fn put_diver(edit lagoon: Lagoon, at: Vec2) { lagoon.diver = Diver { at, target: at } }
+
+test "a school parts round the diver, is alarmed, and closes again afterward" {
+  var lagoon = Lagoon(1)
+  center = lagoon.schools()[0].center()
+  expect lagoon.snappers.count(fish => (fish.at - center).length() < 5) > 10
+
+  put_diver(edit lagoon, center)
+  lagoon.run(6)
+  expect lagoon.snappers.all(fish => (fish.at - center).length() > 5)
+  expect lagoon.society.alarms[0] >= 4 and lagoon.society.alarms.sum() == lagoon.society.alarms[0]
+
+  put_diver(edit lagoon, vec2(100, 15))
+  lagoon.run(3)
+  expect lagoon.snappers.count(fish => (fish.at - center).length() < 5) > 10
 }

@@ -3,6 +3,7 @@ import math { tau }
 import random { Rng }
 import shading { Vec2, clamp, direction, mix, sqrt, vec2 }
 import ../rules/nutrients { FishId }
+import ./intruder { Intruder }
 
 // A filing fish has come `distance` along its trail. A hunting one bites at `spot` and moves on
 // once its `patience` has run out.
@@ -11,6 +12,7 @@ pub type Activity = sheltering | filing(distance: F32) | hunting(spot: Vec2, pat
 // `at` is its place in the picture, which is `altitude` above the seabed. `slot` is its place in a
 // school of radius 1, and `turn` its place in a queue, from 0.0 to 1.0. `facing` runs from -1.0
 // for left to 1.0 for right, and `stroke` is the angle that its tail has reached in its cycle.
+// `fright` fades from 1.0 after a scare.
 pub data Snapper {
   id: FishId,
   slot: Vec2,
@@ -22,6 +24,7 @@ pub data Snapper {
   facing: F32 = 1,
   pitch: F32 = 0,
   stroke: F32 = 0,
+  fright: F32 = 0,
 }
 
 // Where a fish would like to be. Once it's there, it lies as `facing` and `pitch` say.
@@ -35,9 +38,22 @@ pub fn Snapper.new(id: FishId, edit rng: Rng) -> Snapper {
 // The point on the seabed that's under it.
 pub fn Snapper.foot(self) -> Vec2 { @at + vec2(0, @altitude) }
 
-pub fn Snapper.swim(edit self, goal: Goal, seconds: F32) {
-  offset = goal.at - @at
-  wanted = offset.normalize_or_zero() * min(offset.length() * 2, goal.top_speed)
+pub fn Snapper.is_frightened(self) -> Bool { @fright > 0.5 }
+
+pub fn Snapper.swim(edit self, goal: Goal, intruders: [Intruder], seconds: F32) {
+  var target = goal.at, escape = Vec2.zero()
+  @fright = max(@fright - seconds, 0)
+  for intruder in intruders {
+    target = intruder.part(target)
+    closeness = 1.15 - intruder.remoteness(@at)
+    if closeness > 0 {
+      @fright = 1
+      escape += (@at - intruder.at).normalize_or_zero() * (closeness * closeness * 70)
+    }
+  }
+
+  offset = target - @at
+  wanted = offset.normalize_or_zero() * min(offset.length() * 2, goal.top_speed) + escape
   @velocity = @velocity.mix(wanted, min(seconds * 4, 1))
   @at += @velocity * seconds
   @altitude = mix(@altitude, goal.altitude, min(seconds * 1.5, 1))

@@ -1,0 +1,102 @@
+// The page's state, and the loop that runs the dive and draws it.
+import browser
+import gpu
+import graphics
+import shading { Vec2, vec2 }
+import ./art/scene { Scene }
+import ./dive { Controls, Dive }
+
+pub var has_gpu: Bool? = none
+pub var controls = Controls {}
+var screen: HTMLCanvasElement? = none
+var is_pressed = false
+var held_keys = Set<Text>()
+
+// Buffers are lost with the GPU that held them, so each GPU that's found gets a new number.
+var gpus_found = 0
+
+pub fn attach(canvas: HTMLCanvasElement) { @screen = canvas }
+
+// A browser may take its GPU away, as after a long sleep, and then have none for a while.
+task find_gpu {
+  loop {
+    @has_gpu = await gpu.start()
+    if @has_gpu == true {
+      @gpus_found += 1
+      await gpu.lost()
+      @has_gpu = none
+    }
+
+    await sleep(2s)
+  }
+}
+
+// The dive outlasts a lost GPU, so months of work aren't lost with it.
+task run_dive {
+  run while @screen is some(canvas)
+
+  var dive = Dive(Random.below(1_000_000))
+  loop {
+    if @has_gpu == true { await run_frames(edit dive, canvas) } else { await sleep(100ms) }
+  }
+}
+
+fn run_frames(edit dive: Dive, canvas: HTMLCanvasElement) {
+  (scene, gpu_number) = (Scene(), @gpus_found)
+  var last_frame = await Window.next_frame()
+  loop {
+    now = await Window.next_frame()
+    if @has_gpu != true or @gpus_found != gpu_number { return }
+
+    graphics.resize_to_display(canvas, most_pixels: 2_800_000)
+    dive.camera.aspect = F32(max(canvas.width, 1)) / F32(max(canvas.height, 1))
+
+    // A hidden tab gets no frames, so the gap is limited.
+    dive.advance(@controls, F32(min(now - last_frame, 250.0) / 1000.0))
+    last_frame = now
+    if not @is_pressed { @controls.touch = none }
+    scene.draw(canvas, dive.lagoon, dive.camera.view(), dive.time)
+  }
+}
+
+pub fn press(event: PointerEvent) {
+  @is_pressed = event.button == 0
+  drag(event)
+}
+
+pub fn drag(event: PointerEvent) {
+  if not @is_pressed { return }
+  @controls.touch =
+    vec2(F32(event.x / max(event.width, 1.0)), F32(event.y / max(event.height, 1.0)))
+}
+
+pub fn release() { @is_pressed = false }
+
+// These are physical keys, so they keep their places on any layout.
+table heading_of(code: Str) -> Vec2? {
+  "ArrowLeft" or "KeyA"  => vec2(-1, 0)
+  "ArrowRight" or "KeyD" => vec2(1, 0)
+  "ArrowUp" or "KeyW"    => vec2(0, -1)
+  "ArrowDown" or "KeyS"  => vec2(0, 1)
+  else                   => none
+}
+
+pub fn hold_key(event: KeyEvent, is_down: Bool) {
+  if is_down and (event.ctrl or event.meta or event.alt) { return }
+  if is_down { _ = @held_keys.add(event.code) } else { _ = @held_keys.swap_remove(event.code) }
+
+  var heading = Vec2.zero()
+  for code in @held_keys { heading += heading_of(code) else Vec2.zero() }
+  @controls.heading = heading
+}
+
+// A key that's let go in another window is never reported.
+task release_keys {
+  loop {
+    await Window.wait_for(["blur"])
+    @held_keys = Set()
+    @controls.heading = Vec2.zero()
+  }
+}
+
+pub fn look_closely(is_close: Bool) { @controls.is_close = is_close }
