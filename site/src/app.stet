@@ -14,6 +14,7 @@ view Page() {
       on.pointercancel={play.release()}
       on.wheel={if event.dy != 0.0 { play.look_closely(event.dy < 0.0) }}
     ></canvas>
+    <button aria-pressed={play.controls.is_torch_on} on.click={play.switch_torch()}>"Torch"</button>
     if play.has_gpu == false { <p>"This page needs WebGPU."</p> }
   </main>
 }

@@ -117,3 +117,15 @@ test "the picture comes back after the GPU is lost, with the diver where they we
   look(tab)
   expect colors_near(tab, 130.5, 20.0, 1.0).count(is_wetsuit) >= 12
 }
+
+test "by night the torch lights the meadow ahead of the diver, and draws snappers into it" {
+  set_time_limit(3m)
+  tab = open_lagoon()
+  tab.click("Torch")
+  press_at(tab, 92.0, 70.0)
+  pass_time(tab, 40s)
+  look(tab)
+  (ahead, behind) = (colors_near(tab, 115.0, 77.0, 8.0), colors_near(tab, 72.0, 64.0, 8.0))
+  expect ahead.sum(color => color.g) > 2 * behind.sum(color => color.g)
+  expect ahead.count(is_snapper) >= 8
+}

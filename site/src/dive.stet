@@ -7,7 +7,12 @@ const close_zoom: F32 = 2.3
 
 // `touch` is a point in the window that has been pressed since the last frame, or still is.
 // `heading` comes from the keys that are held.
-pub data Controls { touch: Vec2? = none, heading: Vec2 = Vec2.zero(), is_close: Bool = false }
+pub data Controls {
+  touch: Vec2? = none,
+  heading: Vec2 = Vec2.zero(),
+  is_close: Bool = false,
+  is_torch_on: Bool = false,
+}
 
 // `time` is in real seconds.
 pub data Dive { lagoon: Lagoon, camera: Camera, time: F32 = 0 }
@@ -28,6 +33,7 @@ pub fn Dive.advance(edit self, controls: Controls, seconds: F32) {
 
 fn Dive.steer(edit self, controls: Controls) {
   edit diver = @lagoon.diver
+  diver.is_torch_on = controls.is_torch_on
   if controls.touch is some(point) { diver.head_for(@camera.from_window(point)) }
   if controls.heading.normalize() is some(heading) { diver.head_for(diver.at + heading * 12) }
 }

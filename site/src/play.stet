@@ -100,3 +100,5 @@ task release_keys {
 }
 
 pub fn look_closely(is_close: Bool) { @controls.is_close = is_close }
+
+pub fn switch_torch() { @controls.is_torch_on = not @controls.is_torch_on }

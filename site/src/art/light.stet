@@ -51,7 +51,26 @@ pub fn palette_at(hour: F32) -> Palette {
 
 // `time` is in real seconds, so the water sways at one pace however fast the days go. `pixel` is
 // the width of a pixel in the lagoon's units, and `sun_x` is where the sun stands over the surface.
-pub data Light { palette: Palette, time: F32, pixel: F32, sun_x: F32 }
+pub data Light { palette: Palette, time: F32, pixel: F32, sun_x: F32, torch: Torch }
+
+// The diver's torch shines from `at` onto `lure`. `power` runs from 0.0 to 1.0.
+pub data Torch { at: Vec2, lure: Vec2, power: F32 }
+
+const torchlight = rgb(1, 0.86, 0.6)
+
+// The cone of light in the water.
+pub fn Torch.beam(self, at: Vec2) -> Rgb {
+  (offset, aim) = (at - @at, (@lure - @at).normalize_or_zero())
+  cone =
+    smoothstep(0.84, 0.98, offset.normalize_or_zero().dot(aim)) * smoothstep(42, 4, offset.length())
+  torchlight
+    * (@power * (cone * 2.2 / (offset.length() + 3) + 0.25 / (offset.length_squared() + 0.1)))
+}
+
+// The light that it casts on things.
+fn Torch.pool(self, at: Vec2) -> Rgb {
+  torchlight * (@power * 0.75 * smoothstep(24, 3, ((at - @lure) * vec2(1, 1.5)).length()))
+}
 
 // How much of a pixel a shape covers, when its edge is `outside` away. That's negative inside it.
 pub fn Light.coverage(self, outside: F32) -> F32 {
@@ -72,7 +91,7 @@ pub fn Light.dapple(self, at: Vec2) -> F32 {
 // How a surface looks when `exposure` of the sun reaches it. `foot_y` is where it stands on the
 // seabed, which says how much water it's seen through.
 pub fn Light.shade(self, color: Rgb, exposure: F32, at: Vec2, foot_y: F32) -> Rgb {
-  lit = color * (@palette.sky + @palette.sun * exposure)
+  lit = color * (@palette.sky + @palette.sun * exposure + @torch.pool(at))
   @open_water(at).mix(lit, clarity(foot_y))
 }
 

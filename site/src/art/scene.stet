@@ -13,7 +13,7 @@ import ./diver_figure
 import ./film
 import ./fish { Figure }
 import ./grass { Blade }
-import ./light { Light }
+import ./light { Light, Torch }
 import ./reef { Part }
 import ./shadow { Shadow }
 
@@ -28,9 +28,12 @@ pub fn Scene.new() -> Scene {
 // `time` is in real seconds.
 pub fn Scene.draw(self, canvas: HTMLCanvasElement, lagoon: Lagoon, view: Camera2d, time: F32) {
   var frame = Frame(canvas)
-  hour = lagoon.calendar.hour
+  (hour, diver) = (lagoon.calendar.hour, lagoon.diver)
+  palette = light.palette_at(hour)
+  power = if diver.is_torch_on { shading.smoothstep(0.16, 0.6, palette.night) } else { 0 }
   lighting = Light {
-    palette: light.palette_at(hour),
+    palette,
+    torch: Torch { at: diver.torch(), lure: diver.lure(), power },
     time,
     pixel: view.size.y / F32(frame.height),
     sun_x: seabed.width * (0.5 - shading.cos((hour - 0.04) * math.tau) * 0.25),
@@ -127,5 +130,8 @@ fn Scene.draw_layers(
 
 fn draw_shafts(edit pass: RenderPass, lighting: Light) {
   color = lighting.palette.sun * 0.3 + lighting.palette.shallows * 0.3
-  pass.fill_with_alpha(:add, pixel => color.with_alpha(lighting.shafts(pixel.position_2d())))
+  pass.fill_with_alpha(:add, pixel => {
+    at = pixel.position_2d()
+    (color * lighting.shafts(at) + lighting.torch.beam(at)).opaque()
+  })
 }

@@ -17,6 +17,7 @@ pub data Diver {
   side: F32 = 1,
   pitch: F32 = 0,
   kick: F32 = 0,
+  is_torch_on: Bool = false,
 }
 
 pub fn Diver.head_for(edit self, target: Vec2) {
@@ -45,6 +46,11 @@ pub fn Diver.scale(self) -> F32 { seabed.scale_at(@foot().y) }
 pub fn Diver.place(self, point: Vec2) -> Vec2 {
   @at + point.rotate(direction(@pitch)) * vec2(@facing, 1) * @scale()
 }
+
+pub fn Diver.torch(self) -> Vec2 { @place(vec2(7.5, 2.8)) }
+
+// The middle of the pool of light, where small prey gather after dark.
+pub fn Diver.lure(self) -> Vec2 { @place(vec2(24, 7)) }
 
 pub fn Diver.intruder(self) -> Intruder { Intruder { at: @at, berth: vec2(13, 6.5) * @scale() } }
 

@@ -72,6 +72,9 @@ pub fn Lagoon.schools(self) -> List<School> {
   )
 }
 
+// The torch is only of use once the light has begun to fail.
+pub fn Lagoon.is_torch_shining(self) -> Bool { @diver.is_torch_on and @calendar.hour > 0.57 }
+
 pub fn Lagoon.run(edit self, seconds: F32) {
   steps = (seconds / longest_step).ceil().to_int_clamped()
   for _ in 0..steps { @step(seconds / F32(steps)) }
@@ -82,11 +85,11 @@ fn Lagoon.step(edit self, seconds: F32) {
   @time = shading.modulo(@time + seconds, 8000)
   if @calendar.advance(seconds) { @society.pass_day() }
 
-  (schools, intruders) = (@schools(), [@diver.intruder()])
+  (schools, intruders, lure) = (@schools(), [@diver.intruder()], @diver.lure())
   for id in 0..fish_count {
     @follow_routine(id, seconds)
     edit fish = @snappers[id]
-    fish.swim(routine.goal_of(fish, schools[@society.home_of(id)], @time), intruders, seconds)
+    fish.swim(routine.goal_of(fish, schools[@society.home_of(id)], lure, @time), intruders, seconds)
   }
 
   @until_tick -= seconds
@@ -111,7 +114,9 @@ fn Lagoon.follow_routine(edit self, id: FishId, seconds: F32) {
 fn Lagoon.tick(edit self, schools: [School]) {
   @habitat.step(tick_seconds, edit @rng)
   @hunters = Hunters.among(@snappers)
+  lure = if @is_torch_shining() { some(@diver.lure()) } else { none }
   for id in 0..fish_count {
+    routine.heed_torch(edit @snappers[id], lure, edit @rng)
     @look_about(id)
     if schools[@society.home_of(id)].holds(@snappers[id]) { @digest(id) }
   }

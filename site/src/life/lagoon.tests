@@ -65,3 +65,41 @@ test "a school parts round the diver, is alarmed, and closes again afterward" {
   lagoon.run(3)
   expect lagoon.snappers.count(fish => (fish.at - center).length() < 5) > 10
 }
+
+fn count_following(lagoon: Lagoon) -> Int {
+  lagoon.snappers.count(fish => fish.activity is :following)
+}
+
+fn count_who_know(lagoon: Lagoon, shelter: ShelterId) -> Int {
+  lagoon.society.minds.count(mind => mind.remembers(shelter))
+}
+
+// The diver swims on until the torchlight falls on this place, coming from the right.
+fn carry_light_to(edit lagoon: Lagoon, at: Vec2, seconds: Int) {
+  lagoon.diver.head_for(at + vec2(19, -9))
+  for _ in 0..seconds * 10 {
+    lagoon.diver.swim(0.1)
+    lagoon.run(0.1)
+  }
+}
+
+fn lead_to_far_rock(is_torch_on: Bool) -> Lagoon {
+  var lagoon = Lagoon(1)
+  put_diver(edit lagoon, vec2(130, 72))
+  lagoon.diver.is_torch_on = is_torch_on
+  run_until(edit lagoon, 0.68)
+  carry_light_to(edit lagoon, vec2(90, 75), 8)
+  carry_light_to(edit lagoon, lagoon.habitat.shelters[4].at, 10)
+  lagoon
+}
+
+test "hunters follow the torch to a rock that they wouldn't have seen, and leave when it goes out" {
+  var lit = lead_to_far_rock(true)
+  dark = lead_to_far_rock(false)
+  expect count_following(lit) > 50 and count_following(dark) == 0
+  expect count_who_know(lit, 4) > count_who_know(dark, 4) + 40
+
+  lit.diver.is_torch_on = false
+  lit.run(1)
+  expect count_following(lit) == 0
+}

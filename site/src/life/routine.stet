@@ -10,6 +10,7 @@ import ./seabed
 import ./snapper { Activity, Goal, Snapper }
 
 const hunting_altitude: F32 = 2.4
+const torch_reach: F32 = 18
 const hunting_stride: F32 = 17
 
 // Each fish comes in and goes out at its own moment, in the order of their turns.
@@ -17,7 +18,7 @@ pub fn is_time_to_shelter(fish: Snapper, hour: F32) -> Bool {
   fish.turn * Phase.day.begins * 0.7 <= hour < Phase.dusk.begins + fish.turn * 0.14
 }
 
-pub fn goal_of(fish: Snapper, school: School, time: F32) -> Goal {
+pub fn goal_of(fish: Snapper, school: School, lure: Vec2, time: F32) -> Goal {
   match fish.activity {
     :sheltering => school.resting_place(fish, time)
     :filing(distance) => school.place_on_trail(fish, distance)
@@ -28,6 +29,28 @@ pub fn goal_of(fish: Snapper, school: School, time: F32) -> Goal {
       facing: fish.facing,
       pitch: 0.7,
     }
+    :following => place_in_torchlight(fish, lure, time)
+  }
+}
+
+// The fish wheel round the light, each in a ring of its own.
+fn place_in_torchlight(fish: Snapper, lure: Vec2, time: F32) -> Goal {
+  radius = 2 + fish.slot.length() * 11
+  around = direction(fish.turn * 200 + time * 7 / radius)
+  at = lure + around * vec2(1, 0.6) * radius
+  altitude = max(4 + around.y * 2, seabed.far_edge + 10 - at.y)
+  Goal { at, altitude, top_speed: 15 + fish.turn * 3, facing: -around.y }
+}
+
+// A hunter that's near the torchlight is soon drawn to it, and stays until it goes out or is
+// carried too far off. `lure` is none while there's no light.
+pub fn heed_torch(edit fish: Snapper, lure: Vec2?, edit rng: Rng) {
+  distance = lure.map(at => (at - fish.at).length()) else seabed.width
+  match fish.activity {
+    :hunting(_, _) if distance < torch_reach and rng.chance(0.25) => fish.activity = :following
+    :following if distance > torch_reach * 2 =>
+      fish.activity = :hunting(seabed.keep_inside(fish.foot(), 2), 0)
+    else => {}
   }
 }
 
@@ -52,6 +75,7 @@ pub fn forage(
       fish.activity = next_hunt(fish, habitat, edit hunters, edit rng)
       return true
     }
+    :following => return rng.chance(F64(seconds) * 0.15)
   }
 
   false

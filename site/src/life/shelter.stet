@@ -29,5 +29,5 @@ pub fn Shelter.keeps_bare(self, coral: Size, at: Vec2) -> Bool {
 }
 
 pub fn Shelter.is_visible_from(self, coral: Size, at: Vec2) -> Bool {
-  seabed.distance(at, @at) < @radius(coral) + 8
+  seabed.distance(at, @at) < @radius(coral) * 0.6 + 5
 }

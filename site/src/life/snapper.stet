@@ -6,8 +6,12 @@ import ../rules/nutrients { FishId }
 import ./intruder { Intruder }
 
 // A filing fish has come `distance` along its trail. A hunting one bites at `spot` and moves on
-// once its `patience` has run out.
-pub type Activity = sheltering | filing(distance: F32) | hunting(spot: Vec2, patience: F32)
+// once its `patience` has run out. A following one keeps to the diver's torchlight.
+pub type Activity =
+  | sheltering
+  | filing(distance: F32)
+  | hunting(spot: Vec2, patience: F32)
+  | following
 
 // `at` is its place in the picture, which is `altitude` above the seabed. `slot` is its place in a
 // school of radius 1, and `turn` its place in a queue, from 0.0 to 1.0. `facing` runs from -1.0
