@@ -8,6 +8,7 @@ import ../life/lagoon { Lagoon }
 import ../life/seabed
 import ../rules/nutrients { ShelterId, belly_capacity, shelter_limit }
 import ./backdrop
+import ./barracuda_figure
 import ./coral { Stand }
 import ./diver_figure
 import ./film
@@ -45,6 +46,7 @@ pub fn Scene.draw(self, canvas: HTMLCanvasElement, lagoon: Lagoon, view: Camera2
     @draw_seabed(edit pass, lagoon, lighting)
     draw_shadows(edit pass, lagoon, figures)
     @draw_layers(edit pass, lagoon, figures, lighting)
+    barracuda_figure.draw(edit pass, lagoon.barracuda, lighting)
     diver_figure.draw(edit pass, lagoon.diver, lighting)
     draw_shafts(edit pass, lighting)
   })
@@ -81,6 +83,7 @@ fn draw_shadows(edit pass: RenderPass, lagoon: Lagoon, figures: [Figure]) {
     Shadow { at: place.at + vec2(0.5, 0.8), size, darkness: 0.9 }
   })
 
+  shadows.push(barracuda_figure.figure_of(lagoon.barracuda).shadow())
   shadows.push(diver_figure.shadow(lagoon.diver))
   shadows.append(figures.map(figure => figure.shadow()))
   pass.draw_quads(

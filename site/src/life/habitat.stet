@@ -11,7 +11,7 @@ import ./shelter { Shelter }
 const uptake: F32 = 1.1
 const erosion: F32 = 1.0 / 18
 
-const first_corals = [8200, 6400, 5600]
+const first_corals = [9200, 7000, 6200]
 const first_grass = 24
 
 pub data Habitat { ledger: Ledger, shelters: List<Shelter> }

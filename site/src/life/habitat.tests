@@ -1,6 +1,6 @@
 test "the meadow is thick in the open, and bare around each shelter" {
   habitat = Habitat()
-  expect habitat.ledger.corals[..5] == [8200, 6400, 5600, 0, 0]
+  expect habitat.ledger.corals[..5] == [9200, 7000, 6200, 0, 0]
   expect habitat.grass_at(vec2(95, 76)) == 24
   expect habitat.shelters.all(place => habitat.grass_at(place.at) == 0)
 }
@@ -9,6 +9,6 @@ test "with no fish to feed it, a reef loses about an eighteenth of its coral in 
   var rng = random.new(1)
   var habitat = Habitat()
   for _ in 0..320 { habitat.step(0.25, edit rng) }
-  expect 7720 < habitat.coral(0) < 7790
+  expect 8670 < habitat.coral(0) < 8740
   expect habitat.coral(3) == 0
 }

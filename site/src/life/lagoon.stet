@@ -4,6 +4,7 @@ import shading
 import ../rules/loyalty { Mind, Society }
 import ../rules/nutrients { FishId, ShelterId, fish_count, shelter_limit }
 import ../rules/rating { Temperament }
+import ./barracuda { Barracuda }
 import ./calendar { Calendar }
 import ./diver { Diver }
 import ./habitat { Habitat }
@@ -32,6 +33,7 @@ pub type Lagoon {
   pub readonly society: Society,
   pub readonly snappers: List<Snapper>,
   pub readonly calendar: Calendar = Calendar {},
+  pub readonly barracuda: Barracuda = Barracuda {},
   pub diver: Diver = Diver {},
   hunters: Hunters = Hunters.among([]),
   time: F32 = 0,
@@ -83,9 +85,14 @@ pub fn Lagoon.run(edit self, seconds: F32) {
 fn Lagoon.step(edit self, seconds: F32) {
   // An F32 would be too coarse to count hours of seconds.
   @time = shading.modulo(@time + seconds, 8000)
-  if @calendar.advance(seconds) { @society.pass_day() }
+  if @calendar.advance(seconds) {
+    @society.pass_day()
+    @barracuda.plan_day(@calendar.day, @society.residents, edit @rng)
+  }
 
-  (schools, intruders, lure) = (@schools(), [@diver.intruder()], @diver.lure())
+  schools = @schools()
+  @barracuda.swim(schools, @calendar, seconds)
+  (intruders, lure) = ([@diver.intruder(), @barracuda.intruder()], @diver.lure())
   for id in 0..fish_count {
     @follow_routine(id, seconds)
     edit fish = @snappers[id]

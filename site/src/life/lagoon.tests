@@ -41,7 +41,7 @@ test "what's eaten by night reaches the coral by day, and only where fish rest" 
   var lagoon = Lagoon(1)
   run_until(edit lagoon, 0.999)
   night = copy lagoon.habitat.ledger
-  expect night.bellies.sum() > 1400 and night.corals[0] < 8200
+  expect night.bellies.sum() > 1400 and night.corals[0] < 9200
 
   run_until(edit lagoon, 0.47)
   day = lagoon.habitat.ledger
@@ -102,4 +102,72 @@ test "hunters follow the torch to a rock that they wouldn't have seen, and leave
   lit.diver.is_torch_on = false
   lit.run(1)
   expect count_following(lit) == 0
+}
+
+test "the barracuda alarms the school that it visits, and is gone by night" {
+  var lagoon = Lagoon(1)
+  run_until(edit lagoon, 0.1)
+  expect lagoon.society.alarms[1] == 0 and lagoon.barracuda.at.x < -10
+
+  run_until(edit lagoon, 0.46)
+  expect lagoon.society.alarms[1] >= 5 and lagoon.society.alarms[2] == 0
+
+  run_until(edit lagoon, 0.7)
+  expect not (-10 < lagoon.barracuda.at.x < 210)
+}
+
+test "left alone for two months, the three reefs last and no new one grows" {
+  set_time_limit(3m)
+  var lagoon = Lagoon(each(1, 2))
+  lagoon.run(60 * day_seconds)
+  ledger = lagoon.habitat.ledger
+  expect ledger.corals[..3].all(coral => coral > 5000) and ledger.corals[3..].sum() < 500
+  expect ledger.meadow.sum() > 5000
+}
+
+test "a diver who haunts one reef for a month grows new ones, which outlast the visit" {
+  set_time_limit(3m)
+  var lagoon = Lagoon(each(1, 2))
+  put_diver(edit lagoon, lagoon.schools()[0].center())
+  lagoon.run(30 * day_seconds)
+  put_diver(edit lagoon, vec2(100, 15))
+  lagoon.run(30 * day_seconds)
+  expect lagoon.habitat.coral(0) < 4000
+  for id in 3..5 {
+    expect lagoon.habitat.coral(id) > 2000 and lagoon.society.residents[id] > 30
+  }
+}
+
+// The proofs cover each call that the lagoon makes. This checks that it makes the right calls.
+test "fish move only at dawn to shelters they've been near, and coral grows only under its fish" {
+  set_time_limit(3m)
+  var lagoon = Lagoon(3), visits = Set<(Int, Int)>(), moves = 0
+  put_diver(edit lagoon, lagoon.schools()[0].center())
+  for _ in 0..6 * 640 {
+    (society, corals) = (copy lagoon.society, copy lagoon.habitat.ledger.corals)
+    lagoon.run(0.125)
+    for fish in lagoon.snappers {
+      home = lagoon.society.home_of(fish.id)
+      if home != society.home_of(fish.id) {
+        moves += 1
+        expect lagoon.calendar.phase() == :dawn and visits.has((fish.id, home))
+      }
+
+      for place in lagoon.habitat.shelters {
+        reach = place.radius(corals[place.id]) + 6
+        if (fish.foot() - place.at).length() < reach { _ = visits.add((fish.id, place.id)) }
+      }
+    }
+
+    for place in lagoon.habitat.shelters {
+      if lagoon.habitat.coral(place.id) <= corals[place.id] { continue }
+      expect lagoon.snappers.any(
+        fish => fish.activity is :sheltering
+          and lagoon.society.home_of(fish.id) == place.id
+          and (fish.at - place.at).length() < 40
+      )
+    }
+  }
+
+  expect moves > 40
 }

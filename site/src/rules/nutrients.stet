@@ -1,7 +1,7 @@
 // The lagoon's fixed supply of nutrients, counted in whole units. Other modules can only change a
 // Ledger through `pass`, so the rules here hold whatever the fish and the diver do.
 
-pub const supply = 33_000
+pub const supply = 35_000
 pub const patch_count = 600
 pub const fish_count = 420
 pub const shelter_limit = 9

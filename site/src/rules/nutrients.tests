@@ -3,7 +3,7 @@ test "a unit goes from the water to the meadow, a fish, a coral and back" {
   expect ledger.pass(:water, :meadow(7)) and ledger.meadow[7] == 1
   expect ledger.pass(:meadow(7), :belly(3)) and ledger.bellies[3] == 1
   expect ledger.pass(:belly(3), :coral(2)) and ledger.corals[2] == 1
-  expect ledger.water == 32_999
+  expect ledger.water == 34_999
   expect ledger.pass(:coral(2), :water)
   expect ledger == Ledger()
 }

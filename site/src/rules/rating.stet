@@ -2,7 +2,7 @@
 
 // Even a bare rock has a few crevices.
 const room_in_bare_rock = 12
-const coral_per_fish = 48
+const coral_per_fish = 56
 
 // Beyond these, more room or more neighbors make no difference to a fish.
 const ample_room = 20
@@ -40,7 +40,7 @@ pub proof fn prefers_coral_and_calm(temperament: Temperament, a: Prospect, b: Pr
 test "a rating adds up room and company, less the alarm" {
   fish = Temperament { sociability: 2, timidity: 3 }
   expect fish.rate(Prospect { coral: 0, neighbors: 0, alarm: 0 }) == 24
-  expect fish.rate(Prospect { coral: 480, neighbors: 10, alarm: 5 }) == 24 + 20 - 15
+  expect fish.rate(Prospect { coral: 560, neighbors: 10, alarm: 5 }) == 24 + 20 - 15
   expect fish.rate(Prospect { coral: 9600, neighbors: 100, alarm: 0 }) == 40 + 60
 }
 
