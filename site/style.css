@@ -1,4 +1,121 @@
-html, body { margin: 0; height: 100%; overflow: hidden; font: 16px/1.5 system-ui, sans-serif; color: white; background: black; }
-canvas { position: fixed; inset: 0; width: 100%; height: 100%; touch-action: none; }
-p { position: fixed; margin: 1rem; }
-button { position: fixed; bottom: 0; }
+@import "stet/look";
+
+@palette { color: #ffcf33; gray: cool; }
+
+:root {
+  --font-heading: "Iowan Old Style", "Palatino Linotype", Palatino, Georgia, serif;
+  --font-size: 14px;
+  --radius: 10px;
+  --glass: rgb(4 26 48 / 0.62);
+  --edge: 1.1rem;
+}
+
+html, body { height: 100%; overflow: hidden; background: #04223c; }
+main { color: white; }
+
+canvas {
+  position: fixed;
+  inset: 0;
+  width: 100%;
+  height: 100%;
+  touch-action: none;
+  cursor: crosshair;
+}
+
+.notice { position: fixed; inset: 40% 1rem auto; text-align: center; font-size: 1.3rem; }
+
+/* The readouts let presses through to the water. */
+.top, .labels { position: fixed; pointer-events: none; user-select: none; }
+
+.top {
+  inset: var(--edge) var(--edge) auto;
+  display: flex;
+  justify-content: space-between;
+  gap: 0.5rem 1rem;
+
+  > div { display: grid; align-content: start; gap: 0.5rem; }
+  > div:last-child { flex: 0 0 18rem; justify-items: end; }
+}
+
+.heading {
+  text-shadow: 0 1px 2px rgb(0 20 45 / 0.8), 0 0 14px rgb(0 25 55 / 0.8);
+
+  h1 { margin: 0; font-size: 1.6rem; font-weight: 500; }
+  p { margin: 0.1rem 0 0; }
+  .date { color: #ffe27a; font-weight: 600; font-variant-numeric: tabular-nums; }
+}
+
+.nutrients {
+  width: 100%;
+  padding: 0.55rem 0.8rem;
+  border-radius: var(--radius);
+  background: var(--glass);
+  font-size: 0.78rem;
+
+  h2 { margin: 0; font: inherit; }
+  .bar { display: flex; height: 6px; margin: 0.35rem 0; border-radius: 3px; overflow: hidden; }
+  .bar span { background: var(--pool); }
+  dl { display: grid; grid-template-columns: repeat(4, 1fr); gap: 0; margin: 0; }
+  dt { color: var(--pool); font-size: inherit; }
+  dd { margin: 0; font-variant-numeric: tabular-nums; }
+}
+
+.pool-meadow { --pool: #6fe09a; }
+.pool-fish { --pool: #ffd83d; }
+.pool-coral { --pool: #ff8fb8; }
+.pool-water { --pool: #6fd2ff; }
+
+.labels {
+  inset: 0;
+  margin: 0;
+  padding: 0;
+  list-style: none;
+
+  li {
+    position: absolute;
+    translate: -50% 0;
+    display: grid;
+    margin: 0;
+    padding: 0.15rem 0.55rem;
+    border-radius: 8px;
+    background: rgb(4 26 48 / 0.45);
+    font-size: 0.7rem;
+    line-height: 1.25;
+    text-align: center;
+    white-space: nowrap;
+  }
+
+  strong { font: 0.85rem var(--font-heading); }
+  em { color: #ffab8f; }
+}
+
+.buttons {
+  display: flex;
+  gap: 0.15rem;
+  width: fit-content;
+  padding: 0.25rem;
+  border-radius: 13px;
+  background: var(--glass);
+  pointer-events: auto;
+
+  button { color: white; white-space: nowrap; }
+  button:disabled { opacity: 0.45; }
+  button[aria-pressed="true"] { background: #ffd83d; color: #1b1a08; }
+}
+
+.tools { position: fixed; inset: auto 0 0.6rem; margin: auto; }
+
+@media (max-width: 640px) {
+  :root { --edge: 0.7rem; }
+  .top { flex-direction: column; }
+  .top > div:last-child { flex: none; }
+  .heading h1 { font-size: 1.25rem; }
+  .heading .caption { min-height: 2lh; }
+}
+
+@media (max-height: 560px) {
+  :root { --edge: 0.6rem; }
+  .heading h1 { font-size: 1.1rem; }
+  .labels li { padding-block: 0; font-size: 0.6rem; }
+  .labels strong { font-size: 0.7rem; }
+}

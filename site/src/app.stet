@@ -1,9 +1,22 @@
-// The page: a canvas that fills the window, with the controls laid over it.
+// The page: a canvas that fills the window, with the readouts and controls laid over it.
 import browser
+import widgets/shortcuts
+import widgets/tooltips
+import ./panels/readouts
+import ./panels/toolbar
 import ./play
 
 view Page() {
-  <main on.keydown={play.hold_key(event, true)} on.keyup={play.hold_key(event, false)}>
+  var listener = shortcuts.Listener()
+
+  <main
+    class="dark"
+    on.keydown={
+      play.hold_key(event, true)
+      if @listener.press(event, toolbar.commands) is some(chosen) { toolbar.perform(chosen) }
+    }
+    on.keyup={play.hold_key(event, false)}
+  >
     <canvas
       role="img"
       aria-label="A lagoon where yellow snappers shelter in coral by day and hunt over seagrass by night. Press anywhere, or use the arrow keys, to swim there as a diver."
@@ -14,7 +27,16 @@ view Page() {
       on.pointercancel={play.release()}
       on.wheel={if event.dy != 0.0 { play.look_closely(event.dy < 0.0) }}
     ></canvas>
-    <button aria-pressed={play.controls.is_torch_on} on.click={play.switch_torch()}>"Torch"</button>
-    if play.has_gpu == false { <p>"This page needs WebGPU."</p> }
+    if play.has_gpu == false {
+      <p class="notice">"This page needs WebGPU."</p>
+    } else if play.report is some(report) {
+      <readouts.Labels shelters={report.shelters} shown={play.shown}/>
+      <header class="top">
+        <div><readouts.Heading report={report}/><toolbar.Paces/></div>
+        <div><readouts.Nutrients report={report}/></div>
+      </header>
+      <toolbar.Tools/>
+    }
+    <tooltips.Tooltips/>
   </main>
 }

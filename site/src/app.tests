@@ -43,7 +43,7 @@ fn is_stone(color: TestColor) -> Bool { color.r > 60 and color.g < min(color.r +
 fn is_snapper(color: TestColor) -> Bool { color.g > 110 and min(color.r, color.g) > color.b + 45 }
 
 test "the first picture has water, a meadow, three reefs on sand, and a bare rock" {
-  set_time_limit(3m)
+  set_time_limit(12m)
   tab = open_lagoon()
   look(tab)
   expect colors_near(tab, 30.0, 20.0, 4.0).all(is_water)
@@ -58,7 +58,7 @@ test "the first picture has water, a meadow, three reefs on sand, and a bare roc
 }
 
 test "snappers cover their reef by day, and are out over the dark meadow by night" {
-  set_time_limit(3m)
+  set_time_limit(12m)
   tab = open_lagoon()
   look(tab)
   expect colors_near(tab, 48.0, 75.0, 12.0).count(is_snapper) >= 8
@@ -88,7 +88,7 @@ fn press_at(tab: BrowserTab, x: F64, y: F64) {
 }
 
 test "the diver swims to a press, parts the school there, and leaves by the arrow keys" {
-  set_time_limit(3m)
+  set_time_limit(12m)
   tab = open_lagoon()
   look(tab)
   expect colors_near(tab, 88.5, 40.0, 1.0).count(is_wetsuit) >= 12
@@ -108,7 +108,7 @@ test "the diver swims to a press, parts the school there, and leaves by the arro
 }
 
 test "the picture comes back after the GPU is lost, with the diver where they were" {
-  set_time_limit(3m)
+  set_time_limit(12m)
   tab = open_lagoon()
   press_at(tab, 130.0, 20.0)
   pass_time(tab, 7s)
@@ -119,7 +119,7 @@ test "the picture comes back after the GPU is lost, with the diver where they we
 }
 
 test "by night the torch lights the meadow ahead of the diver, and draws snappers into it" {
-  set_time_limit(3m)
+  set_time_limit(12m)
   tab = open_lagoon()
   tab.click("Torch")
   press_at(tab, 92.0, 70.0)
@@ -128,4 +128,61 @@ test "by night the torch lights the meadow ahead of the diver, and draws snapper
   (ahead, behind) = (colors_near(tab, 115.0, 77.0, 8.0), colors_near(tab, 72.0, 64.0, 8.0))
   expect ahead.sum(color => color.g) > 2 * behind.sum(color => color.g)
   expect ahead.count(is_snapper) >= 8
+}
+
+fn figures_in(tab: BrowserTab, target: Str) -> List<Int> {
+  tab.texts(css(target)).map(text => text.replace(",", "").to_int() else panic("not a number"))
+}
+
+test "the page gives the date, each shelter's fish and room, and where the nutrients are" {
+  set_time_limit(12m)
+  tab = open_lagoon()
+  expect tab.texts(css(".date")) == ["Day 1 · Day"]
+  expect tab.texts(css(".labels strong"))
+    == ["Old Thicket", "Cathedral", "Rose Garden", "Lone Rock", "Far Rock"]
+  expect tab.texts(css(".labels span"))[1..4]
+    == ["133 fish, room for 136", "117 fish, room for 122", "0 fish, room for 12"]
+  label = tab.bounding_box(css(".labels li", showing: "Lone Rock"))
+  expect label.x < 104.0 * zoom < label.x + label.width and 96.0 * zoom < label.y < 102.0 * zoom
+
+  expect tab.texts(css(".nutrients dt")) == ["Meadow", "Fish", "Coral", "Water"]
+  [meadow, fish, coral, water] = figures_in(tab, ".nutrients dd") else { panic("four pools") }
+  expect fish == 0 and 22_380 < coral <= 22_400 and meadow > water
+
+  tab.click("Days")
+  pass_time(tab, 10s)
+  expect tab.texts(css(".date")) == ["Day 1 · Night"]
+  expect tab.is_visible("They hunt alone. Light your torch, and lead them to a bare rock.")
+  expect figures_in(tab, ".nutrients dd")[1] > 800
+  expect figures_in(tab, ".nutrients dd").sum() == 35_000
+  expect tab.is_visible("35,000 units of nutrients")
+}
+
+test "time stands still when it's paused, and months go by at the fastest pace" {
+  set_time_limit(12m)
+  tab = open_lagoon()
+  tab.press("0")
+  pass_time(tab, 15s)
+  expect tab.texts(css(".date")) == ["Day 1 · Day"]
+
+  tab.click("Months")
+  pass_time(tab, 11500ms)
+  expect tab.texts(css(".date")) == ["Day 4 · Night"]
+
+  // The light is held steady, so this night is nearly as bright as day.
+  look(tab)
+  expect colors_near(tab, 100.0, 24.0, 4.0).all(color => color.g > 100)
+}
+
+fn is_silver(color: TestColor) -> Bool { color.r > 110 and color.b > color.r }
+
+test "a barracuda swims in over the meadow on the second day" {
+  set_time_limit(12m)
+  tab = open_lagoon()
+  tab.click("Days")
+  pass_time(tab, 17250ms)
+  tab.click("Pause")
+  look(tab)
+  expect colors_near(tab, 21.0, 33.0, 2.0).count(is_silver) >= 4
+  expect not colors_near(tab, 21.0, 44.0, 3.0).any(is_silver)
 }

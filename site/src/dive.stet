@@ -1,9 +1,21 @@
 // One visit to the lagoon: it joins the viewer's controls to the diver, the clock and the camera.
-import shading { Vec2 }
+import math { tau }
+import shading { Vec2, cos, smoothstep }
 import ./art/camera { Camera }
+import ./art/light { Light, Torch }
 import ./life/lagoon { Lagoon }
+import ./life/seabed
 
 const close_zoom: F32 = 2.3
+
+// `rate` is how many of the lagoon's seconds pass in a real one. The diver always swims in real
+// time.
+pub table Pace | label: Str | rate: F32 {
+  paused       | "Pause"    | 0
+  natural      | "Natural"  | 1
+  quick        | "Days"     | 4
+  months       | "Months"   | 24
+}
 
 // `touch` is a point in the window that has been pressed since the last frame, or still is.
 // `heading` comes from the keys that are held.
@@ -12,10 +24,12 @@ pub data Controls {
   heading: Vec2 = Vec2.zero(),
   is_close: Bool = false,
   is_torch_on: Bool = false,
+  pace: Pace = :natural,
 }
 
-// `time` is in real seconds.
-pub data Dive { lagoon: Lagoon, camera: Camera, time: F32 = 0 }
+// `time` is in real seconds. `steadiness` rises to 1.0 while months go by, and evens out the light
+// so that day and night don't flash.
+pub data Dive { lagoon: Lagoon, camera: Camera, time: F32 = 0, steadiness: F32 = 0 }
 
 pub fn Dive.new(seed: Int) -> Dive {
   lagoon = Lagoon(seed)
@@ -27,8 +41,24 @@ pub fn Dive.advance(edit self, controls: Controls, seconds: F32) {
   @time = shading.modulo(@time + seconds, 8000)
   @steer(controls)
   @lagoon.diver.swim(seconds)
-  @lagoon.run(seconds)
+  @lagoon.run(seconds * controls.pace.rate)
+  @steadiness =
+    shading.saturate(@steadiness + (if controls.pace == :months { seconds } else { -seconds }))
   @camera.glide(@lagoon.diver.at, if controls.is_close { close_zoom } else { 1 }, seconds)
+}
+
+pub fn Dive.light(self, pixel: F32) -> Light {
+  (hour, diver) = (@lagoon.calendar.hour, @lagoon.diver)
+  natural = light.palette_at(hour)
+  palette = natural + (light.palette_at(0.3) * 0.8 - natural) * (@steadiness * 0.85)
+  power = if diver.is_torch_on { smoothstep(0.16, 0.6, palette.night) } else { 0 }
+  Light {
+    palette,
+    time: @time,
+    pixel,
+    sun_x: seabed.width * (0.5 - cos((hour - 0.04) * tau) * 0.25 * (1 - @steadiness)),
+    torch: Torch { at: diver.torch(), lure: diver.lure(), power },
+  }
 }
 
 fn Dive.steer(edit self, controls: Controls) {

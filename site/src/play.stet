@@ -2,10 +2,16 @@
 import browser
 import gpu
 import graphics
-import shading { Vec2, vec2 }
+import shading { Camera2d, Vec2, vec2 }
 import ./art/scene { Scene }
-import ./dive { Controls, Dive }
+import ./dive { Controls, Dive, Pace }
+import ./report { Report }
 
+// Figures that changed on every frame would be too restless to read.
+const report_milliseconds = 200.0
+
+pub var report: Report? = none
+pub var shown = Camera2d { top_left: Vec2.zero(), size: vec2(1, 1) }
 pub var has_gpu: Bool? = none
 pub var controls = Controls {}
 var screen: HTMLCanvasElement? = none
@@ -43,7 +49,7 @@ task run_dive {
 
 fn run_frames(edit dive: Dive, canvas: HTMLCanvasElement) {
   (scene, gpu_number) = (Scene(), @gpus_found)
-  var last_frame = await Window.next_frame()
+  var last_frame = await Window.next_frame(), last_report = last_frame - report_milliseconds
   loop {
     now = await Window.next_frame()
     if @has_gpu != true or @gpus_found != gpu_number { return }
@@ -55,7 +61,12 @@ fn run_frames(edit dive: Dive, canvas: HTMLCanvasElement) {
     dive.advance(@controls, F32(min(now - last_frame, 250.0) / 1000.0))
     last_frame = now
     if not @is_pressed { @controls.touch = none }
-    scene.draw(canvas, dive.lagoon, dive.camera.view(), dive.time)
+    scene.draw(canvas, dive)
+    @shown = dive.camera.view()
+    if now - last_report >= report_milliseconds {
+      last_report = now
+      @report = Report.of(dive.lagoon)
+    }
   }
 }
 
@@ -102,3 +113,5 @@ task release_keys {
 pub fn look_closely(is_close: Bool) { @controls.is_close = is_close }
 
 pub fn switch_torch() { @controls.is_torch_on = not @controls.is_torch_on }
+
+pub fn set_pace(pace: Pace) { @controls.pace = pace }

@@ -10,7 +10,7 @@ pub fn figure_of(barracuda: Barracuda) -> Figure {
   Figure {
     at: barracuda.at,
     foot_y: max(barracuda.at.y + 20, 52),
-    size: 8.5 * barracuda.scale(),
+    size: 10.5 * barracuda.scale(),
     facing: barracuda.facing,
     pitch: barracuda.velocity.y.atan2(barracuda.velocity.x.abs() + 8),
     stroke: barracuda.stroke,

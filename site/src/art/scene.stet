@@ -2,10 +2,9 @@
 import browser
 import gpu
 import graphics { Frame, RenderPass }
-import math
-import shading { Camera2d, vec2 }
+import shading { vec2 }
+import ../dive { Dive }
 import ../life/lagoon { Lagoon }
-import ../life/seabed
 import ../rules/nutrients { ShelterId, belly_capacity, shelter_limit }
 import ./backdrop
 import ./barracuda_figure
@@ -14,7 +13,7 @@ import ./diver_figure
 import ./film
 import ./fish { Figure }
 import ./grass { Blade }
-import ./light { Light, Torch }
+import ./light { Light }
 import ./reef { Part }
 import ./shadow { Shadow }
 
@@ -26,20 +25,10 @@ pub fn Scene.new() -> Scene {
   Scene { blades: grass.blades(), reefs }
 }
 
-// `time` is in real seconds.
-pub fn Scene.draw(self, canvas: HTMLCanvasElement, lagoon: Lagoon, view: Camera2d, time: F32) {
+pub fn Scene.draw(self, canvas: HTMLCanvasElement, dive: Dive) {
   var frame = Frame(canvas)
-  (hour, diver) = (lagoon.calendar.hour, lagoon.diver)
-  palette = light.palette_at(hour)
-  power = if diver.is_torch_on { shading.smoothstep(0.16, 0.6, palette.night) } else { 0 }
-  lighting = Light {
-    palette,
-    torch: Torch { at: diver.torch(), lure: diver.lure(), power },
-    time,
-    pixel: view.size.y / F32(frame.height),
-    sun_x: seabed.width * (0.5 - shading.cos((hour - 0.04) * math.tau) * 0.25),
-  }
-
+  (lagoon, view) = (dive.lagoon, dive.camera.view())
+  lighting = dive.light(view.size.y / F32(frame.height))
   figures = figures_of(lagoon)
   picture = frame.render_to_texture(frame.width, frame.height, shading.transparent, (edit pass) => {
     pass.camera = view

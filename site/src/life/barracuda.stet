@@ -57,5 +57,5 @@ fn Barracuda.goal(self, schools: [School], hour: F32) -> Vec2 {
 pub fn Barracuda.scale(self) -> F32 { seabed.scale_at(max(@at.y + 13, 50)) }
 
 pub fn Barracuda.intruder(self) -> Intruder {
-  Intruder { at: @at, berth: vec2(11, 4.5) * @scale() }
+  Intruder { at: @at, berth: vec2(13, 4.5) * @scale() }
 }

@@ -1,0 +1,58 @@
+// What's written over the picture: the date, a caption, the nutrients, and the shelters' names.
+import shading { Camera2d }
+import ../life/calendar { Phase }
+import ../report { Census, Pool, Report }
+import ../rules/nutrients { supply }
+
+// From this much alarm on, a shelter's label says so.
+const noticeable_alarm = 15
+
+table caption(phase: Phase) -> Str {
+  :dawn  => "Each fish picks a shelter by its room, its company and its calm."
+  :day   => "The resting schools feed their coral. Press anywhere to swim there."
+  :dusk  => "The snappers file out to the meadow."
+  :night => "They hunt alone. Light your torch, and lead them to a bare rock."
+}
+
+pub view Heading(report: Report) {
+  <div class="heading">
+    <h1>"The School Feeds Its Shelter"</h1>
+    <p class="date">"Day {report.day} · {report.phase.label}"</p>
+    <p class="caption">{caption(report.phase)}</p>
+  </div>
+}
+
+pub view Nutrients(report: Report) {
+  <section class="nutrients" aria-label="Nutrients">
+    <h2>"{report.units.sum().with_commas()} units of nutrients"</h2>
+    <div class="bar" aria-hidden="true">
+      for pool in Pool.all {
+        <span
+          class="pool-{pool.name}"
+          style.width="{F64(report.units_in(pool)) * 100.0 / F64(supply)}%"
+        ></span>
+      }
+    </div>
+    <dl>
+      for pool in Pool.all {
+        <div class="pool-{pool.name}">
+          <dt>{pool.label}</dt>
+          <dd>{report.units_in(pool).with_commas()}</dd>
+        </div>
+      }
+    </dl>
+  </section>
+}
+
+pub view Labels(shelters: List<Census>, shown: Camera2d) {
+  <ul class="labels" aria-label="Shelters">
+    for shelter in shelters {
+      at = (shelter.label_at - shown.top_left) / shown.size * 100
+      <li style.left="{at.x}%" style.top="{at.y}%">
+        <strong>{shelter.name}</strong>
+        <span>"{shelter.fish} fish, room for {shelter.room}"</span>
+        if shelter.alarm >= noticeable_alarm { <em>"disturbed"</em> }
+      </li>
+    }
+  </ul>
+}

@@ -1,0 +1,60 @@
+// The diver's buttons, and the keys that do the same.
+import icons { Icon }
+import widgets/shortcuts { Command }
+import ../dive { Pace }
+import ../play
+
+pub type Action = set_pace(Pace) | torch | close_up
+
+pub const commands: List<Command<Action>> = [
+  Command { id: :torch, label: "Switch the torch on or off", keys: "t" },
+  Command { id: :close_up, label: "Look closely, or stand back", keys: "z" },
+  Command { id: :set_pace(:paused), label: "Hold time still", keys: "0" },
+  Command { id: :set_pace(:natural), label: "Let a day take 80 seconds", keys: "1" },
+  Command { id: :set_pace(:quick), label: "Let a day take 20 seconds", keys: "2" },
+  Command { id: :set_pace(:months), label: "Let a month take 100 seconds", keys: "3" },
+]
+
+pub fn perform(chosen: Action) {
+  match chosen {
+    :set_pace(pace) => play.set_pace(pace)
+    :torch => play.switch_torch()
+    :close_up => play.look_closely(not play.controls.is_close)
+  }
+}
+
+pub view Paces() {
+  <div class="buttons" role="group" aria-label="Pace">
+    for pace in Pace.all {
+      <button class="ghost small" aria-pressed={play.controls.pace == pace} on.click={perform(:set_pace(pace))}>
+        {pace.label}
+      </button>
+    }
+  </div>
+}
+
+pub view Tools() {
+  <footer class="buttons tools">
+    <Tool does={:torch} label="Torch" aria-pressed={play.controls.is_torch_on}>
+      <Icon name={icons.flashlight}/>
+    </Tool>
+    <Tool does={:close_up} label="Close up" aria-pressed={play.controls.is_close}>
+      <Icon name={icons.zoom_in}/>
+    </Tool>
+  </footer>
+}
+
+view Tool(does: Action, label: Str, children: view(), ...button) {
+  command = commands.first_where(command => command.id == does) else return
+  <button
+    class="ghost"
+    aria-label={label}
+    data-tip={command.label}
+    data-tip-keys={command.keys.upper_ascii()}
+    on.click={perform(does)}
+    ...
+  >
+    children()
+    <span class="wide-only">{label}</span>
+  </button>
+}

@@ -1,0 +1,54 @@
+// The figures that the page shows about the lagoon.
+import shading { Vec2, vec2 }
+import ./life/calendar { Phase }
+import ./life/lagoon { Lagoon }
+import ./life/shelter { Shelter }
+import ./rules/nutrients { ShelterId }
+import ./rules/rating
+
+pub table Pool | label: Str {
+  meadow       | "Meadow"
+  fish         | "Fish"
+  coral        | "Coral"
+  water        | "Water"
+}
+
+// `label_at` is the place in the lagoon for its name, and `known_by` is how many fish remember it.
+pub data Census {
+  key id: ShelterId,
+  name: Text,
+  label_at: Vec2,
+  fish: Size,
+  room: Size,
+  coral: Size,
+  alarm: Int,
+  known_by: Int,
+}
+
+pub data Report { day: Int, phase: Phase, units: [Int; 4], shelters: List<Census> }
+
+pub fn Report.of(lagoon: Lagoon) -> Report {
+  ledger = lagoon.habitat.ledger
+  Report {
+    day: lagoon.calendar.day,
+    phase: lagoon.calendar.phase(),
+    units: [ledger.meadow.sum(), ledger.bellies.sum(), ledger.corals.sum(), ledger.water],
+    shelters: lagoon.habitat.shelters.map(place => census_of(lagoon, place)),
+  }
+}
+
+pub fn Report.units_in(self, pool: Pool) -> Int { @units[Int(pool)] }
+
+fn census_of(lagoon: Lagoon, place: Shelter) -> Census {
+  coral = lagoon.habitat.coral(place.id)
+  Census {
+    id: place.id,
+    name: place.name,
+    label_at: place.at + vec2(0, place.radius(coral) * 0.36 + 2),
+    fish: lagoon.society.residents[place.id],
+    room: rating.room_in(coral),
+    coral,
+    alarm: lagoon.society.alarms[place.id],
+    known_by: lagoon.society.minds.count(mind => mind.remembers(place.id)),
+  }
+}
