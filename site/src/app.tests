@@ -38,7 +38,7 @@ fn colors_near(tab: BrowserTab, x: F64, y: F64, reach: F64) -> List<TestColor> {
 fn is_water(color: TestColor) -> Bool { color.b > color.g and color.g > color.r + 60 }
 fn is_grass(color: TestColor) -> Bool { color.g > color.b and color.g > color.r + 35 }
 fn is_sand(color: TestColor) -> Bool { color.r > 110 and color.g > color.r and color.b > 130 }
-fn is_coral(color: TestColor) -> Bool { color.r > 90 and max(color.r, color.b) > color.g + 40 }
+fn is_coral(color: TestColor) -> Bool { color.r > 60 and max(color.r, color.b) > color.g + 40 }
 fn is_stone(color: TestColor) -> Bool { color.r > 60 and color.g < min(color.r + 25, 190) }
 fn is_snapper(color: TestColor) -> Bool { color.g > 110 and min(color.r, color.g) > color.b + 45 }
 
@@ -141,19 +141,19 @@ test "the page gives the date, each shelter's fish and room, and where the nutri
   expect tab.texts(css(".labels strong"))
     == ["Old Thicket", "Cathedral", "Rose Garden", "Lone Rock", "Far Rock"]
   expect tab.texts(css(".labels span"))[1..4]
-    == ["133 fish, room for 136", "117 fish, room for 122", "0 fish, room for 12"]
+    == ["133 fish, room for 137", "117 fish, room for 122", "0 fish, room for 12"]
   label = tab.bounding_box(css(".labels li", showing: "Lone Rock"))
   expect label.x < 104.0 * zoom < label.x + label.width and 96.0 * zoom < label.y < 102.0 * zoom
 
   expect tab.texts(css(".nutrients dt")) == ["Meadow", "Fish", "Coral", "Water"]
   [meadow, fish, coral, water] = figures_in(tab, ".nutrients dd") else { panic("four pools") }
-  expect fish == 0 and 22_380 < coral <= 22_400 and meadow > water
+  expect 780 < fish <= 840 and 22_380 < coral < 22_460 and meadow > water
 
   tab.click("Days")
   pass_time(tab, 10s)
   expect tab.texts(css(".date")) == ["Day 1 · Night"]
   expect tab.is_visible("They hunt alone. Light your torch, and lead them to a bare rock.")
-  expect figures_in(tab, ".nutrients dd")[1] > 800
+  expect figures_in(tab, ".nutrients dd")[1] > 1000
   expect figures_in(tab, ".nutrients dd").sum() == 35_000
   expect tab.is_visible("35,000 units of nutrients")
 }
@@ -185,4 +185,55 @@ test "a barracuda swims in over the meadow on the second day" {
   look(tab)
   expect colors_near(tab, 21.0, 33.0, 2.0).count(is_silver) >= 4
   expect not colors_near(tab, 21.0, 44.0, 3.0).any(is_silver)
+}
+
+// The colors of every few pixels in a part of the window, for finding small things.
+fn colors_in(
+  tab: BrowserTab,
+  left: Int,
+  top: Int,
+  width: Int,
+  height: Int,
+  stride: Int = 3,
+) -> List<TestColor> {
+  var colors = List<TestColor>()
+  for y in top..top + height by stride {
+    for x in left..left + width by stride {
+      colors.push(tab.color_at(css("canvas"), F64(x), F64(y)))
+    }
+  }
+
+  colors
+}
+
+fn is_white_hot(color: TestColor) -> Bool { color.r > 240 and color.g > 235 and color.b > 190 }
+
+test "bubbles rise from the diver, and by night the stirred water and each bite sparkle" {
+  set_time_limit(12m)
+  tab = open_lagoon()
+  tab.click("Close up")
+  press_at(tab, 170.0, 24.0)
+  pass_time(tab, 9500ms)
+  look(tab)
+  expect colors_in(tab, 550, 100, 60, 60).count(color => color.r > 165) >= 3
+  expect not colors_in(tab, 650, 130, 60, 60).any(color => color.r > 165)
+
+  pass_time(tab, 19s)
+  look(tab)
+  expect colors_in(tab, 440, 140, 60, 60).any(color => color.g > color.r + 70 and color.b > 170)
+  expect colors_in(tab, 300, 345, 480, 90, stride: 7)
+    .any(color => color.g > max(color.r, color.b) + 20 and color.g > 170)
+}
+
+test "sparks fall from a resting school into its coral" {
+  set_time_limit(12m)
+  tab = open_lagoon()
+  pass_time(tab, 3s)
+  look(tab)
+  expect colors_in(tab, 150, 280, 84, 84).count(is_white_hot) >= 2
+
+  tab.click("Pause")
+  pass_time(tab, 3s)
+  look(tab)
+  expect not colors_in(tab, 150, 280, 84, 84).any(is_white_hot)
 }

@@ -3,6 +3,7 @@ import math { tau }
 import shading { Vec2, cos, smoothstep }
 import ./art/camera { Camera }
 import ./art/light { Light, Torch }
+import ./art/motes { Motes }
 import ./life/lagoon { Lagoon }
 import ./life/seabed
 
@@ -29,7 +30,13 @@ pub data Controls {
 
 // `time` is in real seconds. `steadiness` rises to 1.0 while months go by, and evens out the light
 // so that day and night don't flash.
-pub data Dive { lagoon: Lagoon, camera: Camera, time: F32 = 0, steadiness: F32 = 0 }
+pub data Dive {
+  lagoon: Lagoon,
+  camera: Camera,
+  motes: Motes = Motes(),
+  time: F32 = 0,
+  steadiness: F32 = 0,
+}
 
 pub fn Dive.new(seed: Int) -> Dive {
   lagoon = Lagoon(seed)
@@ -42,6 +49,8 @@ pub fn Dive.advance(edit self, controls: Controls, seconds: F32) {
   @steer(controls)
   @lagoon.diver.swim(seconds)
   @lagoon.run(seconds * controls.pace.rate)
+  @motes.show(@lagoon.transfers)
+  @motes.drift(@lagoon.diver, @time, seconds)
   @steadiness =
     shading.saturate(@steadiness + (if controls.pace == :months { seconds } else { -seconds }))
   @camera.glide(@lagoon.diver.at, if controls.is_close { close_zoom } else { 1 }, seconds)

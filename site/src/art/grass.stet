@@ -47,18 +47,20 @@ fn Blade.gust(self, time: F32) -> F32 {
     + sin(time * 1.7 + @lean * 9) * 0.15
 }
 
-pub fn Blade.quad(self, meadow: Grid<F32>, light: Light) -> Quad {
+// The blades lean away from `wake`, which is under the diver.
+pub fn Blade.quad(self, meadow: Grid<F32>, wake: Vec2, light: Light) -> Quad {
+  push = (@foot.x - wake.x) * smoothstep(14, 0, seabed.distance(@foot, wake)) * 0.3
   thickness = thickness_at(meadow, @foot)
   presence = smoothstep(0, 0.15, thickness - (1 - @vigor) * 0.7)
   length = presence * (1.8 + thickness * (1.4 + @vigor * 3.2)) * seabed.scale_at(@foot.y)
-  half = shading.direction(-1.35 + @lean * 0.7 + @gust(light.time) * 0.35) * (length / 2)
+  half = shading.direction(-1.35 + @lean * 0.7 + @gust(light.time) * 0.35 + push) * (length / 2)
   Quad { center: @foot + half, across: half, down: half.perpendicular() * 0.3 }
 }
 
 pub fn Blade.color_at(self, pixel: Fragment, light: Light) -> Rgba? {
   (along, gust) = (pixel.uv.x, @gust(light.time))
   across = pixel.uv.y * 2 - 1 + (gust * 0.6 + @lean + 0.2) * along * (1 - along) * 2
-  half_width = 0.25 * (1 - along.powi(5))
+  half_width = 0.25 * (1 - along.powi(9))
   softness = light.pixel * 0.9
   coverage = smoothstep(softness, -softness, across.abs() - half_width)
   if coverage == 0 { return none }

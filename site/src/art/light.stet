@@ -8,10 +8,10 @@ pub data Palette { sun: Rgb, sky: Rgb, shallows: Rgb, depths: Rgb, night: F32 }
 pub Palette is vector
 
 const dawn = Palette {
-  sun: rgb(0.85, 0.48, 0.5),
-  sky: rgb(0.16, 0.24, 0.4),
-  shallows: rgb(0.4, 0.3, 0.5),
-  depths: rgb(0.04, 0.13, 0.3),
+  sun: rgb(0.8, 0.45, 0.42),
+  sky: rgb(0.08, 0.2, 0.4),
+  shallows: rgb(0.5, 0.2, 0.45),
+  depths: rgb(0.015, 0.09, 0.3),
   night: 0.2,
 }
 
@@ -103,7 +103,7 @@ pub fn clarity(foot_y: F32) -> F32 {
 pub fn Light.shafts(self, at: Vec2) -> F32 {
   slant = (at.x - @sun_x) / (at.y + 90)
   beams = noise(vec2(slant * 9, @time * 0.16)) * noise(vec2(slant * 27 + 40, @time * 0.35))
-  beams * beams * smoothstep(95, 0, at.y) * mix(0.25, 1.6, smoothstep(1.1, 0, slant.abs()))
+  beams * beams * smoothstep(78, 0, at.y) * mix(0.25, 1.6, smoothstep(1.1, 0, slant.abs()))
 }
 
 test "night is darker than day but isn't black, and dusk is warmer than either" {

@@ -16,13 +16,18 @@ import ./grass { Blade }
 import ./light { Light }
 import ./reef { Part }
 import ./shadow { Shadow }
+import ./specks { Speck }
 
 // What's kept on the GPU from frame to frame. It can all be made again if the GPU is lost.
-pub type Scene { blades: gpu.Buffer<Blade>, reefs: List<List<gpu.Buffer<Part>>> }
+pub type Scene {
+  blades: gpu.Buffer<Blade>,
+  specks: gpu.Buffer<Speck>,
+  reefs: List<List<gpu.Buffer<Part>>>,
+}
 
 pub fn Scene.new() -> Scene {
   reefs = List.filled_by(shelter_limit, id => reef.plan(id).map(row => gpu.Buffer.of(row)))
-  Scene { blades: grass.blades(), reefs }
+  Scene { blades: grass.blades(), specks: specks.scatter(), reefs }
 }
 
 pub fn Scene.draw(self, canvas: HTMLCanvasElement, dive: Dive) {
@@ -35,9 +40,11 @@ pub fn Scene.draw(self, canvas: HTMLCanvasElement, dive: Dive) {
     @draw_seabed(edit pass, lagoon, lighting)
     draw_shadows(edit pass, lagoon, figures)
     @draw_layers(edit pass, lagoon, figures, lighting)
+    draw_shafts(edit pass, lighting)
     barracuda_figure.draw(edit pass, lagoon.barracuda, lighting)
     diver_figure.draw(edit pass, lagoon.diver, lighting)
-    draw_shafts(edit pass, lighting)
+    dive.motes.draw(edit pass, lighting)
+    specks.draw(edit pass, @specks, F32(lagoon.habitat.ledger.water), lagoon.diver.at, lighting)
   })
 
   film.develop(frame, picture)
@@ -45,6 +52,7 @@ pub fn Scene.draw(self, canvas: HTMLCanvasElement, dive: Dive) {
 
 fn Scene.draw_seabed(self, edit pass: RenderPass, lagoon: Lagoon, lighting: Light) {
   meadow = grass.meadow_of(lagoon.habitat.ledger)
+  wake = lagoon.diver.at + vec2(0, 7)
   pass.fill(pixel => {
     at = pixel.position_2d()
     backdrop.color_at(at, grass.thickness_at(meadow, at), lighting)
@@ -53,7 +61,7 @@ fn Scene.draw_seabed(self, edit pass: RenderPass, lagoon: Lagoon, lighting: Ligh
   pass.draw_quads(
     @blades,
     :alpha,
-    blade => blade.quad(meadow, lighting),
+    blade => blade.quad(meadow, wake, lighting),
     (pixel, blade) => blade.color_at(pixel, lighting),
   )
 }

@@ -2,7 +2,9 @@
 // slowly wears away into it.
 import random { Rng }
 import shading { Vec2, noise, smoothstep, vec2 }
-import ../rules/nutrients { Ledger, PatchId, ShelterId, patch_capacity, patch_count }
+import ../rules/nutrients {
+  FishId, Ledger, PatchId, ShelterId, fish_count, patch_capacity, patch_count,
+}
 import ./calendar { day_seconds }
 import ./seabed
 import ./shelter { Shelter }
@@ -21,10 +23,14 @@ pub fn Habitat.new() -> Habitat {
   var habitat = Habitat { ledger: Ledger(), shelters: shelter.natural_shelters() }
   for id, coral in first_corals {
     for _ in 0..coral {
-      _ = habitat.ledger.pass(:water, :meadow(0))
-      _ = habitat.ledger.pass(:meadow(0), :belly(0))
+      habitat.feed(0)
       _ = habitat.ledger.pass(:belly(0), :coral(id))
     }
+  }
+
+  // The fish still have some of last night's meal.
+  for fish in 0..fish_count {
+    for _ in 0..2 { habitat.feed(fish) }
   }
 
   for _ in 0..first_grass {
@@ -32,6 +38,11 @@ pub fn Habitat.new() -> Habitat {
   }
 
   habitat
+}
+
+fn Habitat.feed(edit self, fish: FishId) {
+  _ = @ledger.pass(:water, :meadow(0))
+  _ = @ledger.pass(:meadow(0), :belly(fish))
 }
 
 pub fn Habitat.coral(self, id: ShelterId) -> Size { @ledger.corals[id] }

@@ -1,6 +1,6 @@
 // The whole living lagoon. It runs on the CPU, and knows nothing of how it's drawn.
 import random { Rng }
-import shading
+import shading { Vec2, vec2 }
 import ../rules/loyalty { Mind, Society }
 import ../rules/nutrients { FishId, ShelterId, fish_count, shelter_limit }
 import ../rules/rating { Temperament }
@@ -27,13 +27,18 @@ const spilled_share = 0.15
 // In each tick that a school is disturbed, this is the chance that its alarm rises by one.
 const alarm_chance = 0.35
 
-// `time` is in seconds, and only sets the rhythm of the swaying.
+// A unit that a fish has just taken from the meadow, or given to its coral.
+pub data Transfer { from: Vec2, to: Vec2, is_gift: Bool }
+
+// `transfers` has those of the latest call of `run`. `time` is in seconds, and only sets the rhythm
+// of the swaying.
 pub type Lagoon {
   pub readonly habitat: Habitat,
   pub readonly society: Society,
   pub readonly snappers: List<Snapper>,
   pub readonly calendar: Calendar = Calendar {},
   pub readonly barracuda: Barracuda = Barracuda {},
+  pub readonly transfers: List<Transfer> = [],
   pub diver: Diver = Diver {},
   hunters: Hunters = Hunters.among([]),
   time: F32 = 0,
@@ -78,6 +83,7 @@ pub fn Lagoon.schools(self) -> List<School> {
 pub fn Lagoon.is_torch_shining(self) -> Bool { @diver.is_torch_on and @calendar.hour > 0.57 }
 
 pub fn Lagoon.run(edit self, seconds: F32) {
+  @transfers.clear()
   steps = (seconds / longest_step).ceil().to_int_clamped()
   for _ in 0..steps { @step(seconds / F32(steps)) }
 }
@@ -109,12 +115,17 @@ fn Lagoon.step(edit self, seconds: F32) {
 fn Lagoon.follow_routine(edit self, id: FishId, seconds: F32) {
   edit fish = @snappers[id]
   if not routine.is_time_to_shelter(fish, @calendar.hour) {
-    if routine.forage(edit fish, @habitat, edit @hunters, seconds, edit @rng) {
-      _ = @habitat.ledger.pass(:meadow(seabed.patch_at(fish.foot())), :belly(id))
-    }
+    if routine.forage(edit fish, @habitat, edit @hunters, seconds, edit @rng) { @bite(id) }
   } else if fish.activity is not :sheltering {
     @society.choose(id, @habitat.ledger)
     fish.activity = :sheltering
+  }
+}
+
+fn Lagoon.bite(edit self, id: FishId) {
+  fish = @snappers[id]
+  if @habitat.ledger.pass(:meadow(seabed.patch_at(fish.foot())), :belly(id)) {
+    @transfers.push(Transfer { from: fish.foot(), to: fish.at, is_gift: false })
   }
 }
 
@@ -153,9 +164,11 @@ fn Lagoon.look_about(edit self, id: FishId) {
 
 fn Lagoon.digest(edit self, id: FishId) {
   if not @rng.chance(digestion_chance) { return }
-  is_spilled = @snappers[id].is_frightened() or @rng.chance(spilled_share)
-  _ = @habitat.ledger.pass(
-    :belly(id),
-    if is_spilled { :water } else { :coral(@society.home_of(id)) },
-  )
+  (fish, home) = (@snappers[id], @society.home_of(id))
+  if fish.is_frightened() or @rng.chance(spilled_share) {
+    _ = @habitat.ledger.pass(:belly(id), :water)
+  } else if @habitat.ledger.pass(:belly(id), :coral(home)) {
+    branch = fish.at.mix(@habitat.shelters[home].at, 0.3) + vec2(0, 3)
+    @transfers.push(Transfer { from: fish.at, to: branch, is_gift: true })
+  }
 }

@@ -171,3 +171,16 @@ test "fish move only at dawn to shelters they've been near, and coral grows only
 
   expect moves > 40
 }
+
+test "each bite and each gift is reported, for the picture to show" {
+  var lagoon = Lagoon(1)
+  run_until(edit lagoon, 0.63)
+  eaten = lagoon.habitat.ledger.bellies.sum()
+  run_until(edit lagoon, 0.99)
+  expect lagoon.transfers.all(transfer => not transfer.is_gift)
+  expect lagoon.transfers.size == lagoon.habitat.ledger.bellies.sum() - eaten
+
+  run_until(edit lagoon, 0.47)
+  expect lagoon.transfers.count(transfer => transfer.is_gift and transfer.to.y > transfer.from.y)
+    > 1000
+}

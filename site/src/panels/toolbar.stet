@@ -26,7 +26,11 @@ pub fn perform(chosen: Action) {
 pub view Paces() {
   <div class="buttons" role="group" aria-label="Pace">
     for pace in Pace.all {
-      <button class="ghost small" aria-pressed={play.controls.pace == pace} on.click={perform(:set_pace(pace))}>
+      <button
+        class="ghost small"
+        aria-pressed={play.controls.pace == pace}
+        on.click={perform(:set_pace(pace))}
+      >
         {pace.label}
       </button>
     }
