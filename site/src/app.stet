@@ -1,6 +1,7 @@
 // The page: a canvas that fills the window, with the readouts and controls laid over it.
 import browser
 import widgets/shortcuts
+import widgets/toasts
 import widgets/tooltips
 import ./panels/readouts
 import ./panels/toolbar
@@ -35,8 +36,9 @@ view Page() {
         <div><readouts.Heading report={report}/><toolbar.Paces/></div>
         <div><readouts.Nutrients report={report}/></div>
       </header>
-      <toolbar.Tools/>
+      <toolbar.Tools report={report}/>
     }
     <tooltips.Tooltips/>
+    <toasts.ToastList/>
   </main>
 }

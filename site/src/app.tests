@@ -237,3 +237,23 @@ test "sparks fall from a resting school into its coral" {
   look(tab)
   expect not colors_in(tab, 150, 280, 84, 84).any(is_white_hot)
 }
+
+test "a cairn appears under the diver, but not beside another shelter" {
+  set_time_limit(12m)
+  tab = open_lagoon()
+  press_at(tab, 90.0, 61.0)
+  pass_time(tab, 4s)
+  tab.click("Build a cairn")
+  pass_time(tab, 500ms)
+  expect tab.is_visible(
+    "You've built Diver's Cairn. No fish will shelter there until it has seen it."
+  )
+  expect tab.texts(css(".labels strong")).last() == "Diver's Cairn"
+
+  tab.press("c")
+  pass_time(tab, 3s)
+  expect tab.is_visible("That's too near Diver's Cairn. Swim out over open seabed.")
+  expect tab.count(css(".labels li")) == 6
+  look(tab)
+  expect colors_near(tab, 90.0, 70.5, 3.0).count(is_stone) >= 15
+}

@@ -56,6 +56,19 @@ pub fn Dive.advance(edit self, controls: Controls, seconds: F32) {
   @camera.glide(@lagoon.diver.at, if controls.is_close { close_zoom } else { 1 }, seconds)
 }
 
+// Returns a sentence that tells the viewer how it went.
+pub fn Dive.build_cairn(edit self) -> Text {
+  cairn = @lagoon.build_cairn() catch refusal {
+    return match refusal {
+      :no_stones => "You have no stones left."
+      :too_near(name) => "That's too near {name}. Swim out over open seabed."
+    }
+  }
+
+  @motes.burst(cairn.at)
+  "You've built {cairn.name}. No fish will shelter there until it has seen it."
+}
+
 pub fn Dive.light(self, pixel: F32) -> Light {
   (hour, diver) = (@lagoon.calendar.hour, @lagoon.diver)
   natural = light.palette_at(hour)

@@ -3,6 +3,7 @@ import browser
 import gpu
 import graphics
 import shading { Camera2d, Vec2, vec2 }
+import widgets/toasts
 import ./art/scene { Scene }
 import ./dive { Controls, Dive, Pace }
 import ./report { Report }
@@ -10,6 +11,10 @@ import ./report { Report }
 // Figures that changed on every frame would be too restless to read.
 const report_milliseconds = 200.0
 
+// Something for the diver to do once, on the next frame.
+pub type Order = build_cairn
+
+var orders = List<Order>()
 pub var report: Report? = none
 pub var shown = Camera2d { top_left: Vec2.zero(), size: vec2(1, 1) }
 pub var has_gpu: Bool? = none
@@ -57,6 +62,8 @@ fn run_frames(edit dive: Dive, canvas: HTMLCanvasElement) {
     graphics.resize_to_display(canvas, most_pixels: 2_800_000)
     dive.camera.aspect = F32(max(canvas.width, 1)) / F32(max(canvas.height, 1))
 
+    for order in replace(edit @orders, []) { carry_out(edit dive, order) }
+
     // A hidden tab gets no frames, so the gap is limited.
     dive.advance(@controls, F32(min(now - last_frame, 250.0) / 1000.0))
     last_frame = now
@@ -69,6 +76,14 @@ fn run_frames(edit dive: Dive, canvas: HTMLCanvasElement) {
     }
   }
 }
+
+fn carry_out(edit dive: Dive, order: Order) {
+  match order {
+    :build_cairn => toasts.show(dive.build_cairn())
+  }
+}
+
+pub fn give(order: Order) { @orders.push(order) }
 
 pub fn press(event: PointerEvent) {
   @is_pressed = event.button == 0

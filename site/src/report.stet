@@ -25,7 +25,7 @@ pub data Census {
   known_by: Int,
 }
 
-pub data Report { day: Int, phase: Phase, units: [Int; 4], shelters: List<Census> }
+pub data Report { day: Int, phase: Phase, units: [Int; 4], shelters: List<Census>, cairns_left: Int }
 
 pub fn Report.of(lagoon: Lagoon) -> Report {
   ledger = lagoon.habitat.ledger
@@ -34,6 +34,7 @@ pub fn Report.of(lagoon: Lagoon) -> Report {
     phase: lagoon.calendar.phase(),
     units: [ledger.meadow.sum(), ledger.bellies.sum(), ledger.corals.sum(), ledger.water],
     shelters: lagoon.habitat.shelters.map(place => census_of(lagoon, place)),
+    cairns_left: lagoon.habitat.cairns_left(),
   }
 }
 

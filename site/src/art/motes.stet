@@ -51,6 +51,15 @@ pub fn Motes.drift(edit self, diver: Diver, time: F32, seconds: F32) {
   @all.push(Mote { kind: :bubble, from: mouth, to: mouth + rise, luck })
 }
 
+// A cloud of bubbles, from where something has landed on the seabed.
+pub fn Motes.burst(edit self, at: Vec2) {
+  for _ in 0..50 {
+    (side, luck) = (@luck() * 2 - 1, @luck())
+    from = at + vec2(side * 5, @luck() * -4)
+    @all.push(Mote { kind: :bubble, from, to: from + vec2(side * 12, -12 - luck * 45), luck, age: 0.05 })
+  }
+}
+
 pub fn Motes.draw(self, edit pass: RenderPass, light: Light) {
   if @all.is_empty() { return }
   pass.draw_quads(

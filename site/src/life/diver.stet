@@ -50,7 +50,7 @@ pub fn Diver.place(self, point: Vec2) -> Vec2 {
 pub fn Diver.torch(self) -> Vec2 { @place(vec2(7.5, 2.8)) }
 
 // The middle of the pool of light, where small prey gather after dark.
-pub fn Diver.lure(self) -> Vec2 { @place(vec2(24, 7)) }
+pub fn Diver.lure(self) -> Vec2 { @place(vec2(24, 7)).max(vec2(0, 6)).min(vec2(seabed.width, seabed.height - 4)) }
 
 pub fn Diver.intruder(self) -> Intruder { Intruder { at: @at, berth: vec2(13, 6.5) * @scale() } }
 

@@ -3,7 +3,7 @@
 import random { Rng }
 import shading { Vec2, noise, smoothstep, vec2 }
 import ../rules/nutrients {
-  FishId, Ledger, PatchId, ShelterId, fish_count, patch_capacity, patch_count,
+  FishId, Ledger, PatchId, ShelterId, fish_count, patch_capacity, patch_count, shelter_limit,
 }
 import ./calendar { day_seconds }
 import ./seabed
@@ -12,6 +12,9 @@ import ./shelter { Shelter }
 // These are shares of a whole store, for each day.
 const uptake: F32 = 1.1
 const erosion: F32 = 1.0 / 18
+
+// A new reef needs this much seabed between it and its neighbor's edge.
+const cairn_clearance: F32 = 16
 
 const first_corals = [9200, 7000, 6200]
 const first_grass = 24
@@ -48,6 +51,25 @@ fn Habitat.feed(edit self, fish: FishId) {
 pub fn Habitat.coral(self, id: ShelterId) -> Size { @ledger.corals[id] }
 
 pub fn Habitat.grass_at(self, at: Vec2) -> Size { @ledger.meadow[seabed.patch_at(at)] }
+
+pub type Refusal = no_stones | too_near(name: Text)
+
+pub fn Habitat.cairns_left(self) -> Int { shelter_limit - @shelters.size }
+
+// Piles up a new shelter. It's bare rock, and no fish knows of it until one swims by.
+pub fn Habitat.build_cairn(edit self, near: Vec2) -> Shelter {
+  id = ShelterId.of(@shelters.size) else fail Refusal.no_stones
+  at = seabed.keep_inside(near, 10)
+  for place in @shelters {
+    if seabed.distance(at, place.at) < place.radius(@coral(place.id)) + cairn_clearance {
+      fail Refusal.too_near(place.name)
+    }
+  }
+
+  cairn = Shelter { id, name: shelter.cairn_names[shelter.cairn_names.size - @cairns_left()], at }
+  @shelters.push(cairn)
+  cairn
+}
 
 pub fn Habitat.step(edit self, seconds: F32, edit rng: Rng) {
   days = seconds / day_seconds

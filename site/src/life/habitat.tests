@@ -12,3 +12,14 @@ test "with no fish to feed it, a reef loses about an eighteenth of its coral in 
   expect 8670 < habitat.coral(0) < 8740
   expect habitat.coral(3) == 0
 }
+
+test "four cairns can be built, each bare and clear of its neighbors" {
+  var habitat = Habitat()
+  expect habitat.build_cairn(vec2(70, 90)) fails Refusal.too_near("Old Thicket")
+  expect habitat.build_cairn(vec2(-40, 55))
+    == Shelter { id: 5, name: "Diver's Cairn", at: vec2(10, 55) }
+  expect habitat.build_cairn(vec2(20, 55)) fails Refusal.too_near("Diver's Cairn")
+  for at in [vec2(92, 68), vec2(175, 55), vec2(36, 62)] { expect habitat.build_cairn(at) succeeds }
+  expect habitat.build_cairn(vec2(190, 72)) fails Refusal.no_stones
+  expect habitat.ledger == Habitat().ledger
+}

@@ -11,6 +11,7 @@ import ./habitat { Habitat }
 import ./routine { Hunters }
 import ./school { School }
 import ./seabed
+import ./shelter { Shelter }
 import ./snapper { Snapper }
 
 // Swimming is only smooth and stable in steps up to this long.
@@ -81,6 +82,8 @@ pub fn Lagoon.schools(self) -> List<School> {
 
 // The torch is only of use once the light has begun to fail.
 pub fn Lagoon.is_torch_shining(self) -> Bool { @diver.is_torch_on and @calendar.hour > 0.57 }
+
+pub fn Lagoon.build_cairn(edit self) -> Shelter { @habitat.build_cairn(@diver.foot()) }
 
 pub fn Lagoon.run(edit self, seconds: F32) {
   @transfers.clear()

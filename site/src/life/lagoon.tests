@@ -74,9 +74,9 @@ fn count_who_know(lagoon: Lagoon, shelter: ShelterId) -> Int {
   lagoon.society.minds.count(mind => mind.remembers(shelter))
 }
 
-// The diver swims on until the torchlight falls on this place, coming from the right.
+// The diver swims on until the torchlight falls on this place.
 fn carry_light_to(edit lagoon: Lagoon, at: Vec2, seconds: Int) {
-  lagoon.diver.head_for(at + vec2(19, -9))
+  lagoon.diver.head_for(at + vec2(shading.sign(lagoon.diver.at.x - at.x) * 19, -9))
   for _ in 0..seconds * 10 {
     lagoon.diver.swim(0.1)
     lagoon.run(0.1)
@@ -183,4 +183,26 @@ test "each bite and each gift is reported, for the picture to show" {
   run_until(edit lagoon, 0.47)
   expect lagoon.transfers.count(transfer => transfer.is_gift and transfer.to.y > transfer.from.y)
     > 1000
+}
+
+// The diver stirs the Rose Garden and the Cathedral by turns, and shows the cairn every third
+// night.
+test "over two months, a cairn that's shown to unsettled fish grows into a reef" {
+  set_time_limit(3m)
+  var lagoon = Lagoon(each(1, 2))
+  put_diver(edit lagoon, vec2(178, 48))
+  cairn = lagoon.build_cairn()
+  for day in 0..60 {
+    put_diver(edit lagoon, lagoon.schools()[2 - day / 15 % 2].center())
+    run_until(edit lagoon, 0.7)
+    if day % 3 == 0 {
+      lagoon.diver.is_torch_on = true
+      carry_light_to(edit lagoon, cairn.at, 12)
+      lagoon.diver.is_torch_on = false
+    }
+
+    run_until(edit lagoon, 0.1)
+  }
+
+  expect lagoon.habitat.coral(cairn.id) > 2000 and lagoon.society.residents[cairn.id] > 40
 }

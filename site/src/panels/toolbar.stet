@@ -3,11 +3,13 @@ import icons { Icon }
 import widgets/shortcuts { Command }
 import ../dive { Pace }
 import ../play
+import ../report { Report }
 
-pub type Action = set_pace(Pace) | torch | close_up
+pub type Action = set_pace(Pace) | torch | build_cairn | close_up
 
 pub const commands: List<Command<Action>> = [
   Command { id: :torch, label: "Switch the torch on or off", keys: "t" },
+  Command { id: :build_cairn, label: "Pile up a new shelter below you", keys: "c" },
   Command { id: :close_up, label: "Look closely, or stand back", keys: "z" },
   Command { id: :set_pace(:paused), label: "Hold time still", keys: "0" },
   Command { id: :set_pace(:natural), label: "Let a day take 80 seconds", keys: "1" },
@@ -19,6 +21,7 @@ pub fn perform(chosen: Action) {
   match chosen {
     :set_pace(pace) => play.set_pace(pace)
     :torch => play.switch_torch()
+    :build_cairn => play.give(:build_cairn)
     :close_up => play.look_closely(not play.controls.is_close)
   }
 }
@@ -37,10 +40,13 @@ pub view Paces() {
   </div>
 }
 
-pub view Tools() {
+pub view Tools(report: Report) {
   <footer class="buttons tools">
     <Tool does={:torch} label="Torch" aria-pressed={play.controls.is_torch_on}>
       <Icon name={icons.flashlight}/>
+    </Tool>
+    <Tool does={:build_cairn} label="Build a cairn" disabled={report.cairns_left == 0}>
+      <Icon name={icons.mountain}/>
     </Tool>
     <Tool does={:close_up} label="Close up" aria-pressed={play.controls.is_close}>
       <Icon name={icons.zoom_in}/>

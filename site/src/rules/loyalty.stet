@@ -3,7 +3,7 @@
 import ./nutrients { FishId, Ledger, ShelterId, fish_count, shelter_limit }
 import ./rating { Alarm, Prospect, Temperament, max_alarm }
 
-pub const memory_days = 14
+pub const memory_days = 7
 pub const max_loyalty = 30
 
 pub type Days = Int where 0 <= it <= memory_days

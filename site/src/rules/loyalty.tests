@@ -15,10 +15,10 @@ test "a fish stays in a crowd until it has seen somewhere better" {
   expect society.residents == [419, 0, 0, 1, 0, 0, 0, 0, 0]
 }
 
-test "a shelter is forgotten after two weeks" {
+test "a shelter is forgotten after a week" {
   var society = crowded()
   society.notice(5, 3)
-  for _ in 0..13 { society.pass_day() }
+  for _ in 0..6 { society.pass_day() }
   expect society.minds[5].remembers(3)
 
   society.pass_day()

@@ -8,7 +8,7 @@ pub const shelter_limit = 9
 
 pub const patch_capacity = 30
 pub const belly_capacity = 4
-pub const coral_capacity = 12_000
+pub const coral_capacity = 10_500
 
 pub type PatchId = Int where 0 <= it < patch_count
 pub type FishId = Int where 0 <= it < fish_count

@@ -6,7 +6,7 @@ const coral_per_fish = 56
 
 // Beyond these, more room or more neighbors make no difference to a fish.
 const ample_room = 20
-const ample_company = 30
+const ample_company = 24
 
 pub const max_alarm = 100
 
@@ -41,7 +41,7 @@ test "a rating adds up room and company, less the alarm" {
   fish = Temperament { sociability: 2, timidity: 3 }
   expect fish.rate(Prospect { coral: 0, neighbors: 0, alarm: 0 }) == 24
   expect fish.rate(Prospect { coral: 560, neighbors: 10, alarm: 5 }) == 24 + 20 - 15
-  expect fish.rate(Prospect { coral: 9600, neighbors: 100, alarm: 0 }) == 40 + 60
+  expect fish.rate(Prospect { coral: 9600, neighbors: 100, alarm: 0 }) == 40 + 48
 }
 
 test "an overfull shelter is worse than an empty one" {
