@@ -105,6 +105,33 @@ canvas {
 
 .tools { position: fixed; inset: auto 0 0.6rem; margin: auto; }
 
+dialog {
+  width: min(42rem, 100% - 1rem);
+  max-width: none;
+  background: #082440;
+  --background: #082440;
+  --card: #082440;
+  --popover: #082440;
+  --row-background: #082440;
+
+  h2 { font-size: 1.5rem; font-weight: 500; }
+  &::backdrop { background: rgb(0 10 25 / 0.35); backdrop-filter: none; }
+}
+
+.logbook {
+  figure { margin: 0 0 0.6rem; }
+  figure svg { display: block; width: 100%; height: 10rem; border-radius: 8px; }
+  figcaption { display: flex; justify-content: space-between; font-size: 0.8rem; }
+  .swatch { display: inline-block; width: 0.7em; height: 0.7em; margin-right: 0.6em; border-radius: 50%; }
+}
+
+.toasts { --toasts-inset: var(--edge) 20rem auto auto; }
+.toast { background: #082440; }
+
+@media (max-width: 1150px) {
+  .toasts { --toasts-inset: auto 0.6rem 4rem auto; }
+}
+
 @media (max-width: 640px) {
   :root { --edge: 0.7rem; }
   .top { flex-direction: column; }

@@ -3,6 +3,7 @@ import browser
 import widgets/shortcuts
 import widgets/toasts
 import widgets/tooltips
+import ./panels/logbook
 import ./panels/readouts
 import ./panels/toolbar
 import ./play
@@ -33,10 +34,13 @@ view Page() {
     } else if play.report is some(report) {
       <readouts.Labels shelters={report.shelters} shown={play.shown}/>
       <header class="top">
-        <div><readouts.Heading report={report}/><toolbar.Paces/></div>
-        <div><readouts.Nutrients report={report}/></div>
+        <div><readouts.Heading report={report} pace={play.controls.pace}/><toolbar.Paces/></div>
+        <div><readouts.Nutrients report={report}/><toolbar.Books/></div>
       </header>
       <toolbar.Tools report={report}/>
+      if toolbar.open_book == :logbook {
+        <logbook.Logbook report={report} mornings={play.mornings} on.close={toolbar.close_book()}/>
+      }
     }
     <tooltips.Tooltips/>
     <toasts.ToastList/>

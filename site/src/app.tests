@@ -1,4 +1,4 @@
-import test_tabs { BrowserTab, TestColor, css, open_blank_tab, open_tab, wait }
+import test_tabs { BrowserTab, TestColor, becomes_true, css, open_blank_tab, open_tab, wait }
 
 with test_tabs
 
@@ -256,4 +256,34 @@ test "a cairn appears under the diver, but not beside another shelter" {
   expect tab.count(css(".labels li")) == 6
   look(tab)
   expect colors_near(tab, 90.0, 70.5, 3.0).count(is_stone) >= 15
+}
+
+test "a diver left in a school grows coral on a bare rock, and the news and the logbook say so" {
+  set_time_limit(12m)
+  tab = open_lagoon()
+  press_at(tab, 48.0, 75.0)
+  tab.click("Months")
+  pass_time(tab, 8s)
+  expect tab.texts(css(".labels li:first-child em")) == ["disturbed"]
+  expect becomes_true(30s, () => tab.is_visible("Far Rock has its first coral."))
+
+  pass_time(tab, 45s)
+  tab.click("Pause")
+  pass_time(tab, 3s)
+  look(tab)
+  expect colors_near(tab, 62.0, 50.0, 4.0).count(color => is_coral(color) or is_snapper(color)) >= 8
+
+  tab.click("Logbook")
+  expect tab.texts(css("th")) == ["Shelter", "Fish", "Room", "Coral", "Alarm", "Known to"]
+  (fish, room) = (figures_in(tab, "td:nth-child(2)"), figures_in(tab, "td:nth-child(3)"))
+  coral = figures_in(tab, "td:nth-child(4)")
+  expect fish.sum() == 420 and fish[0] < 100 and fish[4] > 20
+  expect coral.sum() == figures_in(tab, ".nutrients dd")[2] and coral[4] > 500
+  expect room == coral.map(units => 12 + units / 56)
+  expect figures_in(tab, "td:nth-child(5)")[0] > 70
+  expect figures_in(tab, "td:nth-child(6)")[4] > fish[4]
+  expect tab.count(css("polygon")) == 5
+
+  tab.click("Back to the water")
+  expect tab.count(css("polygon")) == 0
 }

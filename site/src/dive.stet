@@ -4,6 +4,7 @@ import shading { Vec2, cos, smoothstep }
 import ./art/camera { Camera }
 import ./art/light { Light, Torch }
 import ./art/motes { Motes }
+import ./chronicle { Chronicle }
 import ./life/lagoon { Lagoon }
 import ./life/seabed
 
@@ -33,6 +34,7 @@ pub data Controls {
 pub data Dive {
   lagoon: Lagoon,
   camera: Camera,
+  chronicle: Chronicle,
   motes: Motes = Motes(),
   time: F32 = 0,
   steadiness: F32 = 0,
@@ -40,7 +42,7 @@ pub data Dive {
 
 pub fn Dive.new(seed: Int) -> Dive {
   lagoon = Lagoon(seed)
-  Dive { camera: Camera { center: lagoon.diver.at }, lagoon }
+  Dive { camera: Camera { center: lagoon.diver.at }, chronicle: Chronicle(lagoon), lagoon }
 }
 
 pub fn Dive.advance(edit self, controls: Controls, seconds: F32) {

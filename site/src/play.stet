@@ -5,6 +5,7 @@ import graphics
 import shading { Camera2d, Vec2, vec2 }
 import widgets/toasts
 import ./art/scene { Scene }
+import ./chronicle { Morning }
 import ./dive { Controls, Dive, Pace }
 import ./report { Report }
 
@@ -16,6 +17,7 @@ pub type Order = build_cairn
 
 var orders = List<Order>()
 pub var report: Report? = none
+pub var mornings = List<Morning>()
 pub var shown = Camera2d { top_left: Vec2.zero(), size: vec2(1, 1) }
 pub var has_gpu: Bool? = none
 pub var controls = Controls {}
@@ -73,8 +75,21 @@ fn run_frames(edit dive: Dive, canvas: HTMLCanvasElement) {
     if now - last_report >= report_milliseconds {
       last_report = now
       @report = Report.of(dive.lagoon)
+      tell_news(edit dive)
     }
   }
+}
+
+fn tell_news(edit dive: Dive) {
+  for news in dive.chronicle.observe(dive.lagoon) {
+    if news.is_milestone {
+      toasts.show(news.text, duration: 10s)
+    } else if @controls.pace != :months {
+      toasts.show(news.text, duration: 7s)
+    }
+  }
+
+  if @mornings.last() != dive.chronicle.mornings.last() { @mornings = dive.chronicle.mornings }
 }
 
 fn carry_out(edit dive: Dive, order: Order) {

@@ -1,10 +1,14 @@
 // The figures that the page shows about the lagoon.
+import fields
 import shading { Vec2, vec2 }
 import ./life/calendar { Phase }
 import ./life/lagoon { Lagoon }
 import ./life/shelter { Shelter }
 import ./rules/nutrients { ShelterId }
 import ./rules/rating
+
+// A label that was any lower would be under the toolbar.
+const lowest_label: F32 = 100
 
 pub table Pool | label: Str {
   meadow       | "Meadow"
@@ -24,6 +28,8 @@ pub data Census {
   alarm: Int,
   known_by: Int,
 }
+
+pub Census is fields.Fields
 
 pub data Report { day: Int, phase: Phase, units: [Int; 4], shelters: List<Census>, cairns_left: Int }
 
@@ -45,7 +51,7 @@ fn census_of(lagoon: Lagoon, place: Shelter) -> Census {
   Census {
     id: place.id,
     name: place.name,
-    label_at: place.at + vec2(0, place.radius(coral) * 0.36 + 2),
+    label_at: vec2(place.at.x, min(place.at.y + place.radius(coral) * 0.33 + 1.5, lowest_label)),
     fish: lagoon.society.residents[place.id],
     room: rating.room_in(coral),
     coral,

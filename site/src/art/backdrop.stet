@@ -36,7 +36,7 @@ fn seabed_at(at: Vec2, grass: F32, light: Light) -> Rgb {
   flat = vec2((at.x - seabed.width / 2) / scale, -190 / scale)
   ripples = sin(flat.y * 2.1 + flat.x * 0.5 + noise(flat * 0.16) * 9)
   grain = noise(flat * 3.5) * 0.12 + noise(flat * 0.1) * 0.25
-  color = (sand * (0.72 + grain + ripples * 0.07)).mix(turf, smoothstep(0.1, 0.95, grass) * 0.95)
+  color = (sand * (0.72 + grain + ripples * 0.07)).mix(turf, smoothstep(0.25, 0.9, grass) * 0.95)
   shimmer = caustics(flat * 0.13, light.time) * noise(flat * 0.06 + light.time * 0.2) * 1.7
   light.shade(color, (0.55 + shimmer) * light.dapple(at), at, at.y)
 }

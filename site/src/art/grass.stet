@@ -10,7 +10,7 @@ import ./light { Light }
 const blade_count = 26_000
 
 // A patch with this many units looks as thick as grass can.
-const lush: F32 = 22
+const lush: F32 = 19
 
 // The blades with the least `vigor` are the first to go when the meadow thins.
 pub data Blade { foot: Vec2, vigor: F32, lean: F32, hue: F32 }

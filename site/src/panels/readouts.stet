@@ -1,5 +1,6 @@
 // What's written over the picture: the date, a caption, the nutrients, and the shelters' names.
 import shading { Camera2d }
+import ../dive { Pace }
 import ../life/calendar { Phase }
 import ../report { Census, Pool, Report }
 import ../rules/nutrients { supply }
@@ -7,18 +8,20 @@ import ../rules/nutrients { supply }
 // From this much alarm on, a shelter's label says so.
 const noticeable_alarm = 15
 
-table caption(phase: Phase) -> Str {
-  :dawn  => "Each fish picks a shelter by its room, its company and its calm."
-  :day   => "The resting schools feed their coral. Press anywhere to swim there."
-  :dusk  => "The snappers file out to the meadow."
-  :night => "They hunt alone. Light your torch, and lead them to a bare rock."
+// While months go by, a caption for each phase would change too fast to read.
+table caption(phase: Phase, pace: Pace) -> Str {
+  _ | :months => "Hover in a school, and it will slowly move elsewhere."
+  :dawn | _ => "Each fish picks a shelter by its room, its company and its calm."
+  :day | _ => "The resting schools feed their coral. Press anywhere to swim there."
+  :dusk | _ => "The snappers file out to the meadow."
+  :night | _ => "They hunt alone. Light your torch, and lead them to a bare rock."
 }
 
-pub view Heading(report: Report) {
+pub view Heading(report: Report, pace: Pace) {
   <div class="heading">
     <h1>"The School Feeds Its Shelter"</h1>
     <p class="date">"Day {report.day} · {report.phase.label}"</p>
-    <p class="caption">{caption(report.phase)}</p>
+    <p class="caption">{caption(report.phase, pace)}</p>
   </div>
 }
 

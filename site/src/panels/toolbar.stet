@@ -5,12 +5,19 @@ import ../dive { Pace }
 import ../play
 import ../report { Report }
 
-pub type Action = set_pace(Pace) | torch | build_cairn | close_up
+pub type Book = logbook
+
+pub var open_book: Book? = none
+
+pub fn close_book() { @open_book = none }
+
+pub type Action = set_pace(Pace) | torch | build_cairn | close_up | open(Book)
 
 pub const commands: List<Command<Action>> = [
   Command { id: :torch, label: "Switch the torch on or off", keys: "t" },
   Command { id: :build_cairn, label: "Pile up a new shelter below you", keys: "c" },
   Command { id: :close_up, label: "Look closely, or stand back", keys: "z" },
+  Command { id: :open(:logbook), label: "See where the fish have sheltered", keys: "l" },
   Command { id: :set_pace(:paused), label: "Hold time still", keys: "0" },
   Command { id: :set_pace(:natural), label: "Let a day take 80 seconds", keys: "1" },
   Command { id: :set_pace(:quick), label: "Let a day take 20 seconds", keys: "2" },
@@ -22,6 +29,7 @@ pub fn perform(chosen: Action) {
     :set_pace(pace) => play.set_pace(pace)
     :torch => play.switch_torch()
     :build_cairn => play.give(:build_cairn)
+    :open(book) => @open_book = book
     :close_up => play.look_closely(not play.controls.is_close)
   }
 }
@@ -52,6 +60,12 @@ pub view Tools(report: Report) {
       <Icon name={icons.zoom_in}/>
     </Tool>
   </footer>
+}
+
+pub view Books() {
+  <div class="buttons">
+    <Tool does={:open(:logbook)} label="Logbook"><Icon name={icons.book_open}/></Tool>
+  </div>
 }
 
 view Tool(does: Action, label: Str, children: view(), ...button) {

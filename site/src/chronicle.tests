@@ -1,0 +1,33 @@
+import ./life/calendar { day_seconds }
+import ./life/diver { Diver }
+
+test "a reef that's haunted for eight weeks loses its fish, and the rocks that take them grow" {
+  set_time_limit(3m)
+  var lagoon = Lagoon(1), chronicle = Chronicle(lagoon), news = List<News>()
+  center = lagoon.schools()[0].center()
+  lagoon.diver = Diver { at: center, target: center }
+  for _ in 0..55 * 4 {
+    lagoon.run(day_seconds / 4)
+    news.append(chronicle.observe(lagoon))
+  }
+
+  expect chronicle.mornings.map(morning => morning.day) == List.filled_by(56, k => k + 1)
+  expect chronicle.mornings.all(morning => morning.residents.sum() == 420)
+  expect news.any(item => item.text.ends_with("snappers have left Old Thicket for Far Rock."))
+
+  milestones = news.filter(item => item.is_milestone).map(item => item.text)
+  expect milestones.filter(text => text.starts_with("Far Rock"))
+    == ["Far Rock has its first coral.", "Far Rock has grown into a reef!"]
+  expect milestones.has("Old Thicket is wasting away.")
+}
+
+test "the largest move is the one that's told, and a small one isn't" {
+  lagoon = Lagoon(1)
+  var old_homes = homes_in(lagoon)
+  for fish in 0..2 { old_homes[fish] = 1 }
+  expect largest_move(old_homes, lagoon) is none
+
+  for fish in 300..303 { old_homes[fish] = 3 }
+  for fish in 400..405 { old_homes[fish] = 4 }
+  expect largest_move(old_homes, lagoon) == "5 snappers have left Far Rock for Rose Garden."
+}

@@ -1,0 +1,81 @@
+// The logbook: a chart of where the fish have sheltered, and a table of the shelters today.
+import extra/data_table { column }
+import widgets/dialog
+import ../chronicle { Morning }
+import ../report { Census, Report }
+import ../rules/nutrients { ShelterId, fish_count }
+
+table color_of(shelter: ShelterId) -> Literal {
+  0    => "#ff6f9c"
+  1    => "#9a86ff"
+  2    => "#ff9563"
+  3    => "#ffd83d"
+  4    => "#6fe09a"
+  5    => "#5fd0f5"
+  6    => "#f2f2e6"
+  7    => "#c9e860"
+  else => "#e58cf0"
+}
+
+pub view Logbook(report: Report, mornings: List<Morning>, on.close) {
+  live columns = [
+    column("name", "Shelter", width: 150),
+    column("fish", "Fish", width: 84, numeric: true),
+    column("room", "Room", width: 84, numeric: true),
+    column("coral", "Coral", width: 84, numeric: true),
+    column("alarm", "Alarm", width: 84, numeric: true),
+    column("known_by", "Known to", width: 110, numeric: true),
+  ]
+  live rows =
+    data_table.table(report.shelters, shelter => "{shelter.id}", @columns, is_paged: false)
+
+  <dialog.Dialog class="logbook" aria-label="Logbook" on.close={on.close()}>
+    <h2>"Logbook"</h2>
+    if mornings.size < 2 {
+      <p class="muted">"A chart of where the fish shelter will begin tomorrow."</p>
+    }
+    <Chart mornings={mornings} shelters={report.shelters}/>
+    <data_table.Table table={@rows} label="Shelters today" cards={false}>
+      view cell(shelter, field) {
+        if field == "name" {
+          <span class="swatch" style.background-color={color_of(shelter.id)}></span>
+        }
+        "{@rows.cell_text(shelter, field)}"
+      }
+    </data_table.Table>
+    <button class="primary" autofocus on.click={on.close()}>"Back to the water"</button>
+  </dialog.Dialog>
+}
+
+view Chart(mornings: List<Morning>, shelters: List<Census>) {
+  [first, .., last] = mornings else return
+
+  <figure>
+    <svg
+      viewBox="0 0 {mornings.size - 1} {fish_count}"
+      preserveAspectRatio="none"
+      role="img"
+      aria-label="The fish at each shelter, day by day"
+    >
+      for shelter in shelters {
+        <polygon points={band(mornings, shelter.id)} fill={color_of(shelter.id)}/>
+      }
+    </svg>
+    <figcaption>
+      <span>"Day {first.day}"</span>
+      <span>"Where the {fish_count} snappers sheltered"</span>
+      <span>"Day {last.day}"</span>
+    </figcaption>
+  </figure>
+}
+
+// The outline of one shelter's band, which lies under those of the shelters before it.
+fn band(mornings: [Morning], shelter: ShelterId) -> Text {
+  var points = List<Text>()
+  for x, morning in mornings { points.push("{x},{morning.residents[..shelter].sum()}") }
+  for x, morning in reverse mornings { points.push("{x},{morning.residents[..shelter + 1].sum()}") }
+  points.join(" ")
+}
+
+expect band([Morning { day: 1, residents: [5, 3, 2] }, Morning { day: 2, residents: [4, 5, 1] }], 1)
+  == "0,5 1,4 1,9 0,8"
