@@ -45,19 +45,30 @@ canvas {
   .date { color: #ffe27a; font-weight: 600; font-variant-numeric: tabular-nums; }
 }
 
-.nutrients {
+.nutrients, .tag-card {
   width: 100%;
   padding: 0.55rem 0.8rem;
   border-radius: var(--radius);
   background: var(--glass);
   font-size: 0.78rem;
+}
 
+.nutrients {
   h2 { margin: 0; font: inherit; }
   .bar { display: flex; height: 6px; margin: 0.35rem 0; border-radius: 3px; overflow: hidden; }
   .bar span { background: var(--pool); }
   dl { display: grid; grid-template-columns: repeat(4, 1fr); gap: 0; margin: 0; }
   dt { color: var(--pool); font-size: inherit; }
   dd { margin: 0; font-variant-numeric: tabular-nums; }
+}
+
+.tag-card {
+  h2 { margin: 0; font: 1rem var(--font-heading); }
+  p { margin: 0; color: #c5dcec; }
+  dl { display: block; margin: 0.35rem 0; }
+  dl div { display: flex; justify-content: space-between; }
+  dt, dd { margin: 0; color: inherit; font-size: inherit; font-variant-numeric: tabular-nums; }
+  .home { color: #ffd83d; }
 }
 
 .pool-meadow { --pool: #6fe09a; }

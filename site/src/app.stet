@@ -5,6 +5,7 @@ import widgets/toasts
 import widgets/tooltips
 import ./panels/logbook
 import ./panels/readouts
+import ./panels/tag_card
 import ./panels/toolbar
 import ./play
 
@@ -35,7 +36,11 @@ view Page() {
       <readouts.Labels shelters={report.shelters} shown={play.shown}/>
       <header class="top">
         <div><readouts.Heading report={report} pace={play.controls.pace}/><toolbar.Paces/></div>
-        <div><readouts.Nutrients report={report}/><toolbar.Books/></div>
+        <div>
+          <readouts.Nutrients report={report}/>
+          <toolbar.Books/>
+          if play.dossier is some(dossier) { <tag_card.TagCard dossier={dossier}/> }
+        </div>
       </header>
       <toolbar.Tools report={report}/>
       if toolbar.open_book == :logbook {

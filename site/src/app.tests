@@ -287,3 +287,21 @@ test "a diver left in a school grows coral on a bare rock, and the news and the 
   tab.click("Back to the water")
   expect tab.count(css("polygon")) == 0
 }
+
+test "tagging rings the nearest fish, and shows what it thinks of its home" {
+  set_time_limit(12m)
+  tab = open_lagoon()
+  tab.click("Pause")
+  tab.click("Tag a fish")
+  pass_time(tab, 3s)
+  expect tab.texts(css(".tag-card dt")) == ["Cathedral (home)"]
+  expect [34, 58, 82].has(figures_in(tab, ".tag-card dd")[0])
+  expect tab.is_visible("It moves at dawn if another shelter leads by more than 30.")
+  look(tab)
+  expect colors_in(tab, 432, 160, 48, 48).count(is_white_hot) >= 4
+
+  tab.press("f")
+  look(tab)
+  expect tab.count(css(".tag-card")) == 0
+  expect not colors_in(tab, 432, 160, 48, 48).any(is_white_hot)
+}

@@ -7,6 +7,7 @@ import ./art/motes { Motes }
 import ./chronicle { Chronicle }
 import ./life/lagoon { Lagoon }
 import ./life/seabed
+import ./rules/nutrients { FishId }
 
 const close_zoom: F32 = 2.3
 
@@ -38,6 +39,7 @@ pub data Dive {
   motes: Motes = Motes(),
   time: F32 = 0,
   steadiness: F32 = 0,
+  tagged: FishId? = none,
 }
 
 pub fn Dive.new(seed: Int) -> Dive {
@@ -69,6 +71,12 @@ pub fn Dive.build_cairn(edit self) -> Text {
 
   @motes.burst(cairn.at)
   "You've built {cairn.name}. No fish will shelter there until it has seen it."
+}
+
+// Tags the fish that's nearest to the diver, or takes off the tag that's on one.
+pub fn Dive.switch_tag(edit self) {
+  nearest = @lagoon.snappers.min_by(fish => (fish.at - @lagoon.diver.at).length())
+  @tagged = if @tagged is none { nearest?.id } else { none }
 }
 
 pub fn Dive.light(self, pixel: F32) -> Light {

@@ -7,16 +7,18 @@ import widgets/toasts
 import ./art/scene { Scene }
 import ./chronicle { Morning }
 import ./dive { Controls, Dive, Pace }
+import ./dossier { Dossier }
 import ./report { Report }
 
 // Figures that changed on every frame would be too restless to read.
 const report_milliseconds = 200.0
 
 // Something for the diver to do once, on the next frame.
-pub type Order = build_cairn
+pub type Order = build_cairn | switch_tag
 
 var orders = List<Order>()
 pub var report: Report? = none
+pub var dossier: Dossier? = none
 pub var mornings = List<Morning>()
 pub var shown = Camera2d { top_left: Vec2.zero(), size: vec2(1, 1) }
 pub var has_gpu: Bool? = none
@@ -75,6 +77,7 @@ fn run_frames(edit dive: Dive, canvas: HTMLCanvasElement) {
     if now - last_report >= report_milliseconds {
       last_report = now
       @report = Report.of(dive.lagoon)
+      @dossier = dive.tagged.map(fish => Dossier.of(dive.lagoon, fish))
       tell_news(edit dive)
     }
   }
@@ -95,6 +98,7 @@ fn tell_news(edit dive: Dive) {
 fn carry_out(edit dive: Dive, order: Order) {
   match order {
     :build_cairn => toasts.show(dive.build_cairn())
+    :switch_tag => dive.switch_tag()
   }
 }
 

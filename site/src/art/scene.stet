@@ -45,6 +45,7 @@ pub fn Scene.draw(self, canvas: HTMLCanvasElement, dive: Dive) {
     diver_figure.draw(edit pass, lagoon.diver, lighting)
     dive.motes.draw(edit pass, lighting)
     specks.draw(edit pass, @specks, F32(lagoon.habitat.ledger.water), lagoon.diver.at, lighting)
+    if dive.tagged is some(id) { fish.draw_ring(edit pass, lagoon.snappers[id].at, lighting) }
   })
 
   film.develop(frame, picture)

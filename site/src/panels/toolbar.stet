@@ -11,11 +11,12 @@ pub var open_book: Book? = none
 
 pub fn close_book() { @open_book = none }
 
-pub type Action = set_pace(Pace) | torch | build_cairn | close_up | open(Book)
+pub type Action = set_pace(Pace) | torch | build_cairn | tag | close_up | open(Book)
 
 pub const commands: List<Command<Action>> = [
   Command { id: :torch, label: "Switch the torch on or off", keys: "t" },
   Command { id: :build_cairn, label: "Pile up a new shelter below you", keys: "c" },
+  Command { id: :tag, label: "Tag the nearest fish, and read its mind", keys: "f" },
   Command { id: :close_up, label: "Look closely, or stand back", keys: "z" },
   Command { id: :open(:logbook), label: "See where the fish have sheltered", keys: "l" },
   Command { id: :set_pace(:paused), label: "Hold time still", keys: "0" },
@@ -30,6 +31,7 @@ pub fn perform(chosen: Action) {
     :torch => play.switch_torch()
     :build_cairn => play.give(:build_cairn)
     :open(book) => @open_book = book
+    :tag => play.give(:switch_tag)
     :close_up => play.look_closely(not play.controls.is_close)
   }
 }
@@ -55,6 +57,9 @@ pub view Tools(report: Report) {
     </Tool>
     <Tool does={:build_cairn} label="Build a cairn" disabled={report.cairns_left == 0}>
       <Icon name={icons.mountain}/>
+    </Tool>
+    <Tool does={:tag} label="Tag a fish" aria-pressed={play.dossier is not none}>
+      <Icon name={icons.fish}/>
     </Tool>
     <Tool does={:close_up} label="Close up" aria-pressed={play.controls.is_close}>
       <Icon name={icons.zoom_in}/>
