@@ -129,6 +129,12 @@ dialog {
   &::backdrop { background: rgb(0 10 25 / 0.35); backdrop-filter: none; }
 }
 
+.guide {
+  h2 { outline: none; }
+  strong { color: #ffd83d; }
+  dl.shortcuts { font-size: 0.85rem; }
+}
+
 .logbook {
   figure { margin: 0 0 0.6rem; }
   figure svg { display: block; width: 100%; height: 10rem; border-radius: 8px; }

@@ -3,6 +3,7 @@ import browser
 import widgets/shortcuts
 import widgets/toasts
 import widgets/tooltips
+import ./panels/guide
 import ./panels/logbook
 import ./panels/readouts
 import ./panels/tag_card
@@ -46,6 +47,7 @@ view Page() {
       if toolbar.open_book == :logbook {
         <logbook.Logbook report={report} mornings={play.mornings} on.close={toolbar.close_book()}/>
       }
+      if toolbar.open_book == :guide { <guide.Guide on.close={toolbar.close_book()}/> }
     }
     <tooltips.Tooltips/>
     <toasts.ToastList/>

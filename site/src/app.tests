@@ -305,3 +305,20 @@ test "tagging rings the nearest fish, and shows what it thinks of its home" {
   expect tab.count(css(".tag-card")) == 0
   expect not colors_in(tab, 432, 160, 48, 48).any(is_white_hot)
 }
+
+test "the guide opens by its key, and everything fits on a phone" {
+  set_time_limit(12m)
+  tab = open_lagoon()
+  tab.resize(375, 700)
+  tab.click("Tag a fish")
+  pass_time(tab, 500ms)
+  for part in [".heading", ".nutrients", ".tag-card", ".tools"] {
+    box = tab.bounding_box(css(part))
+    expect box.x >= 0.0 and box.x + box.width <= 375.0 and box.y + box.height <= 700.0
+  }
+
+  tab.press("?")
+  expect tab.is_visible("How to grow a reef") and tab.is_visible("Switch the torch on or off")
+  tab.press("escape")
+  expect not tab.is_visible("How to grow a reef")
+}

@@ -5,7 +5,7 @@ import ../dive { Pace }
 import ../play
 import ../report { Report }
 
-pub type Book = logbook
+pub type Book = logbook | guide
 
 pub var open_book: Book? = none
 
@@ -19,6 +19,7 @@ pub const commands: List<Command<Action>> = [
   Command { id: :tag, label: "Tag the nearest fish, and read its mind", keys: "f" },
   Command { id: :close_up, label: "Look closely, or stand back", keys: "z" },
   Command { id: :open(:logbook), label: "See where the fish have sheltered", keys: "l" },
+  Command { id: :open(:guide), label: "Read how to grow a reef", keys: "?" },
   Command { id: :set_pace(:paused), label: "Hold time still", keys: "0" },
   Command { id: :set_pace(:natural), label: "Let a day take 80 seconds", keys: "1" },
   Command { id: :set_pace(:quick), label: "Let a day take 20 seconds", keys: "2" },
@@ -70,6 +71,7 @@ pub view Tools(report: Report) {
 pub view Books() {
   <div class="buttons">
     <Tool does={:open(:logbook)} label="Logbook"><Icon name={icons.book_open}/></Tool>
+    <Tool does={:open(:guide)} label="Guide"><Icon name={icons.compass}/></Tool>
   </div>
 }
 
