@@ -154,7 +154,13 @@ dialog {
   .top { flex-direction: column; }
   .top > div:last-child { flex: none; }
   .heading h1 { font-size: 1.25rem; }
-  .heading .caption { min-height: 2lh; }
+  .heading .caption { min-height: 2lh; font-size: 0.85rem; line-height: 1.25; }
+  .nutrients { padding-block: 0.3rem; }
+  .nutrients dl div { display: flex; gap: 0.3em; font-size: 0.7rem; }
+  .books { position: absolute; top: 0; right: 0; }
+  .books span { display: none; }
+  .tag-card { position: fixed; inset: auto var(--edge) 4.8rem; width: auto; }
+  .tools button { flex-direction: column; gap: 0; height: auto; padding: 0.3rem 0.6rem; font-size: 0.72rem; }
 }
 
 @media (max-height: 560px) {

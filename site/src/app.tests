@@ -91,12 +91,12 @@ test "the diver swims to a press, parts the school there, and leaves by the arro
   set_time_limit(12m)
   tab = open_lagoon()
   look(tab)
-  expect colors_near(tab, 88.5, 40.0, 1.0).count(is_wetsuit) >= 12
+  expect colors_near(tab, 99.5, 36.0, 1.0).count(is_wetsuit) >= 12
 
   press_at(tab, 48.0, 75.0)
   pass_time(tab, 7s)
   look(tab)
-  expect not colors_near(tab, 88.5, 40.0, 1.0).any(is_wetsuit)
+  expect not colors_near(tab, 99.5, 36.0, 1.0).any(is_wetsuit)
   expect colors_near(tab, 47.5, 75.0, 1.0).count(is_wetsuit) >= 12
   expect not colors_near(tab, 48.0, 75.0, 7.0).any(is_snapper)
 
@@ -122,10 +122,10 @@ test "by night the torch lights the meadow ahead of the diver, and draws snapper
   set_time_limit(12m)
   tab = open_lagoon()
   tab.click("Torch")
-  press_at(tab, 92.0, 70.0)
+  press_at(tab, 104.0, 66.0)
   pass_time(tab, 40s)
   look(tab)
-  (ahead, behind) = (colors_near(tab, 115.0, 77.0, 8.0), colors_near(tab, 72.0, 64.0, 8.0))
+  (ahead, behind) = (colors_near(tab, 127.0, 73.0, 8.0), colors_near(tab, 84.0, 62.0, 8.0))
   expect ahead.sum(color => color.g) > 2 * behind.sum(color => color.g)
   expect ahead.count(is_snapper) >= 8
 }
@@ -321,4 +321,27 @@ test "the guide opens by its key, and everything fits on a phone" {
   expect tab.is_visible("How to grow a reef") and tab.is_visible("Switch the torch on or off")
   tab.press("escape")
   expect not tab.is_visible("How to grow a reef")
+}
+
+// Open water is far bluer than this, even in a shaft of light.
+fn is_turtle(color: TestColor) -> Bool { color.b < color.r + 85 }
+
+test "a turtle rows through the open water" {
+  set_time_limit(12m)
+  tab = open_lagoon()
+  look(tab)
+  expect colors_near(tab, 143.5, 23.5, 1.5).count(is_turtle) >= 20
+
+  // A drifting speck is as pale as the turtle, and can cover a couple of points.
+  expect colors_near(tab, 165.0, 23.5, 1.5).count(is_turtle) <= 2
+}
+
+test "the close view shows the diver larger, in the middle of the window" {
+  set_time_limit(12m)
+  tab = open_lagoon()
+  tab.scroll_by(css("canvas"), 0.0, -100.0)
+  pass_time(tab, 4s)
+  look(tab)
+  expect tab.attribute("Close up", "aria-pressed") == "true"
+  expect colors_in(tab, 396, 222, 24, 6).count(is_wetsuit) >= 12
 }

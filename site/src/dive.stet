@@ -1,10 +1,11 @@
 // One visit to the lagoon: it joins the viewer's controls to the diver, the clock and the camera.
 import math { tau }
-import shading { Vec2, cos, smoothstep }
+import shading { Vec2, cos, smoothstep, vec2 }
 import ./art/camera { Camera }
 import ./art/light { Light, Torch }
 import ./art/motes { Motes }
 import ./chronicle { Chronicle }
+import ./life/diver { Diver }
 import ./life/lagoon { Lagoon }
 import ./life/seabed
 import ./rules/nutrients { FishId }
@@ -44,12 +45,15 @@ pub data Dive {
 
 pub fn Dive.new(seed: Int) -> Dive {
   lagoon = Lagoon(seed)
-  Dive { camera: Camera { center: lagoon.diver.at }, chronicle: Chronicle(lagoon), lagoon }
+  Dive { camera: Camera { center: gaze_of(lagoon.diver) }, chronicle: Chronicle(lagoon), lagoon }
 }
+
+// Few windows can show the whole lagoon, and the seabed ahead of the diver matters most.
+fn gaze_of(diver: Diver) -> Vec2 { diver.at + vec2(diver.facing * 11, 30) }
 
 pub fn Dive.advance(edit self, controls: Controls, seconds: F32) {
   // An F32 would be too coarse to count hours of seconds.
-  @time = shading.modulo(@time + seconds, 8000)
+  @time = shading.modulo(@time + seconds, 3600)
   @steer(controls)
   @lagoon.diver.swim(seconds)
   @lagoon.run(seconds * controls.pace.rate)
@@ -57,7 +61,11 @@ pub fn Dive.advance(edit self, controls: Controls, seconds: F32) {
   @motes.drift(@lagoon.diver, @time, seconds)
   @steadiness =
     shading.saturate(@steadiness + (if controls.pace == :months { seconds } else { -seconds }))
-  @camera.glide(@lagoon.diver.at, if controls.is_close { close_zoom } else { 1 }, seconds)
+  if controls.is_close {
+    @camera.glide(@lagoon.diver.at, close_zoom, seconds)
+  } else {
+    @camera.glide(gaze_of(@lagoon.diver), 1, seconds)
+  }
 }
 
 // Returns a sentence that tells the viewer how it went.
@@ -83,7 +91,7 @@ pub fn Dive.light(self, pixel: F32) -> Light {
   (hour, diver) = (@lagoon.calendar.hour, @lagoon.diver)
   natural = light.palette_at(hour)
   palette = natural + (light.palette_at(0.3) * 0.8 - natural) * (@steadiness * 0.85)
-  power = if diver.is_torch_on { smoothstep(0.16, 0.6, palette.night) } else { 0 }
+  power = if diver.is_torch_on { max(smoothstep(0.16, 0.6, natural.night), 0.2) } else { 0 }
   Light {
     palette,
     time: @time,
@@ -98,4 +106,16 @@ fn Dive.steer(edit self, controls: Controls) {
   diver.is_torch_on = controls.is_torch_on
   if controls.touch is some(point) { diver.head_for(@camera.from_window(point)) }
   if controls.heading.normalize() is some(heading) { diver.head_for(diver.at + heading * 12) }
+}
+
+test "a wide window opens on the seabed, and still keeps a diver at the surface in view" {
+  var dive = Dive(1)
+  dive.camera.aspect = 2.1
+  expect dive.camera.from_window(vec2(1, 1)).y > 110
+
+  for _ in 0..40 {
+    dive.advance(Controls { heading: vec2(0, -1), pace: :paused }, 0.25)
+  }
+
+  expect dive.camera.from_window(vec2(0, 0)).y < dive.lagoon.diver.at.y - 5
 }

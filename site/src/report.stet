@@ -31,7 +31,13 @@ pub data Census {
 
 pub Census is fields.Fields
 
-pub data Report { day: Int, phase: Phase, units: [Int; 4], shelters: List<Census>, cairns_left: Int }
+pub data Report {
+  day: Int,
+  phase: Phase,
+  units: [Int; 4],
+  shelters: List<Census>,
+  cairns_left: Int,
+}
 
 pub fn Report.of(lagoon: Lagoon) -> Report {
   ledger = lagoon.habitat.ledger

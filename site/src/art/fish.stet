@@ -54,14 +54,14 @@ pub fn draw(edit pass: RenderPass, figures: [Figure], light: Light) {
 
 // The ring that marks a tagged fish. It's drawn over everything, so it shows through the coral.
 pub fn draw_ring(edit pass: RenderPass, at: Vec2, light: Light) {
-  radius = 3.2 + sin(light.time * 3) * 0.15
+  radius = 2.8 + sin(light.time * 3) * 0.15
   pass.draw_quads(
     gpu.Buffer.of([at]),
     :alpha,
     center => Quad.square(center, radius + 1),
     (pixel, center) => {
       off_ring = ((pixel.position_2d() - center).length() - radius).abs()
-      shading.gray(2.5 * light.coverage(off_ring - 0.18)).with_alpha(light.coverage(off_ring - 0.34))
+      shading.gray(2.5 * light.coverage(off_ring - 0.12)).with_alpha(light.coverage(off_ring - 0.2))
     },
   )
 }

@@ -56,7 +56,13 @@ pub fn Motes.burst(edit self, at: Vec2) {
   for _ in 0..50 {
     (side, luck) = (@luck() * 2 - 1, @luck())
     from = at + vec2(side * 5, @luck() * -4)
-    @all.push(Mote { kind: :bubble, from, to: from + vec2(side * 12, -12 - luck * 45), luck, age: 0.05 })
+    @all.push(Mote {
+      kind: :bubble,
+      from,
+      to: from + vec2(side * 12, -12 - luck * 45),
+      luck,
+      age: 0.05,
+    })
   }
 }
 

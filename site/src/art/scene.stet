@@ -17,6 +17,7 @@ import ./light { Light }
 import ./reef { Part }
 import ./shadow { Shadow }
 import ./specks { Speck }
+import ./turtle
 
 // What's kept on the GPU from frame to frame. It can all be made again if the GPU is lost.
 pub type Scene {
@@ -38,6 +39,7 @@ pub fn Scene.draw(self, canvas: HTMLCanvasElement, dive: Dive) {
   picture = frame.render_to_texture(frame.width, frame.height, shading.transparent, (edit pass) => {
     pass.camera = view
     @draw_seabed(edit pass, lagoon, lighting)
+    turtle.draw(edit pass, lighting)
     draw_shadows(edit pass, lagoon, figures)
     @draw_layers(edit pass, lagoon, figures, lighting)
     draw_shafts(edit pass, lighting)
@@ -92,16 +94,15 @@ fn draw_shadows(edit pass: RenderPass, lagoon: Lagoon, figures: [Figure]) {
   )
 }
 
-// Something that hides whatever stands behind `foot_y`.
-data Layer { foot_y: F32, subject: Subject }
-type Subject = reef_row(id: ShelterId, row: Int)
+// One row of a reef, which hides the fish that are behind `foot_y`.
+data Layer { foot_y: F32, shelter: ShelterId, row: Int }
 
 fn layers_of(lagoon: Lagoon) -> List<Layer> {
   var layers = List<Layer>()
   for place in lagoon.habitat.shelters {
     for row, offset in reef.row_offsets {
       foot_y = place.at.y + offset * place.scale()
-      layers.push(Layer { foot_y, subject: :reef_row(place.id, row) })
+      layers.push(Layer { foot_y, shelter: place.id, row })
     }
   }
 
@@ -120,10 +121,8 @@ fn Scene.draw_layers(
     behind = figures.partition_point(figure => figure.foot_y < layer.foot_y)
     fish.draw(edit pass, figures[drawn..behind], lighting)
     drawn = behind
-    match layer.subject {
-      :reef_row(id, row) =>
-        coral.draw(edit pass, @reefs[id][row], Stand(lagoon.habitat, id), lighting)
-    }
+    stand = Stand(lagoon.habitat, layer.shelter)
+    coral.draw(edit pass, @reefs[layer.shelter][layer.row], stand, lighting)
   }
 
   fish.draw(edit pass, figures[drawn..], lighting)

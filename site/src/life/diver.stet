@@ -5,7 +5,7 @@ import ./intruder { Intruder }
 import ./seabed
 
 const top_speed: F32 = 19
-const start = vec2(88, 40)
+const start = vec2(99, 36)
 
 // The diver swims to `target`, and then hovers there. `facing` runs from -1.0 for left to 1.0 for
 // right, and `kick` is the angle that the legs have reached in their cycle.
@@ -50,7 +50,9 @@ pub fn Diver.place(self, point: Vec2) -> Vec2 {
 pub fn Diver.torch(self) -> Vec2 { @place(vec2(7.5, 2.8)) }
 
 // The middle of the pool of light, where small prey gather after dark.
-pub fn Diver.lure(self) -> Vec2 { @place(vec2(24, 7)).max(vec2(0, 6)).min(vec2(seabed.width, seabed.height - 4)) }
+pub fn Diver.lure(self) -> Vec2 {
+  @place(vec2(24, 7)).max(vec2(0, 6)).min(vec2(seabed.width, seabed.height - 4))
+}
 
 pub fn Diver.intruder(self) -> Intruder { Intruder { at: @at, berth: vec2(13, 6.5) * @scale() } }
 

@@ -16,6 +16,9 @@ const erosion: F32 = 1.0 / 18
 // A new reef needs this much seabed between it and its neighbor's edge.
 const cairn_clearance: F32 = 16
 
+// It also needs this much before the seabed ends, or it would grow out of the picture.
+const cairn_margin: F32 = 16
+
 const first_corals = [9200, 7000, 6200]
 const first_grass = 24
 
@@ -59,7 +62,7 @@ pub fn Habitat.cairns_left(self) -> Int { shelter_limit - @shelters.size }
 // Piles up a new shelter. It's bare rock, and no fish knows of it until one swims by.
 pub fn Habitat.build_cairn(edit self, near: Vec2) -> Shelter {
   id = ShelterId.of(@shelters.size) else fail Refusal.no_stones
-  at = seabed.keep_inside(near, 10)
+  at = seabed.keep_inside(near, cairn_margin)
   for place in @shelters {
     if seabed.distance(at, place.at) < place.radius(@coral(place.id)) + cairn_clearance {
       fail Refusal.too_near(place.name)

@@ -17,9 +17,9 @@ test "four cairns can be built, each bare and clear of its neighbors" {
   var habitat = Habitat()
   expect habitat.build_cairn(vec2(70, 90)) fails Refusal.too_near("Old Thicket")
   expect habitat.build_cairn(vec2(-40, 55))
-    == Shelter { id: 5, name: "Diver's Cairn", at: vec2(10, 55) }
+    == Shelter { id: 5, name: "Diver's Cairn", at: vec2(16, 55) }
   expect habitat.build_cairn(vec2(20, 55)) fails Refusal.too_near("Diver's Cairn")
-  for at in [vec2(92, 68), vec2(175, 55), vec2(36, 62)] { expect habitat.build_cairn(at) succeeds }
+  for at in [vec2(92, 68), vec2(175, 55), vec2(38, 62)] { expect habitat.build_cairn(at) succeeds }
   expect habitat.build_cairn(vec2(190, 72)) fails Refusal.no_stones
   expect habitat.ledger == Habitat().ledger
 }

@@ -17,7 +17,9 @@ pub fn natural_shelters() -> List<Shelter> {
 }
 
 // The diver can build one cairn for each of these names.
-pub const cairn_names: List<Text> = ["Diver's Cairn", "Lantern Cairn", "Pilgrim Cairn", "Last Cairn"]
+pub const cairn_names: List<Text> = [
+  "Diver's Cairn", "Lantern Cairn", "Pilgrim Cairn", "Last Cairn",
+]
 
 // Half the width of a reef that has this much coral, before it's scaled for its distance.
 pub fn spread_of(coral: Size) -> F32 { 4.5 + sqrt(F32(coral)) * 0.21 }

@@ -10,11 +10,11 @@ const noticeable_alarm = 15
 
 // While months go by, a caption for each phase would change too fast to read.
 table caption(phase: Phase, pace: Pace) -> Str {
-  _ | :months => "Hover in a school, and it will slowly move elsewhere."
-  :dawn | _ => "Each fish picks a shelter by its room, its company and its calm."
-  :day | _ => "The resting schools feed their coral. Press anywhere to swim there."
-  :dusk | _ => "The snappers file out to the meadow."
-  :night | _ => "They hunt alone. Light your torch, and lead them to a bare rock."
+  _      | :months => "Hover in a school, and it will slowly move elsewhere."
+  :dawn  | _       => "Each fish picks a shelter by its room, its company and its calm."
+  :day   | _       => "The resting schools feed their coral. Press anywhere to swim there."
+  :dusk  | _       => "The snappers file out to the meadow."
+  :night | _       => "They hunt alone. Light your torch, and lead them to a bare rock."
 }
 
 pub view Heading(report: Report, pace: Pace) {

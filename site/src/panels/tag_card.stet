@@ -9,7 +9,9 @@ pub view TagCard(dossier: Dossier) {
     <dl>
       for opinion in dossier.opinions {
         <div class.home={opinion.is_home}>
-          <dt>{opinion.name} if opinion.is_home { " (home)" }</dt>
+          <dt>
+            {opinion.name} if opinion.is_home { " (home)" }
+          </dt>
           <dd>"{opinion.rating}"</dd>
         </div>
       }

@@ -69,7 +69,7 @@ pub view Tools(report: Report) {
 }
 
 pub view Books() {
-  <div class="buttons">
+  <div class="buttons books">
     <Tool does={:open(:logbook)} label="Logbook"><Icon name={icons.book_open}/></Tool>
     <Tool does={:open(:guide)} label="Guide"><Icon name={icons.compass}/></Tool>
   </div>
@@ -86,6 +86,6 @@ view Tool(does: Action, label: Str, children: view(), ...button) {
     ...
   >
     children()
-    <span class="wide-only">{label}</span>
+    <span>{label}</span>
   </button>
 }

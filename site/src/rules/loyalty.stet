@@ -52,8 +52,12 @@ pub fn Society.notice(edit self, fish: FishId, shelter: ShelterId) {
   claim have_same_homes(self, old self)
   claim every id in 0..fish_count {
     every place in 0..shelter_limit {
-      @minds[id].remembers(place)
-        == ((old @minds)[id].remembers(place) or (id == fish and place == shelter))
+      @minds[id].memory[place]
+        == (if id == fish and place == shelter {
+          memory_days
+        } else {
+          (old @minds)[id].memory[place]
+        })
     }
   }
 
@@ -84,6 +88,13 @@ pub fn Society.pass_day(edit self) {
 
 // What a fish thinks of a shelter right now.
 pub fn Society.rating(self, fish: FishId, shelter: ShelterId, ledger: Ledger) -> Int {
+  spec sharing = @minds.count(other => other.home == shelter)
+  claim result == @minds[fish].temperament.rate(Prospect {
+    coral: ledger.corals[shelter],
+    neighbors: if @minds[fish].home == shelter { sharing - 1 } else { sharing },
+    alarm: @alarms[shelter],
+  })
+
   mind = @minds[fish]
   neighbors = @residents[shelter] - (if mind.home == shelter { 1 } else { 0 })
   mind.temperament.rate(Prospect {
@@ -101,18 +112,19 @@ pub fn Society.choose(edit self, fish: FishId, ledger: Ledger) {
   spec home_rating = before.rating(fish, mind.home, ledger)
 
   // It moves only to a shelter that it has seen and now rates higher.
-  claim if @home_of(fish) != mind.home {
-    mind.remembers(@home_of(fish)) and before.rating(fish, @home_of(fish), ledger) > home_rating
+  claim if @minds[fish].home != mind.home {
+    mind.memory[@minds[fish].home] > 0
+      and before.rating(fish, @minds[fish].home, ledger) > home_rating
   }
 
   // It moves just when such a shelter outweighs its loyalty, and then to the best that it knows.
-  claim (@home_of(fish) != mind.home) == (any shelter in 0..shelter_limit {
-    mind.remembers(shelter) and before.rating(fish, shelter, ledger) > home_rating + mind.loyalty
+  claim (@minds[fish].home != mind.home) == (any shelter in 0..shelter_limit {
+    mind.memory[shelter] > 0 and before.rating(fish, shelter, ledger) > home_rating + mind.loyalty
   })
 
   claim every shelter in 0..shelter_limit {
-    if @home_of(fish) != mind.home and mind.remembers(shelter) {
-      before.rating(fish, shelter, ledger) <= before.rating(fish, @home_of(fish), ledger)
+    if @minds[fish].home != mind.home and mind.memory[shelter] > 0 {
+      before.rating(fish, shelter, ledger) <= before.rating(fish, @minds[fish].home, ledger)
     }
   }
 
