@@ -345,3 +345,26 @@ test "the close view shows the diver larger, in the middle of the window" {
   expect tab.attribute("Close up", "aria-pressed") == "true"
   expect colors_in(tab, 396, 222, 24, 6).count(is_wetsuit) >= 12
 }
+
+test "the meadow has blades, which stand out from the turf between them" {
+  set_time_limit(12m)
+  tab = open_lagoon()
+  look(tab)
+  greens = colors_in(tab, 330, 310, 30, 15).map(color => color.g).sorted()
+  expect greens[45] > greens[5] + 25
+}
+
+test "the diver casts a shadow on the sand" {
+  set_time_limit(12m)
+  tab = open_lagoon()
+  press_at(tab, 48.0, 36.0)
+  pass_time(tab, 6s)
+  look(tab)
+  clear = colors_near(tab, 68.0, 104.0, 2.0).sum(color => color.r)
+
+  press_at(tab, 68.0, 93.0)
+  tab.click("Pause")
+  pass_time(tab, 6s)
+  look(tab)
+  expect colors_near(tab, 68.0, 104.0, 2.0).sum(color => color.r) < clear * 9 / 10
+}

@@ -206,3 +206,7 @@ test "over two months, a cairn that's shown to unsettled fish grows into a reef"
 
   expect lagoon.habitat.coral(cairn.id) > 2000 and lagoon.society.residents[cairn.id] > 40
 }
+
+test "the fish start with no memories" {
+  expect Lagoon(1).society.minds.all(mind => mind.memory.all(days => days == 0))
+}
