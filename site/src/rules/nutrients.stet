@@ -41,6 +41,17 @@ pub type Ledger {
 } where meadow.size == patch_count and bellies.size == fish_count and corals.size == shelter_limit
   // No unit is ever made or lost.
   claim @meadow.sum() + @bellies.sum() + @corals.sum() + @water == supply
+  // Coral gains no more than the fish have just lost, and the fish no more than the meadow has.
+  claim every method {
+    every shelter in 0..shelter_limit {
+      @corals[shelter] - (old @corals)[shelter] <= max(old @bellies.sum() - @bellies.sum(), 0)
+    }
+  }
+  claim every method {
+    every fish in 0..fish_count {
+      @bellies[fish] - (old @bellies)[fish] <= max(old @meadow.sum() - @meadow.sum(), 0)
+    }
+  }
 
 // Every unit begins in the water, so even the first reefs have to be carried there by fish.
 pub fn Ledger.new() -> Ledger {
@@ -63,9 +74,20 @@ pub fn Ledger.amount(self, store: Store) -> Size {
   }
 }
 
+// Where each store gets its units from, and when it has room for another. This is for the claims,
+// and leaves `can_flow` and `capacity` alone so that a slip in those isn't in the claims too.
+spec fn Ledger.accepts(self, from: Store, to: Store) -> Bool {
+  match to {
+    :meadow(patch) => from is :water and @meadow[patch] < patch_capacity
+    :belly(fish) => from is :meadow(_) and @bellies[fish] < belly_capacity
+    :coral(shelter) => from is :belly(_) and @corals[shelter] < coral_capacity
+    :water => from is not :water
+  }
+}
+
 // Moves one unit, and returns whether it could.
 pub fn Ledger.pass(edit self, from: Store, to: Store) -> Bool {
-  claim result == (can_flow(from, to) and old @amount(from) > 0 and old @amount(to) < capacity(to))
+  claim result == (old @amount(from) > 0 and old @accepts(from, to))
   claim if not result { identical(self, old self) }
   claim if result {
     @amount(from) == old @amount(from) - 1 and @amount(to) == old @amount(to) + 1
