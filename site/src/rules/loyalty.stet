@@ -32,9 +32,24 @@ pub type Society {
   claim every shelter in 0..shelter_limit {
     @residents[shelter] == @minds.count(mind => mind.home == shelter)
   }
+  // Each thing has just the causes that are listed here, whatever methods are added.
+  claim every method except [choose] {
+    every fish in 0..fish_count { @minds[fish].home == (old @minds)[fish].home }
+  }
+  claim every method except [notice, pass_day] {
+    every fish in 0..fish_count { @minds[fish].memory == (old @minds)[fish].memory }
+  }
+  claim every method except [choose, pass_day] {
+    every fish in 0..fish_count { @minds[fish].loyalty == (old @minds)[fish].loyalty }
+  }
+  claim every method except [disturb, pass_day] { @alarms == old @alarms }
+  claim every method {
+    every fish in 0..fish_count { @minds[fish].temperament == (old @minds)[fish].temperament }
+  }
 
 pub fn Society.new(take minds: List<Mind>) -> Society {
   require minds.size == fish_count
+  claim result.minds == minds and result.alarms.all(alarm => alarm == 0)
 
   residents: List<Size> =
     List.filled_by(shelter_limit, shelter => minds.count(mind => mind.home == shelter))
@@ -43,13 +58,8 @@ pub fn Society.new(take minds: List<Mind>) -> Society {
 
 pub fn Society.home_of(self, fish: FishId) -> ShelterId { @minds[fish].home }
 
-spec fn have_same_homes(a: Society, b: Society) -> Bool {
-  every fish in 0..fish_count { a.minds[fish].home == b.minds[fish].home }
-}
-
 // A fish has just laid eyes on a shelter. Nothing else puts one in its memory.
 pub fn Society.notice(edit self, fish: FishId, shelter: ShelterId) {
-  claim have_same_homes(self, old self)
   claim every id in 0..fish_count {
     every place in 0..shelter_limit {
       @minds[id].memory[place]
@@ -66,17 +76,29 @@ pub fn Society.notice(edit self, fish: FishId, shelter: ShelterId) {
 
 pub fn Society.disturb(edit self, shelter: ShelterId) {
   claim identical(@minds, old @minds)
+  claim every place in 0..shelter_limit {
+    spec before = (old @alarms)[place]
+    @alarms[place] == (if place == shelter and before < max_alarm { before + 1 } else { before })
+  }
 
   @alarms[shelter] = min(@alarms[shelter] + 1, max_alarm)
 }
 
 // Alarms and memories fade, and habits deepen.
 pub fn Society.pass_day(edit self) {
-  claim have_same_homes(self, old self)
   claim every fish in 0..fish_count {
     every shelter in 0..shelter_limit {
       @minds[fish].memory[shelter] == max((old @minds)[fish].memory[shelter] - 1, 0)
     }
+  }
+
+  claim every fish in 0..fish_count {
+    @minds[fish].loyalty == min((old @minds)[fish].loyalty + 3, max_loyalty)
+  }
+
+  // No disturbance is held against a shelter for ever.
+  claim every shelter in 0..shelter_limit {
+    @alarms[shelter] == 0 or @alarms[shelter] < (old @alarms)[shelter]
   }
 
   for edit alarm in @alarms { alarm = alarm * 5 / 6 }
@@ -128,8 +150,10 @@ pub fn Society.choose(edit self, fish: FishId, ledger: Ledger) {
     }
   }
 
-  // Choosing teaches it nothing, and moves nobody else.
-  claim @minds[fish].memory == mind.memory
+  // Loyalty is to one shelter, so it starts again after a move.
+  claim @minds[fish].loyalty == (if @minds[fish].home == mind.home { mind.loyalty } else { 0 })
+
+  // Nobody else moves.
   claim every other in 0..fish_count { other == fish or @minds[other] == before.minds[other] }
 
   home = @minds[fish].home

@@ -56,3 +56,58 @@ test "a settled fish puts up with a disturbance that drives a newcomer out" {
     expect society.minds[0].home == (if days_settled == 0 { 2 } else { 1 })
   }
 }
+
+test "loyalty builds by 3 a day up to 30, and starts again when the fish moves" {
+  var society = crowded()
+  for loyalty in [3, 6, 9, 12, 15, 18, 21, 24, 27, 30, 30] {
+    society.pass_day()
+    society.choose(5, Ledger())
+    expect society.minds[5].loyalty == loyalty
+  }
+
+  society.notice(5, 3)
+  society.choose(5, Ledger())
+  expect society.minds[5].home == 3 and society.minds[5].loyalty == 0
+  expect society.minds[6].loyalty == 30
+}
+
+test "a fish stays for a lead that only equals its loyalty, and for a tie" {
+  var society = crowded()
+  society.minds[0].temperament.timidity = 1
+  for shelter in 1..3 { society.notice(0, shelter) }
+  society.choose(0, Ledger())
+  society.choose(0, Ledger())
+  expect society.minds[0].home == 1
+
+  society.pass_day()
+  for alarm in 1..=4 {
+    society.disturb(1)
+    society.choose(0, Ledger())
+    expect society.minds[0].home == (if alarm <= 3 { 1 } else { 2 })
+  }
+}
+
+test "an alarm stops at 100, loses a sixth each day, and is gone in three weeks" {
+  var society = crowded()
+  for _ in 0..150 { society.disturb(2) }
+  expect society.alarms == [0, 0, 100, 0, 0, 0, 0, 0, 0]
+
+  for alarm in [83, 69, 57] {
+    society.pass_day()
+    expect society.alarms[2] == alarm
+  }
+
+  for _ in 3..21 { society.pass_day() }
+  expect society.alarms[2] == 0
+}
+
+test "seeing a shelter again starts its week again" {
+  var society = crowded()
+  society.notice(5, 3)
+  for _ in 0..4 { society.pass_day() }
+  society.notice(5, 3)
+  for day in 1..=7 {
+    society.pass_day()
+    expect society.minds[5].remembers(3) == (day < 7)
+  }
+}

@@ -37,6 +37,19 @@ pub proof fn prefers_coral_and_calm(temperament: Temperament, a: Prospect, b: Pr
   claim if a.coral == b.coral and a.alarm > b.alarm { temperament.rate(a) < temperament.rate(b) }
 }
 
+// Room and company really count: a fish in a crowd prefers a shelter that has room for it, and a
+// fish with few neighbors on a reef prefers to have more.
+pub proof fn prefers_room_and_company(temperament: Temperament, a: Prospect, b: Prospect) {
+  require a.alarm == b.alarm
+  claim if a.neighbors == b.neighbors and room_in(b.coral) <= b.neighbors < room_in(a.coral) {
+    temperament.rate(a) > temperament.rate(b)
+  }
+
+  claim if a.coral == b.coral >= 2000 and 20 >= a.neighbors > b.neighbors {
+    temperament.rate(a) > temperament.rate(b)
+  }
+}
+
 test "a rating adds up room and company, less the alarm" {
   fish = Temperament { sociability: 2, timidity: 3 }
   expect fish.rate(Prospect { coral: 0, neighbors: 0, alarm: 0 }) == 24
