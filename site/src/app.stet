@@ -9,6 +9,13 @@ import ./panels/readouts
 import ./panels/tag_card
 import ./panels/toolbar
 import ./play
+import ./rules/loyalty { Society }
+import ./rules/nutrients { Ledger }
+
+// The page has one Society and one Ledger. Neither can be copied and `run_dive` makes just one of
+// each, so no code has another to put in its place.
+claim never uses Society.new except [play.run_dive]
+claim never uses Ledger.new except [play.run_dive]
 
 view Page() {
   var listener = shortcuts.Listener()

@@ -9,6 +9,8 @@ import ./chronicle { Morning }
 import ./dive { Controls, Dive, Pace }
 import ./dossier { Dossier }
 import ./report { Report }
+import ./rules/loyalty { Society }
+import ./rules/nutrients { Ledger }
 
 // Figures that changed on every frame would be too restless to read.
 const report_milliseconds = 200.0
@@ -49,6 +51,7 @@ task find_gpu {
 // The dive outlasts a lost GPU, so months of work aren't lost with it.
 task run_dive {
   run while @screen is some(canvas)
+  claim Society.new.calls.size <= 1 and Ledger.new.calls.size <= 1
 
   var dive = Dive(Random.below(1_000_000))
   loop {

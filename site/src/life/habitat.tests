@@ -21,5 +21,5 @@ test "four cairns can be built, each bare and clear of its neighbors" {
   expect habitat.build_cairn(vec2(20, 55)) fails Refusal.too_near("Diver's Cairn")
   for at in [vec2(92, 68), vec2(175, 55), vec2(38, 62)] { expect habitat.build_cairn(at) succeeds }
   expect habitat.build_cairn(vec2(190, 72)) fails Refusal.no_stones
-  expect habitat.ledger == Habitat().ledger
+  expect nutrients.contents(habitat.ledger) == nutrients.contents(Habitat().ledger)
 }

@@ -20,7 +20,8 @@ pub data Mind {
 
 pub fn Mind.remembers(self, shelter: ShelterId) -> Bool { @memory[shelter] > 0 }
 
-pub type Society {
+// It can't be copied, so no code can keep an earlier one and put it back.
+pub unique type Society {
   pub readonly minds: List<Mind>,
   pub readonly residents: List<Size>,
   pub readonly alarms: List<Alarm>,

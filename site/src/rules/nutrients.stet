@@ -33,7 +33,8 @@ table capacity(store: Store) -> Int {
   :water     => supply
 }
 
-pub type Ledger {
+// It can't be copied, so no code can keep an earlier one and put it back.
+pub unique type Ledger {
   pub readonly meadow: List<Size>,
   pub readonly bellies: List<Size>,
   pub readonly corals: List<Size>,

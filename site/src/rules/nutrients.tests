@@ -1,3 +1,8 @@
+// A Ledger has no `==`, so tests compare all that it holds.
+pub fn contents(ledger: Ledger) -> List<Size> {
+  ledger.meadow + ledger.bellies + ledger.corals + [ledger.water]
+}
+
 test "a unit goes from the water to the meadow, a fish, a coral and back" {
   var ledger = Ledger()
   expect ledger.pass(:water, :meadow(7)) and ledger.meadow[7] == 1
@@ -5,7 +10,7 @@ test "a unit goes from the water to the meadow, a fish, a coral and back" {
   expect ledger.pass(:belly(3), :coral(2)) and ledger.corals[2] == 1
   expect ledger.water == 34_999
   expect ledger.pass(:coral(2), :water)
-  expect ledger == Ledger()
+  expect contents(ledger) == contents(Ledger())
 }
 
 test "coral can't feed on the water, the meadow or an empty fish" {
