@@ -3,6 +3,8 @@ import browser
 import widgets/shortcuts
 import widgets/toasts
 import widgets/tooltips
+import ./life/habitat { Habitat }
+import ./life/lagoon { Lagoon }
 import ./panels/guide
 import ./panels/logbook
 import ./panels/readouts
@@ -16,6 +18,11 @@ import ./rules/nutrients { Ledger }
 // each, so no code has another to put in its place.
 claim never uses Society.new except [play.run_dive]
 claim never uses Ledger.new except [play.run_dive]
+
+// Only these move nutrients. Apart from the first, which stocks the lagoon before the first frame,
+// each has a claim about which units it moves and when.
+claim never uses Ledger.pass except [Habitat.new, Habitat.step, Lagoon.bite, Lagoon.digest]
+claim never uses Lagoon.bite except [Lagoon.follow_routine]
 
 view Page() {
   var listener = shortcuts.Listener()

@@ -51,6 +51,7 @@ task find_gpu {
 // The dive outlasts a lost GPU, so months of work aren't lost with it.
 task run_dive {
   run while @screen is some(canvas)
+
   claim Society.new.calls.size <= 1 and Ledger.new.calls.size <= 1
 
   var dive = Dive(Random.below(1_000_000))

@@ -75,6 +75,11 @@ pub fn Habitat.build_cairn(edit self, near: Vec2) -> Shelter {
 }
 
 pub fn Habitat.step(edit self, seconds: F32, edit rng: Rng) {
+  // Time alone feeds no coral, and takes nothing from a fish or gives it anything.
+  claim before Ledger.pass(_, from, to) {
+    (from, to) is (:water, :meadow(_)) | (:meadow(_) | :coral(_), :water)
+  }
+
   days = seconds / day_seconds
   for _ in 0..round_at_random(F32(@ledger.water) * uptake * days, edit rng) {
     @tend(rng.below(patch_count))

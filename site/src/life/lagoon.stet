@@ -2,7 +2,9 @@
 import random { Rng }
 import shading { Vec2, vec2 }
 import ../rules/loyalty { Mind, Society }
-import ../rules/nutrients { FishId, ShelterId, fish_count, shelter_limit }
+import ../rules/nutrients {
+  FishId, Ledger, ShelterId, Store, belly_capacity, fish_count, shelter_limit,
+}
 import ../rules/rating { Temperament }
 import ./barracuda { Barracuda }
 import ./calendar { Calendar }
@@ -116,6 +118,11 @@ fn Lagoon.step(edit self, seconds: F32) {
 }
 
 fn Lagoon.follow_routine(edit self, id: FishId, seconds: F32) {
+  // Only a fish that's out hunting, or following the torch, eats.
+  claim before Lagoon.bite(_, eater) {
+    eater == id and old @snappers[id].activity is :hunting(_, _) | :following
+  }
+
   edit fish = @snappers[id]
   if not routine.is_time_to_shelter(fish, @calendar.hour) {
     if routine.forage(edit fish, @habitat, edit @hunters, seconds, edit @rng) { @bite(id) }
@@ -126,6 +133,16 @@ fn Lagoon.follow_routine(edit self, id: FishId, seconds: F32) {
 }
 
 fn Lagoon.bite(edit self, id: FishId) {
+  spec before = old @habitat.ledger
+  spec under = seabed.patch_at(old @snappers[id].foot())
+  spec eaten = if before.meadow[under] > 0 and before.bellies[id] < belly_capacity { 1 } else { 0 }
+
+  // A fish with room for it takes one unit from the patch under it, and nothing else moves.
+  claim every store: Store {
+    @habitat.ledger.amount(store) - before.amount(store)
+      == (if store == :belly(id) { eaten } else if store == :meadow(under) { -eaten } else { 0 })
+  }
+
   fish = @snappers[id]
   if @habitat.ledger.pass(:meadow(seabed.patch_at(fish.foot())), :belly(id)) {
     @transfers.push(Transfer { from: fish.foot(), to: fish.at, is_gift: false })
@@ -139,7 +156,7 @@ fn Lagoon.tick(edit self, schools: [School]) {
   for id in 0..fish_count {
     routine.heed_torch(edit @snappers[id], lure, edit @rng)
     @look_about(id)
-    if schools[@society.home_of(id)].holds(@snappers[id]) { @digest(id) }
+    @digest(id, schools)
   }
 
   @raise_alarms(schools)
@@ -165,9 +182,20 @@ fn Lagoon.look_about(edit self, id: FishId) {
   }
 }
 
-fn Lagoon.digest(edit self, id: FishId) {
-  if not @rng.chance(digestion_chance) { return }
+fn Lagoon.digest(edit self, id: FishId, schools: [School]) {
+  // A fish passes a unit only while it rests in its own school. The unit goes into the water, or
+  // else the fish is calm and it goes to the coral of that fish's home.
+  claim before Ledger.pass(_, from, to) {
+    spec body = old @snappers[id]
+    spec shelter = old @society.minds[id].home
+    from == :belly(id)
+      and body.activity is :sheltering
+      and schools[shelter].holds(body)
+      and (to == :water or (to == :coral(shelter) and not body.is_frightened()))
+  }
+
   (fish, home) = (@snappers[id], @society.home_of(id))
+  if not schools[home].holds(fish) or not @rng.chance(digestion_chance) { return }
   if fish.is_frightened() or @rng.chance(spilled_share) {
     _ = @habitat.ledger.pass(:belly(id), :water)
   } else if @habitat.ledger.pass(:belly(id), :coral(home)) {

@@ -210,3 +210,55 @@ test "over two months, a cairn that's shown to unsettled fish grows into a reef"
 test "the fish start with no memories" {
   expect Lagoon(1).society.minds.all(mind => mind.memory.all(days => days == 0))
 }
+
+test "a fish that swims high bites the patch under it, and not the one behind it in the picture" {
+  var lagoon = Lagoon(1)
+  (lagoon.snappers[7].at, lagoon.snappers[7].altitude) = (vec2(96, 64), 12)
+  (behind, under) = (5 * 40 + 19, 7 * 40 + 19)
+  var meadow = copy lagoon.habitat.ledger.meadow
+  expect meadow[behind] > 0 and meadow[under] == 24 and lagoon.habitat.ledger.bellies[7] == 2
+
+  for _ in 0..3 { lagoon.bite(7) }
+  meadow[under] = 22
+  expect lagoon.habitat.ledger.meadow == meadow and lagoon.habitat.ledger.bellies[7] == 4
+}
+
+// Gives every fish ample time to pass its two units, and returns what each of the three reefs and
+// then the water has gained.
+fn digest_all(edit lagoon: Lagoon) -> List<Int> {
+  (corals, water) = (copy lagoon.habitat.ledger.corals, lagoon.habitat.ledger.water)
+  schools = lagoon.schools()
+  for id in 0..fish_count {
+    for _ in 0..400 { lagoon.digest(id, schools) }
+  }
+
+  ledger = lagoon.habitat.ledger
+  List.filled_by(3, id => ledger.corals[id] - corals[id]) + [ledger.water - water]
+}
+
+test "a calm school gives its own coral about 85 in 100 of its units" {
+  var lagoon = Lagoon(1)
+  gains = digest_all(edit lagoon)
+  expect gains.sum() == 840
+  for id, fish in [170, 133, 117] { expect 78 <= gains[id] * 100 / (2 * fish) <= 92 }
+}
+
+test "a frightened fish's units all drift past its coral" {
+  var lagoon = Lagoon(1)
+  for edit fish in lagoon.snappers { fish.fright = 1 }
+  expect digest_all(edit lagoon) == [0, 0, 0, 840]
+}
+
+test "a fish that's leaving its school, is on its way in or is over another reef passes nothing" {
+  var lagoon = Lagoon(1)
+  elsewhere = lagoon.schools()[0].center()
+  for edit fish in lagoon.snappers {
+    match lagoon.society.home_of(fish.id) {
+      0 => fish.activity = :filing(0)
+      1 => fish.at = vec2(160, 45)
+      else => fish.at = elsewhere
+    }
+  }
+
+  expect digest_all(edit lagoon) == [0, 0, 0, 0]
+}

@@ -43,4 +43,9 @@ test "each patch's center lies in that patch" (patch: PatchId) {
   expect patch_at(center_of(patch)) == patch
 }
 
+test "the patches are squares of 5 units, in rows of 40 from the far edge" {
+  expect patch_at(vec2(4.9, 42.4)) == 0 and patch_at(vec2(5, 42.4)) == 1
+  expect patch_at(vec2(199, 42.4)) == 39 and patch_at(vec2(0, 42.5)) == 40
+}
+
 expect patch_at(vec2(-50, 0)) == 0 and patch_at(vec2(500, 500)) == 599
