@@ -48,8 +48,12 @@ pub type Lagoon {
   until_tick: F32 = 0,
   rng: Rng,
 }
+  // Memories fade once for each day of the calendar, so none outlasts its week or is cut short.
+  claim @society.day.number == @calendar.day
 
 pub fn Lagoon.new(seed: Int) -> Lagoon {
+  claim every mind in result.society.minds { mind.memory.all(days => days == 0) }
+
   var rng = random.new(seed), minds = List<Mind>(), snappers = List<Snapper>()
   for id in 0..fish_count {
     temperament = Temperament { sociability: rng.between(1, 3), timidity: rng.between(1, 3) }
@@ -118,9 +122,18 @@ fn Lagoon.step(edit self, seconds: F32) {
 }
 
 fn Lagoon.follow_routine(edit self, id: FishId, seconds: F32) {
+  spec fish_before = old @snappers[id]
+  spec is_coming_in = fish_before.activity is not :sheltering
+    and routine.is_time_to_shelter(fish_before, old @calendar.hour)
+
+  // A fish chooses a shelter once each time that it comes in, and at no other time.
+  claim Society.choose.calls.size == (if is_coming_in { 1 } else { 0 })
+  claim before Society.choose(_, chooser, _) { chooser == id }
+  claim if is_coming_in { @snappers[id].activity is :sheltering }
+
   // Only a fish that's out hunting, or following the torch, eats.
   claim before Lagoon.bite(_, eater) {
-    eater == id and old @snappers[id].activity is :hunting(_, _) | :following
+    eater == id and fish_before.activity is :hunting(_, _) | :following
   }
 
   edit fish = @snappers[id]
@@ -175,7 +188,25 @@ fn Lagoon.raise_alarms(edit self, schools: [School]) {
   }
 }
 
+spec fn Lagoon.is_in_sight(self, fish: FishId, place: Shelter) -> Bool {
+  place.is_visible_from(@habitat.ledger.corals[place.id], @snappers[fish].foot())
+}
+
 fn Lagoon.look_about(edit self, id: FishId) {
+  spec lagoon = old self
+
+  // The fish notices just the shelters that are within sight of where it is.
+  claim before Society.notice(_, fish, shelter) {
+    fish == id
+      and (any place in lagoon.habitat.shelters {
+        place.id == shelter and lagoon.is_in_sight(id, place)
+      })
+  }
+
+  claim every place in lagoon.habitat.shelters {
+    if lagoon.is_in_sight(id, place) { @society.minds[id].memory[place.id] == 7 }
+  }
+
   foot = @snappers[id].foot()
   for place in @habitat.shelters {
     if place.is_visible_from(@habitat.coral(place.id), foot) { @society.notice(id, place.id) }

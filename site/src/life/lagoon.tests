@@ -262,3 +262,37 @@ test "a fish that's leaving its school, is on its way in or is over another reef
 
   expect digest_all(edit lagoon) == [0, 0, 0, 0]
 }
+
+// Puts a fish 10 units above this point of the seabed, and returns the shelters that it notices.
+fn noticed_from(foot: Vec2) -> List<Int> {
+  var lagoon = Lagoon(1)
+  (lagoon.snappers[7].at, lagoon.snappers[7].altitude) = (foot - vec2(0, 10), 10)
+  lagoon.look_about(7)
+  List.filled_by(shelter_limit, id => id).filter(id => lagoon.society.minds[7].remembers(id))
+}
+
+// Lone Rock is at (104, 95), and Old Thicket at (48, 90). The seabed is seen at a slant, so a fish
+// sees farther across the picture than up it.
+test "a fish sees a bare rock from 8 units away, and a large reef from 20" {
+  expect noticed_from(vec2(111.5, 95)) == [3] and noticed_from(vec2(112.5, 95)) == []
+  expect noticed_from(vec2(104, 91)) == [3] and noticed_from(vec2(104, 90)) == []
+  expect noticed_from(vec2(68, 90)) == [0] and noticed_from(vec2(69, 90)) == []
+}
+
+test "each dawn takes a day from every memory, apart from those of shelters that are in sight" {
+  set_time_limit(3m)
+  var lagoon = Lagoon(1)
+  for _ in 0..17 {
+    run_until(edit lagoon, 0.999)
+    (minds, day) = (copy lagoon.society.minds, lagoon.calendar.day)
+    lagoon.run(0.125)
+    expect lagoon.calendar.day == day + 1
+    for fish, mind in lagoon.society.minds {
+      for place in lagoon.habitat.shelters {
+        (left, foot) = (mind.memory[place.id], lagoon.snappers[fish].foot())
+        expect left == max(minds[fish].memory[place.id] - 1, 0)
+          or (left == 7 and place.is_visible_from(lagoon.habitat.coral(place.id), foot))
+      }
+    }
+  }
+}

@@ -20,11 +20,15 @@ pub data Mind {
 
 pub fn Mind.remembers(self, shelter: ShelterId) -> Bool { @memory[shelter] > 0 }
 
-// It can't be copied, so no code can keep an earlier one and put it back.
+pub spec data Day { number: Int }
+
+// It can't be copied, so no code can keep an earlier one and put it back. `day` counts the days by
+// which its memories have faded, starting from 1, so that a claim can hold it to the calendar.
 pub unique type Society {
   pub readonly minds: List<Mind>,
   pub readonly residents: List<Size>,
   pub readonly alarms: List<Alarm>,
+  pub readonly day: ProofOnly<Day> = proof_only(Day { number: 1 }),
 }
   where minds.size == fish_count
     and residents.size == shelter_limit
@@ -44,6 +48,7 @@ pub unique type Society {
     every fish in 0..fish_count { @minds[fish].loyalty == (old @minds)[fish].loyalty }
   }
   claim every method except [disturb, pass_day] { @alarms == old @alarms }
+  claim every method except [pass_day] { @day == old @day }
   claim every method {
     every fish in 0..fish_count { @minds[fish].temperament == (old @minds)[fish].temperament }
   }
@@ -87,6 +92,7 @@ pub fn Society.disturb(edit self, shelter: ShelterId) {
 
 // Alarms and memories fade, and habits deepen.
 pub fn Society.pass_day(edit self) {
+  claim @day.number == old @day.number + 1
   claim every fish in 0..fish_count {
     every shelter in 0..shelter_limit {
       @minds[fish].memory[shelter] == max((old @minds)[fish].memory[shelter] - 1, 0)
@@ -102,6 +108,7 @@ pub fn Society.pass_day(edit self) {
     @alarms[shelter] == 0 or @alarms[shelter] < (old @alarms)[shelter]
   }
 
+  @day = proof_only(Day { number: @day.number + 1 })
   for edit alarm in @alarms { alarm = alarm * 5 / 6 }
   for edit mind in @minds {
     mind.loyalty = min(mind.loyalty + 3, max_loyalty)
