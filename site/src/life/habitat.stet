@@ -22,10 +22,15 @@ const cairn_margin: F32 = 16
 const first_corals = [9200, 7000, 6200]
 const first_grass = 24
 
-pub data Habitat { ledger: Ledger, shelters: List<Shelter> }
+pub type Habitat { pub ledger: Ledger, pub readonly shelters: List<Shelter> }
+  // A shelter's id is its place in the list, so no two share their coral or their fish.
+  claim every id, place in @shelters { place.id == id }
 
 // The first reefs were built as any other is, of units that fish carried in from the meadow.
 pub fn Habitat.new() -> Habitat {
+  claim result.shelters.size == 5
+  claim every id in 3..shelter_limit { result.ledger.corals[id] == 0 }
+
   var habitat = Habitat { ledger: Ledger(), shelters: shelter.natural_shelters() }
   for id, coral in first_corals {
     for _ in 0..coral {

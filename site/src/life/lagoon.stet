@@ -50,6 +50,13 @@ pub type Lagoon {
 }
   // Memories fade once for each day of the calendar, so none outlasts its week or is cut short.
   claim @society.day.number == @calendar.day
+  // No fish lives at or remembers a cairn that isn't built yet, and no coral waits there. So each
+  // new cairn is bare, empty and unknown.
+  claim every fish in 0..fish_count { @society.minds[fish].home < @habitat.shelters.size }
+  claim every shelter in @habitat.shelters.size..shelter_limit {
+    @habitat.ledger.corals[shelter] == 0
+      and (every fish in 0..fish_count { @society.minds[fish].memory[shelter] == 0 })
+  }
 
 pub fn Lagoon.new(seed: Int) -> Lagoon {
   claim every mind in result.society.minds { mind.memory.all(days => days == 0) }
@@ -80,7 +87,15 @@ fn Lagoon.seat_fish(edit self) {
   }
 }
 
+// Each school hovers over the shelter that has its number.
+spec fn Lagoon.lies_under(self, schools: [School]) -> Bool {
+  schools.size == @habitat.shelters.size
+    and (every id, school in schools { identical(school.foot, @habitat.shelters[id].at) })
+}
+
 pub fn Lagoon.schools(self) -> List<School> {
+  claim @lies_under(result)
+
   @habitat.shelters.map(
     place => School(place, @habitat.coral(place.id), @society.residents[place.id], @calendar.day)
   )
@@ -163,6 +178,8 @@ fn Lagoon.bite(edit self, id: FishId) {
 }
 
 fn Lagoon.tick(edit self, schools: [School]) {
+  proved require @lies_under(schools)
+
   @habitat.step(tick_seconds, edit @rng)
   @hunters = Hunters.among(@snappers)
   lure = if @is_torch_shining() { some(@diver.lure()) } else { none }
@@ -214,6 +231,8 @@ fn Lagoon.look_about(edit self, id: FishId) {
 }
 
 fn Lagoon.digest(edit self, id: FishId, schools: [School]) {
+  proved require @lies_under(schools)
+
   // A fish passes a unit only while it rests in its own school. The unit goes into the water, or
   // else the fish is calm and it goes to the coral of that fish's home.
   claim before Ledger.pass(_, from, to) {
