@@ -1,0 +1,94 @@
+// Generated dives, with the rules that no proof reaches checked from outside after every frame.
+
+// A browser's frames, from the fastest that's common to the longest that the page passes on.
+table FrameRate | seconds: F32 {
+  smooth        | 0.016
+  uneven        | 0.07
+  slowest       | 0.25
+}
+
+type Deed = hover_in_school(u8) | swim_to(u8, u8) | switch_torch | build_cairn
+
+// The viewer does something, and then watches 120 frames go by.
+data Spell { deed: Deed, pace: Pace, frames: FrameRate }
+type Spells = List<Spell> where it.size <= 8
+
+// `last_near` has the last day on which each fish may have been within sight of each shelter.
+data Watcher { last_near: Map<(Int, Int), Int> = Map(), moves: Int = 0 }
+
+// Returns how many times a fish changed shelters.
+fn watch(edit dive: Dive, spells: [Spell]) -> Int {
+  var watcher = Watcher {}, is_torch_on = false
+  for spell in spells {
+    match spell.deed {
+      :hover_in_school(k) => {
+        schools = dive.lagoon.schools()
+        dive.lagoon.diver.head_for(schools[Int(k) % schools.size].center())
+      }
+      :swim_to(x, y) => dive.lagoon.diver.head_for(vec2(F32(x), F32(y) / 2))
+      :switch_torch => is_torch_on = not is_torch_on
+      :build_cairn => _ = dive.build_cairn()
+    }
+
+    for _ in 0..120 {
+      before = copy dive.lagoon
+      dive.advance(Controls { is_torch_on, pace: spell.pace }, spell.frames.seconds)
+      seconds = spell.frames.seconds * spell.pace.rate
+      watcher.check_moves(before, dive.lagoon, seconds)
+    }
+  }
+
+  watcher.moves
+}
+
+// A fish covers less than this in a second, even in a fright.
+const top_speed: F32 = 40
+
+fn Watcher.check_moves(edit self, before: Lagoon, after: Lagoon, seconds: F32) {
+  (today, phase) = (after.calendar.day, after.calendar.phase())
+  for fish in after.snappers {
+    for place in after.habitat.shelters {
+      reach = place.radius(after.habitat.coral(place.id)) + 5 + top_speed * seconds
+      if (fish.foot() - place.at).length() < reach { @last_near[(fish.id, place.id)] = today }
+    }
+
+    // Every fish comes in at dawn, and so chooses then and only then.
+    is_in = fish.activity is :sheltering
+    was_in = before.snappers[fish.id].activity is :sheltering
+    expect is_in or phase != :day
+    expect not is_in or phase != :night
+    if is_in and not was_in { expect phase == :dawn or before.calendar.phase() == :dawn }
+
+    home = after.society.home_of(fish.id)
+    if home == before.society.home_of(fish.id) { continue }
+    @moves += 1
+    expect is_in and not was_in
+    expect @last_near.get((fish.id, home)) is some(day) and today - day < 7
+  }
+}
+
+test "whatever the diver does, fish choose at dawn among shelters they were near that week" (
+  seed: u8,
+  spells: Spells,
+) {
+  set_time_limit(3m)
+  var dive = Dive(seed)
+  _ = watch(edit dive, spells)
+}
+
+test "the same holds while a diver drives fish from reef to reef, with all four cairns built" {
+  set_time_limit(3m)
+  var spells = List<Spell>()
+  for deed in [Deed.swim_to(16, 90), :swim_to(92, 114), :swim_to(178, 90), :swim_to(38, 102)] {
+    spells.push(Spell { deed, pace: :paused, frames: :slowest })
+    spells.push(Spell { deed: :build_cairn, pace: :paused, frames: :smooth })
+  }
+
+  for school in [u8(0), 1, 2] {
+    spells.push(Spell { deed: :hover_in_school(school), pace: :months, frames: :slowest })
+    spells.push(Spell { deed: :switch_torch, pace: :quick, frames: :slowest })
+  }
+
+  var dive = Dive(1)
+  expect watch(edit dive, spells) > 200 and dive.lagoon.habitat.cairns_left() == 0
+}
