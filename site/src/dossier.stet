@@ -6,7 +6,8 @@ import ./rules/rating { Leaning }
 
 pub data Opinion { key id: ShelterId, name: Text, rating: Int, is_home: Bool }
 
-// `opinions` has its home and each other shelter that it remembers, with the best first.
+// `opinions` has its home and each other shelter that it remembers, with the best first. `loyalty`
+// is what it will be when the fish next chooses.
 pub data Dossier {
   number: Int,
   character: Text,
@@ -26,12 +27,14 @@ pub fn Dossier.of(lagoon: Lagoon, fish: FishId) -> Dossier {
     is_home: place.id == mind.home,
   })
 
+  activity = lagoon.snappers[fish].activity
+  chooses_today = lagoon.calendar.phase() == :dawn and activity is not :sheltering
   Dossier {
     number: fish + 1,
     character: "{sociability(mind.temperament.sociability)} and {timidity(mind.temperament.timidity)}",
-    doing: doing(lagoon.snappers[fish].activity),
+    doing: doing(activity),
     carrying: ledger.bellies[fish],
-    loyalty: mind.loyalty,
+    loyalty: if chooses_today { mind.loyalty } else { mind.loyalty_tomorrow() },
     opinions: opinions.sorted_by(opinion => -opinion.rating),
   }
 }
@@ -68,4 +71,34 @@ test "after a week it has seen other shelters, which are listed from the best do
   lagoon.run(560)
   ratings = Dossier.of(lagoon, 200).opinions.map(opinion => opinion.rating)
   expect ratings.size > 1 and ratings == ratings.sorted().reversed()
+}
+
+test "the card gives the lead that the fish will ask for when it next chooses" {
+  set_time_limit(3m)
+  var lagoon = Lagoon(1), leads = Set<Int>()
+  center = lagoon.schools()[0].center()
+  (lagoon.diver.at, lagoon.diver.target) = (center, center)
+
+  // These are the leads that each of that school's cards has shown since its fish last chose.
+  var promised = List.filled(170, Set<Int>())
+  for _ in 0..8 * 80 {
+    was_out = lagoon.snappers.map(fish => fish.activity is not :sheltering)
+    homes = lagoon.society.minds.map(mind => mind.home)
+    for fish, edit shown in promised { _ = shown.add(Dossier.of(lagoon, fish).loyalty) }
+    lagoon.run(1)
+    for fish, edit shown in promised {
+      if not was_out[fish] or lagoon.snappers[fish].activity is not :sheltering { continue }
+
+      // A fish that has stayed still has the loyalty that it chose with.
+      mind = lagoon.society.minds[fish]
+      if mind.home == homes[fish] {
+        expect shown == Set.of([Int(mind.loyalty)])
+        _ = leads.add(mind.loyalty)
+      }
+
+      shown = Set()
+    }
+  }
+
+  expect leads.has(3) and leads.has(6) and leads.has(30)
 }

@@ -20,6 +20,8 @@ pub data Mind {
 
 pub fn Mind.remembers(self, shelter: ShelterId) -> Bool { @memory[shelter] > 0 }
 
+pub fn Mind.loyalty_tomorrow(self) -> Loyalty { min(@loyalty + 3, max_loyalty) }
+
 pub spec data Day { number: Int }
 
 // It can't be copied, so no code can keep an earlier one and put it back. `day` counts the days by
@@ -111,7 +113,7 @@ pub fn Society.pass_day(edit self) {
   @day = proof_only(Day { number: @day.number + 1 })
   for edit alarm in @alarms { alarm = alarm * 5 / 6 }
   for edit mind in @minds {
-    mind.loyalty = min(mind.loyalty + 3, max_loyalty)
+    mind.loyalty = mind.loyalty_tomorrow()
     for edit days in mind.memory { days = max(days - 1, 0) }
   }
 }
