@@ -180,6 +180,11 @@ fn Lagoon.bite(edit self, id: FishId) {
 fn Lagoon.tick(edit self, schools: [School]) {
   proved require @lies_under(schools)
 
+  // No fish is left out.
+  claim every fish in 0..fish_count {
+    Lagoon.look_about(id: fish) called and Lagoon.digest(id: fish) called
+  }
+
   @habitat.step(tick_seconds, edit @rng)
   @hunters = Hunters.among(@snappers)
   lure = if @is_torch_shining() { some(@diver.lure()) } else { none }
@@ -192,10 +197,30 @@ fn Lagoon.tick(edit self, schools: [School]) {
   @raise_alarms(schools)
 }
 
+// How many of these fish are frightened while they rest at this shelter.
+spec fn Lagoon.count_frightened(self, among: [Snapper], shelter: Int, schools: [School]) -> Int {
+  among.count(
+    fish => @society.minds[fish.id].home == shelter
+      and fish.is_frightened()
+      and shelter < schools.size
+      and schools[shelter].holds(fish)
+  )
+}
+
 // A shelter is disturbed while more than a few of the fish that rest there are frightened.
 fn Lagoon.raise_alarms(edit self, schools: [School]) {
+  spec lagoon = old self
+  claim before Society.disturb(_, shelter) {
+    lagoon.count_frightened(lagoon.snappers, shelter, schools) * 25
+      > lagoon.society.residents[shelter]
+  }
+
   var frightened = [0; shelter_limit]
-  for fish in @snappers {
+  for done, fish in @snappers {
+    invariant every id in 0..shelter_limit {
+      frightened[id] == @count_frightened(@snappers[..done], id, schools)
+    }
+
     home = @society.home_of(fish.id)
     if fish.is_frightened() and schools[home].holds(fish) { frightened[home] += 1 }
   }

@@ -296,3 +296,36 @@ test "each dawn takes a day from every memory, apart from those of shelters that
     }
   }
 }
+
+// Frightens this many of the Cathedral's 133 fish for 100 ticks, and returns the shelters' alarms.
+fn alarms_from(frightened: Int, activity: snapper.Activity) -> List<Int> {
+  var lagoon = Lagoon(1)
+  for edit fish in lagoon.snappers[170..170 + frightened] {
+    (fish.fright, fish.activity) = (1, activity)
+  }
+
+  schools = lagoon.schools()
+  for _ in 0..100 { lagoon.raise_alarms(schools) }
+  lagoon.society.alarms.map(alarm => Int(alarm))
+}
+
+test "a shelter is disturbed once more than one in 25 of its fish are frightened at rest" {
+  alarms = alarms_from(6, :sheltering)
+  expect 20 < alarms[1] < 50 and alarms.sum() == alarms[1]
+  expect alarms_from(5, :sheltering).sum() == 0
+  expect alarms_from(133, :filing(0)).sum() == 0
+}
+
+test "every fish eats and passes something within three days" {
+  var lagoon = Lagoon(1), eaters = Set<Int>(), givers = Set<Int>()
+  for _ in 0..3 * 80 {
+    before = copy lagoon.habitat.ledger.bellies
+    lagoon.run(1)
+    for fish, units in lagoon.habitat.ledger.bellies {
+      if units > before[fish] { _ = eaters.add(fish) }
+      if units < before[fish] { _ = givers.add(fish) }
+    }
+  }
+
+  expect eaters.size == 420 and givers.size == 420
+}
