@@ -73,6 +73,18 @@ test "after a week it has seen other shelters, which are listed from the best do
   expect ratings.size > 1 and ratings == ratings.sorted().reversed()
 }
 
+test "each card lists its fish's home, and just the shelters that have some of their week left" {
+  var lagoon = Lagoon(1)
+  lagoon.run(800)
+  expect lagoon.society.minds.any(mind => mind.memory.has(1))
+  for fish, mind in lagoon.society.minds {
+    listed = Dossier.of(lagoon, fish).opinions.map(opinion => opinion.id)
+    for id in 0..9 {
+      expect listed.has(id) == (id == mind.home or mind.memory[id] != 0)
+    }
+  }
+}
+
 test "the card gives the lead that the fish will ask for when it next chooses" {
   set_time_limit(3m)
   var lagoon = Lagoon(1), leads = Set<Int>()

@@ -65,3 +65,12 @@ fn census_of(lagoon: Lagoon, place: Shelter) -> Census {
     known_by: lagoon.society.minds.count(mind => mind.remembers(place.id)),
   }
 }
+
+test "a shelter is known to each fish that has any of its week left" {
+  var lagoon = Lagoon(1)
+  lagoon.run(800)
+  memories = lagoon.society.minds.map(mind => mind.memory)
+  expect memories.any(memory => memory.has(1))
+  expect Report.of(lagoon).shelters.map(census => census.known_by)
+    == List.filled_by(5, id => 420 - memories.count(memory => memory[id] == 0))
+}

@@ -32,3 +32,12 @@ test "dusk, night and dawn follow the first afternoon" {
   expect not calendar.advance(12) and calendar.phase() == :night
   expect calendar.advance(30) and calendar.phase() == :dawn and calendar.day == 2
 }
+
+test "a hundred days take 8,000 seconds, even in steps that don't divide a day" {
+  var calendar = Calendar {}, dawns = 0
+  for _ in 0..8000 / 25 * 4 {
+    if calendar.advance(6.25) { dawns += 1 }
+  }
+
+  expect dawns == 100 and calendar.day == 101 and (calendar.hour - 0.34).abs() < 0.001
+}

@@ -104,6 +104,17 @@ test "hunters follow the torch to a rock that they wouldn't have seen, and leave
   expect count_following(lit) == 0
 }
 
+test "the torch draws no fish until late in the dusk" {
+  var lagoon = Lagoon(1)
+  put_diver(edit lagoon, vec2(70, 70))
+  lagoon.diver.is_torch_on = true
+  run_until(edit lagoon, 0.56)
+  expect not lagoon.is_torch_shining() and count_following(lagoon) == 0
+
+  run_until(edit lagoon, 0.7)
+  expect lagoon.is_torch_shining() and count_following(lagoon) > 0
+}
+
 test "the barracuda alarms the school that it visits, and is gone by night" {
   var lagoon = Lagoon(1)
   run_until(edit lagoon, 0.1)
