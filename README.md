@@ -18,27 +18,48 @@ Nothing is saved, so a reload starts a new lagoon.
 
 ## The rules
 
-**Nutrients move between meadow, fish, water and coral in whole units, without loss.** It's proved that the four always add up to 35,000 units, and that each move takes exactly one unit from one store, adds it to one other, and changes nothing else.
+**Nutrients move between meadow, fish, water and coral in whole units, without loss.** These are proved:
 
-**Coral grows only from nutrients delivered to it.** It's proved that a coral gains a unit only when one leaves a fish's belly for that very coral. That goes for the first three reefs too, which are carried in before the first frame. That the fish is resting there at the time is only tested.
+- The four always add up to 35,000 units. Each move takes exactly one unit from one store, adds it to one other, and changes nothing else.
+- A unit goes only from water to meadow, from meadow to fish, from fish to coral, or from any of those back to the water. Such a move is refused only if one store is empty or the other is full.
+- Only a fish that's hunting or following the torch bites. A bite takes one unit from the patch under it, unless that's bare or the fish is full.
+
+Which patch is under a fish is only tested. So is that every fish gets to bite.
+
+**Coral grows only from nutrients delivered to it.** These are proved:
+
+- A coral gains a unit only when one leaves a fish's belly for that very coral. That goes for the first three reefs too, which are carried in before the first frame.
+- From then on, that fish lives there, is resting in the school over that coral, and isn't frightened.
+- A new cairn has no coral, no fish lives there, and none remembers it.
+
+How far a school reaches is only tested. So is that a resting fish does give up its meal, and how much of it drifts away.
 
 **A fish changes shelters only for one that it has seen and currently rates higher.** These are proved:
 
-- A fish moves only to a shelter that it remembers, and rates above its home at that moment.
-- It does move whenever such a shelter leads by more than its loyalty, and then to the best that it remembers. No other fish moves with it.
-- Noticing a shelter puts just that one in just that fish's memory, for seven days. Choosing, being disturbed and the passing of a day add nothing to it.
-- A rating comes from the shelter's present coral, its present alarm and the true number of other fish there. More coral never lowers it, and more alarm always does.
+- A fish chooses once each time that it comes in, and at no other time. No other fish moves with it.
+- It moves only to a shelter that it remembers, and rates above its home at that moment.
+- It does move whenever such a shelter leads by more than its loyalty, and then to the best that it remembers.
+- Loyalty grows by 3 a day up to 30, and starts again from 0 after a move.
+- Fish start with no memories. When they look about, each notices just the shelters that are within its sight, and nothing else adds to a memory. It forgets one on the seventh dawn after it last saw it.
+- A rating comes from the shelter's present coral, its present alarm and the true number of other fish there. More coral never lowers it, and more alarm always does. A fish in a crowd prefers a shelter with room for it, and one with few neighbors on a reef prefers more.
+- An alarm rises only while more than one in 25 of a shelter's fish are frightened at rest there, and it falls each day.
 
-It's only tested that fish start with no memories, notice only the shelters that they swim near, and choose only at dawn. So are the rating's exact weights.
+It's only tested that every fish comes in each dawn and at no other time, that fish keep looking about as they swim, and that a fright does raise the alarm. So are how far a fish can see, the length of a day, and the rating's exact weights.
 
-The proofs cover site/src/rules, whose state no other code can write. They don't cover swimming, the rates of growth, or the picture. Tests run the daily round, and show that left alone for two months the lagoon keeps its three reefs and grows no other, while a diver can grow one in that time. Those try two seeds each, and with others the barracuda can start a small colony by itself. The page's tests look in the picture for each kind of thing in it, and read back the labels, the figures, the news and the logbook. It has only been run on Chromium's software GPU, so its frame rate on a real one hasn't been measured.
+### Where the proofs stop
+
+The ledger of nutrients and the fish's minds can be changed only by their methods in site/src/rules. They can't be replaced either: the compiler refuses to copy them, and it's proved that a dive makes just one of each. The claims at the top of app.stet list the few functions that may move a unit, raise an alarm, or make a fish notice or choose. Each of those has a claim about when it does, apart from the one that stocks the lagoon at the start. A new function inside rules/ that built a ledger or minds from scratch would still have to keep the totals right, but could get round the rest.
+
+The proofs take each fish's position as they find it. They don't cover swimming, the rates of growth, the panels or the picture.
+
+Tests run the daily round, and generated dives at every pace and at three frame rates. They show that left alone for two months the lagoon keeps its three reefs and grows no other, while a diver can grow one in that time. Those two try two seeds each, and with others the barracuda can start a small colony by itself. The page's tests look in the picture for each kind of thing in it, and read back the labels, the figures, the news and the logbook. It has only been run on Chromium's software GPU, so its frame rate on a real one hasn't been measured.
 
 ## The code
 
 It's all in site/src.
 
 - **rules/** has the ledger of nutrients, the rating of a shelter, and each fish's home and memory, all in whole numbers.
-- **life/** moves the fish, the diver and the barracuda, and grows the meadow. Start with lagoon.stet.
+- **life/** moves the fish, the diver and the barracuda, and grows the meadow. Start with lagoon.stet, which also has the claims about when each rule is applied.
 - **art/** draws it, starting from scene.stet. There are no images, since each shape is cut out of a quad by its shader.
 - **panels/** has what's laid over the picture. play.stet runs the frames, and dive.stet joins the controls to the lagoon.
 
