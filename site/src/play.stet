@@ -61,6 +61,9 @@ task run_dive {
 }
 
 fn run_frames(edit dive: Dive, canvas: HTMLCanvasElement) {
+  claim never uses Society.new
+  claim never uses Ledger.new
+
   (scene, gpu_number) = (Scene(), @gpus_found)
   var last_frame = await Window.next_frame(), last_report = last_frame - report_milliseconds
   loop {

@@ -28,6 +28,7 @@ pub type Habitat { pub ledger: Ledger, pub readonly shelters: List<Shelter> }
 
 // The first reefs were built as any other is, of units that fish carried in from the meadow.
 pub fn Habitat.new() -> Habitat {
+  claim Ledger.new.calls.size == 1
   claim result.shelters.size == 5
   claim every id in 3..shelter_limit { result.ledger.corals[id] == 0 }
 

@@ -59,6 +59,7 @@ pub type Lagoon {
   }
 
 pub fn Lagoon.new(seed: Int) -> Lagoon {
+  claim Society.new.calls.size == 1 and Ledger.new.calls.size == 1
   claim every mind in result.society.minds { mind.memory.all(days => days == 0) }
 
   var rng = random.new(seed), minds = List<Mind>(), snappers = List<Snapper>()
