@@ -340,3 +340,27 @@ test "every fish eats and passes something within three days" {
 
   expect eaters.size == 420 and givers.size == 420
 }
+
+// It's early in the day, and just this many fish rest at this shelter.
+fn gather(edit lagoon: Lagoon, shelter: ShelterId, fish: Int) {
+  var minds = copy lagoon.society.minds
+  for id, edit mind in minds {
+    mind.home = if id < fish { shelter } else if shelter == 0 { 2 } else { 0 }
+  }
+
+  lagoon.society = Society(minds)
+  lagoon.calendar.hour = 0.1
+  lagoon.seat_fish()
+}
+
+// A disturbed shelter gains 1.4 of alarm a second, which comes to about 42 in this time.
+const long_stay: F32 = 30
+
+test "a diver who stays among three newcomers at a bare rock disturbs it" {
+  var lagoon = Lagoon(1)
+  gather(edit lagoon, 3, 3)
+  put_diver(edit lagoon, lagoon.schools()[3].center())
+  lagoon.run(long_stay)
+  expect lagoon.snappers[..3].all(fish => fish.is_frightened())
+  expect lagoon.society.alarms[3] > 20
+}
