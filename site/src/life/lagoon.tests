@@ -1,3 +1,4 @@
+import math
 import shading { Vec2, vec2 }
 import ./calendar { day_seconds }
 
@@ -363,4 +364,25 @@ test "a diver who stays among three newcomers at a bare rock disturbs it" {
   lagoon.run(long_stay)
   expect lagoon.snappers[..3].all(fish => fish.is_frightened())
   expect lagoon.society.alarms[3] > 20
+}
+
+type Percent = Int where 0 <= it <= 100
+type Doublings = Int where 0 <= it <= 7
+type NaturalShelter = Int where 0 <= it < 5
+
+test "a diver who stays anywhere in a school disturbs that shelter, whatever the school's size" (
+  shelter: NaturalShelter,
+  doublings: Doublings,
+  bearing: Percent,
+  outward: Percent,
+) {
+  set_time_limit(3m)
+  var lagoon = Lagoon(1)
+  gather(edit lagoon, shelter, 2.pow(doublings))
+
+  school = lagoon.schools()[shelter]
+  slot = shading.direction(F32(bearing) / 100 * math.tau) * (F32(outward) / 100)
+  put_diver(edit lagoon, school.center() + slot * school.size)
+  lagoon.run(long_stay)
+  expect lagoon.society.alarms[shelter] > 20
 }
