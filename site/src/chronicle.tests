@@ -1,17 +1,17 @@
 import ./life/calendar { day_seconds }
 import ./life/diver { Diver }
 
-test "a reef that's haunted for eight weeks loses its fish, and the rocks that take them grow" {
+test "a reef that's haunted for ten weeks loses its fish, and the rocks that take them grow" {
   set_time_limit(3m)
   var lagoon = Lagoon(1), chronicle = Chronicle(lagoon), news = List<News>()
   center = lagoon.schools()[0].center()
   lagoon.diver = Diver { at: center, target: center }
-  for _ in 0..55 * 4 {
+  for _ in 0..69 * 4 {
     lagoon.run(day_seconds / 4)
     news.append(chronicle.observe(lagoon))
   }
 
-  expect chronicle.mornings.map(morning => morning.day) == List.filled_by(56, k => k + 1)
+  expect chronicle.mornings.map(morning => morning.day) == List.filled_by(70, k => k + 1)
   expect chronicle.mornings.all(morning => morning.residents.sum() == 420)
   expect news.any(item => item.text.ends_with("snappers have left Old Thicket for Far Rock."))
 

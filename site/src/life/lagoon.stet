@@ -198,17 +198,17 @@ fn Lagoon.tick(edit self, schools: [School]) {
   @raise_alarms(schools)
 }
 
-// How many of these fish are frightened while they rest at this shelter.
+// How many of these fish are frightened while they're at home at this shelter.
 spec fn Lagoon.count_frightened(self, among: [Snapper], shelter: Int, schools: [School]) -> Int {
   among.count(
     fish => @society.minds[fish.id].home == shelter
       and fish.is_frightened()
       and shelter < schools.size
-      and schools[shelter].holds(fish)
+      and schools[shelter].has_at_home(fish)
   )
 }
 
-// A shelter is disturbed while more than a few of the fish that rest there are frightened.
+// A shelter is disturbed while more than a few of the fish that are at home there are frightened.
 fn Lagoon.raise_alarms(edit self, schools: [School]) {
   spec lagoon = old self
   claim before Society.disturb(_, shelter) {
@@ -223,7 +223,7 @@ fn Lagoon.raise_alarms(edit self, schools: [School]) {
     }
 
     home = @society.home_of(fish.id)
-    if fish.is_frightened() and schools[home].holds(fish) { frightened[home] += 1 }
+    if fish.is_frightened() and schools[home].has_at_home(fish) { frightened[home] += 1 }
   }
 
   for id, count in frightened {

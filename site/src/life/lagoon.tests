@@ -370,6 +370,16 @@ type Percent = Int where 0 <= it <= 100
 type Doublings = Int where 0 <= it <= 7
 type NaturalShelter = Int where 0 <= it < 5
 
+test "a fish that's frightened on its way in doesn't disturb its shelter" {
+  var lagoon = Lagoon(1)
+  gather(edit lagoon, 3, 3)
+  schools = lagoon.schools()
+  away = each(vec2(25, 0), vec2(0, -13))
+  for edit fish in lagoon.snappers[..3] { (fish.at, fish.fright) = (schools[3].center() + away, 1) }
+  for _ in 0..100 { lagoon.raise_alarms(schools) }
+  expect lagoon.society.alarms.sum() == 0
+}
+
 test "a diver who stays anywhere in a school disturbs that shelter, whatever the school's size" (
   shelter: NaturalShelter,
   doublings: Doublings,

@@ -7,6 +7,10 @@ import ./snapper { Goal, Snapper }
 pub const trail_length: F32 = 58
 pub const filing_speed: F32 = 11
 
+// An intruder can push the fish of a small school this far from its center, before that's scaled
+// for its distance.
+const widest_parting = vec2(21, 11)
+
 // `size` is the half width and half height of the pack, which hovers `altitude` above `foot`.
 // `trails` has the far ends of tonight's two trails.
 pub data School { foot: Vec2, altitude: F32, size: Vec2, trails: [Vec2; 2] }
@@ -39,6 +43,12 @@ pub fn School.center(self) -> Vec2 { @foot - vec2(0, @altitude) }
 // Whether one of its fish has come in, and is resting over the coral.
 pub fn School.holds(self, fish: Snapper) -> Bool {
   fish.activity is :sheltering and ((fish.at - @center()) / (@size + 4)).length() < 1.3
+}
+
+// Whether one of its fish has come in, even if an intruder keeps it from the coral.
+pub fn School.has_at_home(self, fish: Snapper) -> Bool {
+  parting = widest_parting * seabed.scale_at(@foot.y)
+  @holds(fish) or (fish.activity is :sheltering and ((fish.at - @center()) / parting).length() < 1)
 }
 
 // The pack breathes and sways. It faces into the surge, and when that turns, a wave of turning runs
