@@ -92,3 +92,10 @@ test "the same holds while a diver drives fish from reef to reef, with all four 
   var dive = Dive(1)
   expect watch(edit dive, spells) > 200 and dive.lagoon.habitat.cairns_left() == 0
 }
+
+test "the diver is in the picture on a screen that's 32 by 9" {
+  var dive = Dive(1)
+  dive.camera.aspect = 32.0 / 9
+  for _ in 0..20 { dive.advance(Controls { pace: :paused }, 0.25) }
+  expect dive.camera.from_window(vec2(0, 0)).y < dive.lagoon.diver.at.y
+}
