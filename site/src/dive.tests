@@ -99,3 +99,23 @@ test "the diver is in the picture on a screen that's 32 by 9" {
   for _ in 0..20 { dive.advance(Controls { pace: :paused }, 0.25) }
   expect dive.camera.from_window(vec2(0, 0)).y < dive.lagoon.diver.at.y
 }
+
+// A window's width, in tenths of its height.
+type Shape = Int where 3 <= it <= 50
+
+// The viewer reshapes the window and picks a view, and the diver swims for five seconds.
+data Leg { shape: Shape, is_close: Bool, x: u8, y: u8 }
+
+test "the diver is always in the picture, with water on every side to press on" (legs: List<Leg>) {
+  var dive = Dive(1)
+  for leg in legs {
+    dive.camera.aspect = F32(leg.shape) / 10
+    dive.lagoon.diver.head_for(vec2(F32(leg.x), F32(leg.y) / 2))
+    for _ in 0..100 {
+      dive.advance(Controls { is_close: leg.is_close, pace: :paused }, 0.05)
+      (view, at) = (dive.camera.view(), dive.lagoon.diver.at)
+      clear = (at - view.top_left).min(view.top_left + view.size - at)
+      expect clear.x > 2 and clear.y > 2
+    }
+  }
+}
