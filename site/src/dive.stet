@@ -66,6 +66,8 @@ pub fn Dive.advance(edit self, controls: Controls, seconds: F32) {
   } else {
     @camera.glide(gaze_of(@lagoon.diver), 1, seconds)
   }
+
+  @camera.keep_in_view(@lagoon.diver.at)
 }
 
 // Returns a sentence that tells the viewer how it went.

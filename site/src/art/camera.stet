@@ -10,6 +10,12 @@ pub fn Camera.glide(edit self, center: Vec2, zoom: F32, seconds: F32) {
   @zoom = mix(zoom, @zoom, exp(seconds * -4))
 }
 
+// Moves just far enough that this point isn't in the window's outer 15 in 100.
+pub fn Camera.keep_in_view(edit self, point: Vec2) {
+  slack = @view().size * 0.35
+  @center = @center.max(point - slack).min(point + slack)
+}
+
 // The view stops at the lagoon's edges.
 pub fn Camera.view(self) -> Camera2d {
   size = vec2(@aspect, 1) * (min(seabed.height, seabed.width / @aspect) / @zoom)
