@@ -368,3 +368,11 @@ test "the diver casts a shadow on the sand" {
   look(tab)
   expect colors_near(tab, 68.0, 104.0, 2.0).sum(color => color.r) < clear * 9 / 10
 }
+
+test "the torch stays on while its key is held down" {
+  set_time_limit(12m)
+  tab = open_lagoon()
+  tab.key_down("t")
+  tab.key_repeat("t")
+  expect tab.attribute("Torch", "aria-pressed") == "true"
+}
