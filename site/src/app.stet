@@ -1,6 +1,5 @@
 // The page: a canvas that fills the window, with the readouts and controls laid over it.
 import browser
-import widgets/shortcuts
 import widgets/toasts
 import widgets/tooltips
 import ./life/habitat { Habitat }
@@ -30,15 +29,12 @@ claim never uses Society.choose except [Lagoon.follow_routine]
 claim never uses Society.disturb except [Lagoon.raise_alarms]
 
 view Page() {
-  var listener = shortcuts.Listener()
-
   <main
     class="dark"
     on.keydown={
-      play.hold_key(event, true)
-      if @listener.press(event, toolbar.commands) is some(chosen) { toolbar.perform(chosen) }
+      if play.press_key(event, toolbar.commands) is some(chosen) { toolbar.perform(chosen) }
     }
-    on.keyup={play.hold_key(event, false)}
+    on.keyup={play.release_key(event)}
   >
     <canvas
       role="img"

@@ -3,11 +3,13 @@ import browser
 import gpu
 import graphics
 import shading { Camera2d, Vec2, vec2 }
+import widgets/shortcuts { Command }
 import widgets/toasts
 import ./art/scene { Scene }
 import ./chronicle { Morning }
 import ./dive { Controls, Dive, Pace }
 import ./dossier { Dossier }
+import ./keyboard { Keyboard }
 import ./report { Report }
 import ./rules/loyalty { Society }
 import ./rules/nutrients { Ledger }
@@ -27,7 +29,7 @@ pub var has_gpu: Bool? = none
 pub var controls = Controls {}
 var screen: HTMLCanvasElement? = none
 var is_pressed = false
-var held_keys = Set<Text>()
+var keys = Keyboard()
 
 // Buffers are lost with the GPU that held them, so each GPU that's found gets a new number.
 var gpus_found = 0
@@ -124,29 +126,23 @@ pub fn drag(event: PointerEvent) {
 
 pub fn release() { @is_pressed = false }
 
-// These are physical keys, so they keep their places on any layout.
-table heading_of(code: Str) -> Vec2? {
-  "ArrowLeft" or "KeyA"  => vec2(-1, 0)
-  "ArrowRight" or "KeyD" => vec2(1, 0)
-  "ArrowUp" or "KeyW"    => vec2(0, -1)
-  "ArrowDown" or "KeyS"  => vec2(0, 1)
-  else                   => none
+// Returns the command that the key gives, if any.
+pub fn press_key<T: Copy>(event: KeyEvent, commands: [Command<T>]) -> T? {
+  chosen = @keys.press(event, commands)
+  @controls.heading = @keys.heading()
+  chosen
 }
 
-pub fn hold_key(event: KeyEvent, is_down: Bool) {
-  if is_down and (event.ctrl or event.meta or event.alt) { return }
-  if is_down { _ = @held_keys.add(event.code) } else { _ = @held_keys.swap_remove(event.code) }
-
-  var heading = Vec2.zero()
-  for code in @held_keys { heading += heading_of(code) else Vec2.zero() }
-  @controls.heading = heading
+pub fn release_key(event: KeyEvent) {
+  @keys.release(event)
+  @controls.heading = @keys.heading()
 }
 
 // A key that's let go in another window is never reported.
 task release_keys {
   loop {
     await Window.wait_for(["blur"])
-    @held_keys = Set()
+    @keys = Keyboard()
     @controls.heading = Vec2.zero()
   }
 }
