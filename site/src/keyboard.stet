@@ -6,10 +6,11 @@ pub type Keyboard { listener: Listener = Listener(), held: Set<Text> = Set() }
 
 pub fn Keyboard.new() -> Keyboard { Keyboard {} }
 
-// Returns the command that the key gives, if any.
+// Returns the command that the key gives, if any. A key that's held down gives it only once.
 pub fn Keyboard.press<T: Copy>(edit self, event: KeyEvent, commands: [Command<T>]) -> T? {
   if not (event.ctrl or event.meta or event.alt) { _ = @held.add(event.code) }
-  @listener.press(event, commands)
+  chosen = @listener.press(event, commands)
+  if event.repeat { none } else { chosen }
 }
 
 pub fn Keyboard.release(edit self, event: KeyEvent) { _ = @held.swap_remove(event.code) }
