@@ -26,3 +26,9 @@ test "each command is given once, however long its key is held" (repeats: u8) {
     expect keyboard.press(event, commands) == command.id
   }
 }
+
+test "on a French keyboard, Z looks closely and doesn't also swim up" {
+  var keyboard = Keyboard()
+  expect keyboard.press(KeyEvent { key: "z", code: "KeyW" }, commands) == :close_up
+  expect keyboard.heading() == Vec2.zero()
+}
