@@ -32,3 +32,15 @@ test "on a French keyboard, Z looks closely and doesn't also swim up" {
   expect keyboard.press(KeyEvent { key: "z", code: "KeyW" }, commands) == :close_up
   expect keyboard.heading() == Vec2.zero()
 }
+
+test "a command's key never steers, wherever a layout puts it" {
+  for command in commands {
+    for place in "ABCDEFGHIJKLMNOPQRSTUVWXYZ".chars {
+      var keyboard = Keyboard()
+      for repeat in [false, true] {
+        _ = keyboard.press(KeyEvent { key: command.keys, code: "Key{place}", repeat }, commands)
+        expect keyboard.heading() == Vec2.zero()
+      }
+    }
+  }
+}
