@@ -1,4 +1,4 @@
-// What the keys do. They give commands, and those that are held steer the diver.
+// What the keys do. Each gives a command, or else steers the diver while it's held.
 import shading { Vec2, vec2 }
 import widgets/shortcuts { Command, Listener }
 
@@ -8,9 +8,12 @@ pub fn Keyboard.new() -> Keyboard { Keyboard {} }
 
 // Returns the command that the key gives, if any. A key that's held down gives it only once.
 pub fn Keyboard.press<T: Copy>(edit self, event: KeyEvent, commands: [Command<T>]) -> T? {
+  if @listener.press(event, commands) is some(chosen) {
+    return if event.repeat { none } else { chosen }
+  }
+
   if not (event.ctrl or event.meta or event.alt) { _ = @held.add(event.code) }
-  chosen = @listener.press(event, commands)
-  if event.repeat { none } else { chosen }
+  none
 }
 
 pub fn Keyboard.release(edit self, event: KeyEvent) { _ = @held.swap_remove(event.code) }
