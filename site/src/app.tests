@@ -5,15 +5,19 @@ with test_tabs
 // The window has the lagoon's own shape, at this many pixels to a unit.
 const zoom = 4.0
 
-// Drawing in software is slow, so frames are few, and are only drawn by `look`.
 fn open_lagoon() -> BrowserTab {
   tab = open_blank_tab()
+  visit_lagoon(tab)
+  tab
+}
+
+// Drawing in software is slow, so frames are few, and are only drawn by `look`.
+fn visit_lagoon(tab: BrowserTab) {
   tab.add_gpu()
   tab.resize(800, 450)
   tab.visit("/")
   tab.set_frame_rate(4)
   pass_time(tab, 500ms)
-  tab
 }
 
 fn pass_time(tab: BrowserTab, time: Duration) {
@@ -375,4 +379,33 @@ test "the torch stays on while its key is held down" {
   tab.key_down("t")
   tab.key_repeat("t")
   expect tab.attribute("Torch", "aria-pressed") == "true"
+}
+
+// Time is paused and the view is close, so only the diver's swimming moves the labels.
+fn open_touch_screen() -> BrowserTab {
+  tab = open_blank_tab()
+  tab.add_touch_screen()
+  visit_lagoon(tab)
+  tab.click("Pause")
+  tab.click("Close up")
+  pass_time(tab, 3s)
+  tab
+}
+
+// How many pixels to the right the diver goes in the next two seconds.
+fn watch_swim(tab: BrowserTab) -> F64 {
+  label = css(".labels li:first-child")
+  before = tab.bounding_box(label).x
+  pass_time(tab, 2s)
+  before - tab.bounding_box(label).x
+}
+
+test "a finger still steers after another has brushed the screen" {
+  set_time_limit(12m)
+  tab = open_touch_screen()
+  tab.finger_down(css("canvas"), 400.0, 225.0)
+  tab.finger_down(css("canvas"), 400.0, 260.0, finger: 2)
+  tab.finger_up(finger: 2)
+  tab.finger_move(css("canvas"), 550.0, 225.0)
+  expect watch_swim(tab) > 100.0
 }
