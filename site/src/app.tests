@@ -409,3 +409,18 @@ test "a finger still steers after another has brushed the screen" {
   tab.finger_move(css("canvas"), 550.0, 225.0)
   expect watch_swim(tab) > 100.0
 }
+
+test "whichever of two fingers is lifted, the other steers until it's lifted too" {
+  set_time_limit(12m)
+  tab = open_touch_screen()
+  for (lifted, left) in [(1, 2), (2, 1)] {
+    for finger in 1..=2 { tab.finger_down(css("canvas"), 400.0, 225.0, finger: finger) }
+    tab.finger_up(finger: lifted)
+    tab.finger_move(css("canvas"), if left == 1 { 550.0 } else { 250.0 }, 225.0, finger: left)
+    expect watch_swim(tab) * (if left == 1 { 1.0 } else { -1.0 }) > 100.0
+
+    tab.finger_up(finger: left)
+    pass_time(tab, 5s)
+    expect watch_swim(tab).abs() < 5.0
+  }
+}
