@@ -119,6 +119,8 @@ pub fn press(event: PointerEvent) {
 }
 
 pub fn drag(event: PointerEvent) {
+  // A finger that moves is on the screen, whatever the others have done.
+  if event.touch { @is_pressed = true }
   if not @is_pressed { return }
   @controls.touch =
     vec2(F32(event.x / max(event.width, 1.0)), F32(event.y / max(event.height, 1.0)))
