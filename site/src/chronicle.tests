@@ -31,3 +31,18 @@ test "the largest move is the one that's told, and a small one isn't" {
   for fish in 400..405 { old_homes[fish] = 4 }
   expect largest_move(old_homes, lagoon) == "5 snappers have left Far Rock for Rose Garden."
 }
+
+// The headline for each morning after the first, at a shelter that has these amounts of coral.
+fn headlines(first: Size, later: [Size]) -> List<Str?> {
+  var stage = next_stage(:bare, first), told = List<Str?>()
+  for coral in later {
+    before = replace(edit stage, next_stage(stage, coral))
+    told.push(headline(before, stage))
+  }
+
+  told
+}
+
+test "a reef that wore away isn't said to have its first coral when it starts again" {
+  expect headlines(9200, [900, 5, 70]) == [some("is wasting away."), none, some("has coral again.")]
+}
