@@ -46,3 +46,23 @@ fn headlines(first: Size, later: [Size]) -> List<Str?> {
 test "a reef that wore away isn't said to have its first coral when it starts again" {
   expect headlines(9200, [900, 5, 70]) == [some("is wasting away."), none, some("has coral again.")]
 }
+
+// Squares of these reach from a bare rock to a large reef, and many are small.
+type Root = Int where 0 <= it <= 60
+
+test "each headline is true of what the shelter has been through" (first: Root, roots: List<Root>) {
+  amounts: List<Size> = roots.map(root => root * root)
+  var most = first * first
+  for day, told in headlines(first * first, amounts) {
+    coral = amounts[day]
+    match told {
+      "has its first coral." => expect most < 60 <= coral
+      "has coral again." => expect most >= 60 and coral >= 60
+      "has grown into a reef!" => expect coral >= 2000
+      "is wasting away." => expect most >= 2000 and coral < 1000
+      else => expect told is none and not (most < 60 <= coral) and not (most < 2000 <= coral)
+    }
+
+    most = max(most, coral)
+  }
+}
