@@ -11,7 +11,8 @@ pub const reef_coral = 2000
 // A few fish change places on many mornings, which isn't news.
 const newsworthy_move = 3
 
-type Stage = bare | budding | reef
+// A worn shelter has had coral, and lost it.
+type Stage = bare | worn | budding | reef
 
 // A milestone is worth telling even while months go by.
 pub data News { text: Text, is_milestone: Bool }
@@ -83,12 +84,14 @@ fn Chronicle.note_growth(edit self, lagoon: Lagoon) -> List<News> {
 // A stage is left at a lower mark than it's reached, so that the news doesn't flip from day to day.
 fn next_stage(stage: Stage, coral: Size) -> Stage {
   if coral >= (if stage == :reef { reef_coral / 2 } else { reef_coral }) { return :reef }
-  if coral >= (if stage == :bare { 60 } else { 10 }) { :budding } else { :bare }
+  if coral >= (if stage is :bare | :worn { 60 } else { 10 }) { return :budding }
+  if stage == :bare { :bare } else { :worn }
 }
 
 table headline(before: Stage, after: Stage) -> Str? {
-  :bare             | :budding => "has its first coral."
-  :bare or :budding | :reef    => "has grown into a reef!"
-  :reef             | :budding => "is wasting away."
-  _                 | _        => none
+  :bare                      | :budding => "has its first coral."
+  :worn                      | :budding => "has coral again."
+  :bare or :worn or :budding | :reef    => "has grown into a reef!"
+  :reef                      | :budding => "is wasting away."
+  _                          | _        => none
 }
