@@ -424,3 +424,12 @@ test "whichever of two fingers is lifted, the other steers until it's lifted too
     expect watch_swim(tab).abs() < 5.0
   }
 }
+
+test "the tag card is clear of the toolbar on a phone that's turned sideways" {
+  set_time_limit(12m)
+  tab = open_lagoon()
+  tab.resize(667, 300)
+  tab.click("Tag a fish")
+  pass_time(tab, 500ms)
+  expect not tab.bounding_box(css(".tag-card")).overlaps(tab.bounding_box(css(".tools")))
+}
