@@ -433,3 +433,25 @@ test "the tag card is clear of the toolbar on a phone that's turned sideways" {
   pass_time(tab, 500ms)
   expect not tab.bounding_box(css(".tag-card")).overlaps(tab.bounding_box(css(".tools")))
 }
+
+test "in windows of every common shape, the panels are on the screen and clear of each other" {
+  set_time_limit(12m)
+  tab = open_lagoon()
+  tab.click("Tag a fish")
+  tab.click("Months")
+  expect becomes_true(100s, () => tab.count(css(".tag-card dt")) > 2)
+  tab.click("Pause")
+
+  for (width, height) in [
+    (360, 640), (640, 360), (667, 300), (844, 340), (768, 1024), (1280, 720),
+  ] {
+    tab.resize(width, height)
+    pass_time(tab, 250ms)
+    boxes = tab.bounding_boxes(css(".buttons, .nutrients, .tag-card"))
+    for k, box in boxes {
+      expect box.x >= 0.0 and box.x + box.width <= F64(width)
+      expect box.y >= 0.0 and box.y + box.height <= F64(height)
+      expect not boxes[..k].any(other => other.overlaps(box))
+    }
+  }
+}
