@@ -168,4 +168,8 @@ dialog {
   .heading h1 { font-size: 1.1rem; }
   .labels li { padding-block: 0; font-size: 0.6rem; }
   .labels strong { font-size: 0.7rem; }
+
+  /* There isn't room for both, so the card takes the nutrients' place while a fish is tagged. */
+  .top:has(.tag-card) .nutrients { display: none; }
+  .tag-card dl { display: grid; grid-template-columns: 1fr 1fr; gap: 0 0.8rem; }
 }
