@@ -42,7 +42,7 @@ How far a school reaches is only tested. So is that a resting fish does give up 
 - Loyalty grows by 3 a day up to 30, and starts again from 0 after a move.
 - Fish start with no memories. When they look about, each notices just the shelters that are within its sight, and nothing else adds to a memory. It forgets one on the seventh dawn after it last saw it.
 - A rating comes from the shelter's present coral, its present alarm and the true number of other fish there. More coral never lowers it, and more alarm always does. Other things being equal, a fish in a crowd prefers a shelter with room for it, and one with few neighbors on a reef prefers more.
-- An alarm rises only while more than one in 25 of a shelter's fish are frightened at home there, and it falls each day.
+- An alarm rises only while more than one in 25 of a shelter's fish are frightened at home there, and it falls each day, by no more than about half.
 
 It's only tested that every fish comes in each dawn and at no other time, that fish keep looking about as they swim, and that a fright does raise the alarm. So are how far a fish can see, the length of a day, and the rating's exact weights.
 

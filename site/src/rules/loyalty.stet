@@ -110,6 +110,9 @@ pub fn Society.pass_day(edit self) {
     @alarms[shelter] == 0 or @alarms[shelter] < (old @alarms)[shelter]
   }
 
+  // But half of it, rounded down, is still there in the morning when the fish choose.
+  claim every shelter in 0..shelter_limit { @alarms[shelter] >= (old @alarms)[shelter] / 2 }
+
   @day = proof_only(Day { number: @day.number + 1 })
   for edit alarm in @alarms { alarm = alarm * 5 / 6 }
   for edit mind in @minds {
