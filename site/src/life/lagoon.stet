@@ -50,6 +50,8 @@ pub type Lagoon {
 }
   // Memories fade once for each day of the calendar, so none outlasts its week or is cut short.
   claim @society.day.number == @calendar.day
+  // Each mind and each belly has one body, so no fish sees or eats for another.
+  claim @snappers.size == fish_count and (every id, fish in @snappers { fish.id == id })
   // No fish lives at or remembers a cairn that isn't built yet, and no coral waits there. So each
   // new cairn is bare, empty and unknown.
   claim every fish in 0..fish_count { @society.minds[fish].home < @habitat.shelters.size }
