@@ -59,6 +59,15 @@ pub type Lagoon {
     @habitat.ledger.corals[shelter] == 0
       and (every fish in 0..fish_count { @society.minds[fish].memory[shelter] == 0 })
   }
+  // A store gains only if a unit is passed to it, and loses only if one is passed from it. This
+  // refuses a new function in rules/ that would change or rebuild the Ledger in some other way.
+  claim every method {
+    every store: Store {
+      spec gain = @habitat.ledger.amount(store) - (old @habitat.ledger).amount(store)
+      (gain <= 0 or Ledger.pass(to: store) called)
+        and (gain >= 0 or Ledger.pass(from: store) called)
+    }
+  }
 
 pub fn Lagoon.new(seed: Int) -> Lagoon {
   claim Society.new.calls.size == 1 and Ledger.new.calls.size == 1
