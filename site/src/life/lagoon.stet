@@ -68,6 +68,27 @@ pub type Lagoon {
         and (gain >= 0 or Ledger.pass(from: store) called)
     }
   }
+  // In the same way, a fish moves only by choosing, a memory grows only by noticing, and an alarm
+  // rises only by a disturbance.
+  claim every method {
+    every id in 0..fish_count {
+      @society.minds[id].home == (old @society).minds[id].home or Society.choose(fish: id) called
+    }
+  }
+  claim every method {
+    every id in 0..fish_count {
+      every place in 0..shelter_limit {
+        @society.minds[id].memory[place] <= (old @society).minds[id].memory[place]
+          or Society.notice(fish: id, shelter: place) called
+      }
+    }
+  }
+  claim every method {
+    every place in 0..shelter_limit {
+      @society.alarms[place] <= (old @society).alarms[place]
+        or Society.disturb(shelter: place) called
+    }
+  }
 
 pub fn Lagoon.new(seed: Int) -> Lagoon {
   claim Society.new.calls.size == 1 and Ledger.new.calls.size == 1
@@ -157,6 +178,18 @@ fn Lagoon.follow_routine(edit self, id: FishId, seconds: F32) {
   claim Society.choose.calls.size == (if is_coming_in { 1 } else { 0 })
   claim before Society.choose(_, chooser, _) { chooser == id }
   claim if is_coming_in { @snappers[id].activity is :sheltering }
+
+  // Only this fish can end up with a new home, which is one that it remembered and rated higher.
+  spec society = old @society
+  spec ledger = old @habitat.ledger
+  claim every fish in 0..fish_count {
+    spec left = society.minds[fish].home
+    spec joined = @society.minds[fish].home
+    joined == left
+      or (fish == id
+        and society.minds[id].memory[joined] > 0
+        and society.rating(id, joined, ledger) > society.rating(id, left, ledger))
+  }
 
   // Only a fish that's out hunting, or following the torch, eats.
   claim before Lagoon.bite(_, eater) {
