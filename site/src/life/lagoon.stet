@@ -89,6 +89,14 @@ pub type Lagoon {
         or Society.disturb(shelter: place) called
     }
   }
+  // No fish comes in without choosing.
+  claim every method {
+    every id in 0..fish_count {
+      @snappers[id].activity is not :sheltering
+        or (old @snappers)[id].activity is :sheltering
+        or Society.choose(fish: id) called
+    }
+  }
 
 pub fn Lagoon.new(seed: Int) -> Lagoon {
   claim Society.new.calls.size == 1 and Ledger.new.calls.size == 1
