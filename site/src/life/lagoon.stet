@@ -69,24 +69,30 @@ pub type Lagoon {
     }
   }
   // In the same way, a fish moves only by choosing, a memory grows only by noticing, and an alarm
-  // rises only by a disturbance.
+  // rises only by a disturbance. Only the passing of a day fades those two, or builds loyalty.
   claim every method {
     every id in 0..fish_count {
-      @society.minds[id].home == (old @society).minds[id].home or Society.choose(fish: id) called
+      spec mind = @society.minds[id]
+      spec before = (old @society).minds[id]
+      Society.choose(fish: id) called
+        or (mind.home == before.home
+          and (mind.loyalty == before.loyalty or Society.pass_day called))
     }
   }
   claim every method {
     every id in 0..fish_count {
       every place in 0..shelter_limit {
-        @society.minds[id].memory[place] <= (old @society).minds[id].memory[place]
-          or Society.notice(fish: id, shelter: place) called
+        spec gain = @society.minds[id].memory[place] - (old @society).minds[id].memory[place]
+        (gain <= 0 or Society.notice(fish: id, shelter: place) called)
+          and (gain >= 0 or Society.pass_day called)
       }
     }
   }
   claim every method {
     every place in 0..shelter_limit {
-      @society.alarms[place] <= (old @society).alarms[place]
-        or Society.disturb(shelter: place) called
+      spec rise = @society.alarms[place] - (old @society).alarms[place]
+      (rise <= 0 or Society.disturb(shelter: place) called)
+        and (rise >= 0 or Society.pass_day called)
     }
   }
   // No fish comes in without choosing.
