@@ -396,3 +396,30 @@ test "a diver who stays anywhere in a school disturbs that shelter, whatever the
   lagoon.run(long_stay)
   expect lagoon.society.alarms[shelter] > 20
 }
+
+test "fish that follow the torch go on eating" {
+  var lagoon = lead_to_far_rock(true)
+  followers = lagoon.snappers.filter(fish => fish.activity is :following).map(fish => fish.id)
+  for id in followers {
+    while lagoon.habitat.ledger.pass(:belly(id), :water) {}
+  }
+
+  lagoon.run(5)
+  fed = followers.count(
+    id => lagoon.snappers[id].activity is :following and lagoon.habitat.ledger.bellies[id] > 0
+  )
+  expect fed > 10
+}
+
+// The lagoon's clock starts again after 100 days.
+test "in the fourth month, fish still eat by night and feed their coral by day" {
+  set_time_limit(3m)
+  var lagoon = Lagoon(1)
+  lagoon.run(102 * day_seconds)
+  run_until(edit lagoon, 0.999)
+  night = copy lagoon.habitat.ledger
+  run_until(edit lagoon, 0.47)
+  day = lagoon.habitat.ledger
+  expect night.bellies.sum() > 1400 and day.bellies.sum() < 300
+  expect day.corals.sum() > night.corals.sum()
+}
