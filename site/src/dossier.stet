@@ -66,11 +66,13 @@ test "a new fish knows only its home, and rates it by the spare room and the com
     == [Opinion { id: 1, name: "Cathedral", rating: 2 * (137 - 132) + company, is_home: true }]
 }
 
-test "after a week it has seen other shelters, which are listed from the best down" {
+test "after a week many fish have seen other shelters, which are listed from the best down" {
   var lagoon = Lagoon(1)
   lagoon.run(560)
-  ratings = Dossier.of(lagoon, 200).opinions.map(opinion => opinion.rating)
-  expect ratings.size > 1 and ratings == ratings.sorted().reversed()
+  cards =
+    lagoon.snappers.map(fish => Dossier.of(lagoon, fish.id).opinions.map(opinion => opinion.rating))
+  expect cards.count(ratings => ratings.size > 1) > 100
+  expect cards.all(ratings => ratings == ratings.sorted().reversed())
 }
 
 test "each card lists its fish's home, and just the shelters that have some of their week left" {
