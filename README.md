@@ -16,6 +16,15 @@ Nothing is saved, so a reload starts a new lagoon.
     stet test    # takes a few minutes, since the page's tests draw in software
     stet prove
 
+## Questions for the owner
+
+The spec leaves these open.
+
+- **Should a lagoon outlast a reload?** Today a reload loses every reef that the viewer has grown, with no warning. The page could ask first. It could also save the lagoon, but a saved ledger would be taken on trust, apart from its totals.
+- **Should a coral stop at 10,500 units?** Old Thicket often gets there within two months. Its fish then keep their meals, apart from what drifts away and what replaces the coral that wears off. Without a limit, the picture would need larger reefs.
+- **Should the tag card forecast the dawn?** It shows today's ratings. Before the fish chooses, alarms fade, memories lapse and other fish move. So in a disturbed school, about two in three of the fish whose cards show a winning lead at night still stay. The card could use tomorrow's alarms and memories instead.
+- **Should fish eat far above the meadow?** Those that follow the torch to the surface still take units from the grass below. They could go hungry there instead.
+
 ## The rules
 
 **Nutrients move between meadow, fish, water and coral in whole units, without loss.** These are proved:
@@ -40,19 +49,22 @@ How far a school reaches is only tested. So is that a resting fish does give up 
 - It moves only to a shelter that it remembers, and rates above its home at that moment.
 - It does move whenever such a shelter leads by more than its loyalty, and then to the best that it remembers.
 - Loyalty grows by 3 a day up to 30, and starts again from 0 after a move.
+- Each fish keeps its own body, so none sees or eats for another.
 - Fish start with no memories. When they look about, each notices just the shelters that are within its sight, and nothing else adds to a memory. It forgets one on the seventh dawn after it last saw it.
 - A rating comes from the shelter's present coral, its present alarm and the true number of other fish there. More coral never lowers it, and more alarm always does. Other things being equal, a fish in a crowd prefers a shelter with room for it, and one with few neighbors on a reef prefers more.
 - An alarm rises only while more than one in 25 of a shelter's fish are frightened at home there, and it falls each day, by no more than about half.
 
-It's only tested that every fish comes in each dawn and at no other time, that fish keep looking about as they swim, and that a fright does raise the alarm. So are how far a fish can see, the length of a day, and the rating's exact weights.
+It's only tested that every fish comes in each dawn and at no other time, that fish keep looking about as they swim, and that a fright does raise the alarm, in a school of any size. So are how far a fish can see, how near it has to be to count as at home, the length of a day, and the rating's exact weights.
 
 ### Where the proofs stop
 
-The ledger of nutrients and the fish's minds can be changed only by their methods in site/src/rules. They can't be replaced either: the compiler refuses to copy them, and it's proved that a dive makes just one of each. The claims at the top of app.stet list the few functions that may move a unit, raise an alarm, or make a fish notice or choose. Each of those has a claim about when it does, apart from the one that stocks the lagoon at the start. A new function inside rules/ that built a ledger or minds from scratch would still have to keep the totals right, but could get round the rest.
+The ledger of nutrients and the fish's minds can be changed only by code in site/src/rules. Other code can't replace them either: the compiler refuses to copy them, and it's proved that a dive makes just one of each. The claims at the top of app.stet list the few functions that may move a unit, raise an alarm, or make a fish notice or choose. Each of those has a claim about when it does, apart from the one that stocks the lagoon at the start.
+
+It's also proved that none of the Lagoon's methods changes a store, a home, a loyalty, a memory or an alarm without calling the rule for that very change. So a new function in rules/ that got round the rules couldn't be used there, except to add to a change that a rule was making anyway. It could still be used while the lagoon is first stocked, or by a function in lagoon.stet that isn't a method. It would always have to keep the totals right.
 
 The proofs take each fish's position as they find it. They don't cover swimming, the rates of growth, the panels or the picture.
 
-Tests run the daily round, and generated dives at every pace and at three frame rates. They show that left alone for two months the lagoon keeps its three reefs and grows no other, while a diver can grow one in that time. Those two try two seeds each, and with others the barracuda can start a small colony by itself. The page's tests look in the picture for each kind of thing in it, and read back the labels, the figures, the news and the logbook. It has only been run on Chromium's software GPU, so its frame rate on a real one hasn't been measured.
+Tests run the daily round, and generated dives at every pace and at three frame rates. They show that left alone for two months the lagoon keeps its three reefs and grows no other, while a diver can grow one in that time. Those two try two seeds each, and with others the barracuda can start a small colony by itself. Other tests keep the diver in the picture in windows of any shape from 0.3 to 5 times as wide as they're high. The page's tests look in the picture for each kind of thing in it, and read back the labels, the figures, the news and the logbook. It has only been run on Chromium's software GPU, so its frame rate on a real one hasn't been measured.
 
 ## The code
 
@@ -61,6 +73,6 @@ It's all in site/src.
 - **rules/** has the ledger of nutrients, the rating of a shelter, and each fish's home and memory, all in whole numbers.
 - **life/** moves the fish, the diver and the barracuda, and grows the meadow. Start with lagoon.stet, which also has the claims about when each rule is applied.
 - **art/** draws it, starting from scene.stet. There are no images, since each shape is cut out of a quad by its shader.
-- **panels/** has what's laid over the picture. play.stet runs the frames, and dive.stet joins the controls to the lagoon.
+- **panels/** has what's laid over the picture. play.stet runs the frames, keyboard.stet reads the keys, and dive.stet joins the controls to the lagoon.
 
 The page uses Stet's look, icons, data table, dialogs, toasts, tooltips and shortcuts. It leaves out extra/zoomable, which pans a picture by dragging, because here a drag steers the diver and the camera follows. Stet has no part for charts, so the logbook's is plain SVG.
