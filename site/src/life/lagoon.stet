@@ -248,6 +248,11 @@ fn Lagoon.tick(edit self, schools: [School]) {
   @hunters = Hunters.among(@snappers)
   lure = if @is_torch_shining() { some(@diver.lure()) } else { none }
   for id in 0..fish_count {
+    // This is found without help, but only by a long search.
+    invariant every fish in 0..id {
+      Lagoon.look_about(id: fish) called and Lagoon.digest(id: fish) called
+    }
+
     routine.heed_torch(edit @snappers[id], lure, edit @rng)
     @look_about(id)
     @digest(id, schools)
