@@ -21,9 +21,7 @@ Nothing is saved, so a reload starts a new lagoon.
 The spec leaves these open.
 
 - **Should a lagoon outlast a reload?** Today a reload loses every reef that the viewer has grown, with no warning. The page could ask first. It could also save the lagoon, but a saved ledger would be taken on trust, apart from its totals.
-- **Should a coral stop at 10,500 units?** Old Thicket often gets there within two months. Its fish then keep their meals, apart from what drifts away and what replaces the coral that wears off. Without a limit, the picture would need larger reefs.
 - **Should the tag card forecast the dawn?** It shows today's ratings. Before the fish chooses, alarms fade, memories lapse and other fish move. So in a disturbed school, about two in three of the fish whose cards show a winning lead at night still stay. The card could use tomorrow's alarms and memories instead.
-- **Should fish eat far above the meadow?** Those that follow the torch to the surface still take units from the grass below. They could go hungry there instead.
 
 ## The rules
 
@@ -33,12 +31,13 @@ The spec leaves these open.
 - A unit goes only from water to meadow, from meadow to fish, from fish to coral, or from any of those back to the water. Such a move is refused only if one store is empty or the other is full.
 - Only a fish that's hunting or following the torch bites. A bite takes one unit from the patch under it, unless that's bare or the fish is full.
 
-Which patch is under a fish is only tested. So is that every fish gets to bite.
+A fish that follows the torch eats from the patch under it, however high it swims. That's only tested, as are which patch is under a fish and that every fish gets to bite.
 
 **Coral grows only from nutrients delivered to it.** These are proved:
 
 - A coral gains a unit only when one leaves a fish's belly for that very coral. That goes for the first three reefs too, which are carried in before the first frame.
 - From then on, that fish lives there, is resting in the school over that coral, and isn't frightened.
+- A coral stops at 10,500 units. A unit that it has no room for stays in the fish.
 - A new cairn has no coral, no fish lives there, and none remembers it.
 
 How far a school reaches is only tested. So is that a resting fish does give up its meal, and how much of it drifts away.

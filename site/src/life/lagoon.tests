@@ -411,6 +411,16 @@ test "fish that follow the torch go on eating" {
   expect fed > 10
 }
 
+test "a fish that follows the torch to the surface still eats from the patch under it" {
+  var lagoon = Lagoon(1), meadow = copy lagoon.habitat.ledger.meadow
+  lagoon.calendar.hour = 0.8
+  edit fish = lagoon.snappers[7]
+  (fish.at, fish.altitude, fish.activity) = (vec2(96, 6), 70, :following)
+  for _ in 0..200 { lagoon.follow_routine(7, 1) }
+  meadow[7 * 40 + 19] -= 2
+  expect lagoon.habitat.ledger.meadow == meadow and lagoon.habitat.ledger.bellies[7] == 4
+}
+
 // The lagoon's clock starts again after 100 days.
 test "in the fourth month, fish still eat by night and feed their coral by day" {
   set_time_limit(3m)
