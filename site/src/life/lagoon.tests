@@ -433,3 +433,23 @@ test "in the fourth month, fish still eat by night and feed their coral by day" 
   expect night.bellies.sum() > 1400 and day.bellies.sum() < 300
   expect day.corals.sum() > night.corals.sum()
 }
+
+// Sets the scene for another module's test. Each fish is in or out as the hour says, and a coral can
+// only be made smaller than it is in a new lagoon.
+pub fn stage(take minds: List<Mind>, corals: [Int], alarms: [Int], hour: F32) -> Lagoon {
+  var lagoon = Lagoon(1)
+  (lagoon.society, lagoon.calendar.hour) = (Society(minds), hour)
+  for id, coral in corals {
+    while lagoon.habitat.coral(id) > coral { _ = lagoon.habitat.ledger.pass(:coral(id), :water) }
+  }
+
+  for id, alarm in alarms {
+    for _ in 0..alarm { lagoon.society.disturb(id) }
+  }
+
+  for edit fish in lagoon.snappers {
+    if not routine.is_time_to_shelter(fish, hour) { fish.activity = :filing(0) }
+  }
+
+  lagoon
+}
