@@ -1,4 +1,4 @@
-import ./life/lagoon
+import ./life/lagoon { let_choose, run_until, stage }
 import ./rules/loyalty { Mind }
 import ./rules/rating { Temperament }
 
@@ -15,7 +15,7 @@ fn unsettled(alarm: Int, days_left: loyalty.Days = 7, hour: F32 = night) -> Lago
   })
 
   minds[0].memory[3] = days_left
-  lagoon.stage(minds, [5600], [alarm], hour)
+  stage(minds, [5600], [alarm], hour)
 }
 
 fn rows(card: Dossier) -> List<Text> {
@@ -24,4 +24,58 @@ fn rows(card: Dossier) -> List<Text> {
 
 test "at night the card rates a shelter by the alarm that it will have at dawn" {
   expect rows(Dossier.of(unsettled(30), 0)) == ["Lone Rock: 24", "Old Thicket: -3"]
+}
+
+// Lets the fish choose with nothing changed but the time, and expects the card to have shown what
+// it then weighed and did. Returns whether it moved.
+fn check_card(lagoon: Lagoon, fish: FishId) -> Bool {
+  (card, home) = (Dossier.of(lagoon, fish), lagoon.society.home_of(fish))
+  var later = copy lagoon
+  let_choose(edit later, fish)
+  chosen = later.society.home_of(fish)
+
+  best = card.opinions[0]
+  at_home = card.opinions.first_where(opinion => opinion.is_home) else panic("its home is listed")
+  expect chosen == (if best.rating - at_home.rating > card.loyalty { best.id } else { home })
+
+  // A fish leaves itself out of the company, so its own move changes none of its ratings.
+  for opinion in card.opinions {
+    expect opinion.id == home or later.society.minds[fish].remembers(opinion.id)
+    expect opinion.rating == later.society.rating(fish, opinion.id, later.habitat.ledger)
+  }
+
+  chosen != home
+}
+
+type Place = Int where 0 <= it < 5
+type Hundredths = Int where 0 <= it < 100
+
+test "whatever a fish knows, and at any hour, it goes on to do what its card shows" (
+  home: Place,
+  temperament: Temperament,
+  attachment: loyalty.Loyalty,
+  memory: [loyalty.Days; 5],
+  alarms: [rating.Alarm; 5],
+  hour: Hundredths,
+) {
+  var minds = List.filled_by(420, id => Mind { home: id % 3, temperament })
+  minds[0] = Mind { home, temperament, loyalty: attachment }
+  for id, days in memory { minds[0].memory[id] = days }
+  _ = check_card(stage(minds, [], alarms.map(alarm => Int(alarm)), F32(hour) / 100), 0)
+}
+
+test "with a diver in Old Thicket, every card is borne out, by day, by night and during the dawn" {
+  set_time_limit(3m)
+  var lagoon = Lagoon(each(1, 2, 3)), moves = 0
+  lagoon.diver.at = lagoon.schools()[0].center()
+  for _ in 0..10 {
+    for hour in [F32(0.55), 0.99, 0.03, 0.3] {
+      run_until(edit lagoon, hour)
+      for fish in 0..420 {
+        if check_card(lagoon, fish) { moves += 1 }
+      }
+    }
+  }
+
+  expect moves > 100
 }

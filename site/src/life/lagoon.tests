@@ -453,3 +453,14 @@ pub fn stage(take minds: List<Mind>, corals: [Int], alarms: [Int], hour: F32) ->
 
   lagoon
 }
+
+// Lets time pass for this fish alone until it next comes in. No other fish moves, no coral grows
+// and no shelter is seen or disturbed.
+pub fn let_choose(edit lagoon: Lagoon, id: FishId) {
+  loop {
+    was_out = lagoon.snappers[id].activity is not :sheltering
+    if lagoon.calendar.advance(1) { lagoon.society.pass_day() }
+    lagoon.follow_routine(id, 1)
+    if was_out and lagoon.snappers[id].activity is :sheltering { return }
+  }
+}
