@@ -7,7 +7,7 @@ You are a diver, and over a month or two you can grow a new reef.
 - **Swim** by pressing or dragging on the water, or with the arrow keys. A school parts around you, and if you stay, its fish start to look for a calmer home.
 - **Light the torch** at night. Hunters follow it, so you can show them a rock that they haven't seen.
 - **Build a cairn,** up to four times, as a new place to shelter.
-- **Tag a fish** to see how it rates each shelter that it remembers.
+- **Tag a fish** to see how it will rate each shelter at dawn, and whether it will move.
 - **Set the pace,** from a day in 80 seconds to a month in 100. The logbook charts where the fish have sheltered, and the guide lists the keys.
 
 Nothing is saved, so a reload starts a new lagoon.
@@ -21,7 +21,6 @@ Nothing is saved, so a reload starts a new lagoon.
 The spec leaves these open.
 
 - **Should a lagoon outlast a reload?** Today a reload loses every reef that the viewer has grown, with no warning. The page could ask first. It could also save the lagoon, but a saved ledger would be taken on trust, apart from its totals.
-- **Should the tag card forecast the dawn?** It shows today's ratings. Before the fish chooses, alarms fade, memories lapse and other fish move. So in a disturbed school, about two in three of the fish whose cards show a winning lead at night still stay. The card could use tomorrow's alarms and memories instead.
 
 ## The rules
 
@@ -54,6 +53,10 @@ How far a school reaches is only tested. So is that a resting fish does give up 
 - An alarm rises only while more than one in 25 of a shelter's fish are frightened at home there, and it falls each day, by no more than about half.
 
 It's only tested that every fish comes in each dawn and at no other time, that fish keep looking about as they swim, and that a fright does raise the alarm, in a school of any size. So are how far a fish can see, how near it has to be to count as at home, the length of a day, and the rating's exact weights.
+
+**The tag card shows a fish's next choice.** Each rating has today's coral and company, and the alarm as it will be when the fish next chooses. During dawn, for a fish that's still out, that's the present alarm. A shelter that it will have forgotten by then comes last, with no rating, but its home always has one. Of two shelters that lead by as much, a fish takes the one that its card lists first.
+
+The card doesn't guess what the other fish will do. They choose one at a time, so those that come in earlier can take the room or change the company. Nor does it foresee what the fish has yet to see, a new disturbance, or coral that grows or wears away.
 
 ### Where the proofs stop
 

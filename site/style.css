@@ -66,9 +66,10 @@ canvas {
   h2 { margin: 0; font: 1rem var(--font-heading); }
   p { margin: 0; color: #c5dcec; }
   dl { display: block; margin: 0.35rem 0; }
-  dl div { display: flex; justify-content: space-between; }
+  dl div { display: flex; justify-content: space-between; align-items: baseline; }
   dt, dd { margin: 0; color: inherit; font-size: inherit; font-variant-numeric: tabular-nums; }
   .home { color: #ffd83d; }
+  .forgotten dd { color: #c5dcec; font-size: 0.87em; }
 }
 
 .pool-meadow { --pool: #6fe09a; }
@@ -171,5 +172,11 @@ dialog {
 
   /* There isn't room for both, so the card takes the nutrients' place while a fish is tagged. */
   .top:has(.tag-card) .nutrients { display: none; }
+  .tag-card { font-size: 0.7rem; line-height: 1.25; }
   .tag-card dl { display: grid; grid-template-columns: 1fr 1fr; gap: 0 0.8rem; }
+}
+
+/* Each of the card's two columns has to hold a name and "forgotten by dawn". */
+@media (max-height: 560px) and (min-width: 641px) {
+  .top:has(.tag-card) > div:last-child { flex-basis: 22rem; }
 }

@@ -300,7 +300,7 @@ test "tagging rings the nearest fish, and shows what it thinks of its home" {
   pass_time(tab, 3s)
   expect tab.texts(css(".tag-card dt")) == ["Cathedral (home)"]
   expect [34, 58, 82].has(figures_in(tab, ".tag-card dd")[0])
-  expect tab.is_visible("It moves at dawn if another shelter leads by more than 30.")
+  expect tab.is_visible("As things stand, it will stay. Another shelter must lead by more than 30.")
   look(tab)
   expect colors_in(tab, 432, 160, 48, 48).count(is_white_hot) >= 4
 
@@ -308,6 +308,27 @@ test "tagging rings the nearest fish, and shows what it thinks of its home" {
   look(tab)
   expect tab.count(css(".tag-card")) == 0
   expect not colors_in(tab, 432, 160, 48, 48).any(is_white_hot)
+}
+
+test "a disturbed fish's card names its next home, and later a shelter that it's forgetting" {
+  set_time_limit(12m)
+  tab = open_lagoon()
+  press_at(tab, 48.0, 75.0)
+  pass_time(tab, 4s)
+  tab.click("Tag a fish")
+  tab.click("Months")
+  expect becomes_true(60s, () => tab.has_text(css(".tag-card"), "it will move"))
+  best = tab.texts(css(".tag-card dt"))[0]
+  expect tab.texts(css(".tag-card p")).last()
+    == "As things stand, it will move to {best} at dawn, unless other fish move first."
+  expect becomes_true(60s, () => tab.texts(css(".tag-card dd")).last() == "forgotten by dawn")
+
+  // This is the card at its widest.
+  tab.click("Pause")
+  tab.resize(667, 300)
+  pass_time(tab, 250ms)
+  rows = tab.bounding_boxes(css(".tag-card dl div"))
+  expect tab.is_visible("forgotten by dawn") and rows.all(row => row.height < 20.0)
 }
 
 test "the guide opens by its key, and everything fits on a phone" {

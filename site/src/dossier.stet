@@ -4,10 +4,11 @@ import ./life/snapper { Activity }
 import ./rules/nutrients { FishId, ShelterId }
 import ./rules/rating { Leaning }
 
-pub data Opinion { key id: ShelterId, name: Text, rating: Int, is_home: Bool }
+// `rating` is none if the fish will have forgotten the shelter.
+pub data Opinion { key id: ShelterId, name: Text, rating: Int?, is_home: Bool }
 
-// `opinions` has its home and each other shelter that it remembers, with the best first. `loyalty`
-// is what it will be when the fish next chooses.
+// `opinions` has its home and each other shelter that it remembers, with the best first. Those and
+// `loyalty` are as they'll be when the fish next chooses, and `moves_to` is where it would then go.
 pub data Dossier {
   number: Int,
   character: Text,
@@ -15,27 +16,42 @@ pub data Dossier {
   carrying: Size,
   loyalty: Int,
   opinions: List<Opinion>,
+  moves_to: Text?,
 }
 
 pub fn Dossier.of(lagoon: Lagoon, fish: FishId) -> Dossier {
   (mind, ledger) = (lagoon.society.minds[fish], lagoon.habitat.ledger)
-  known = lagoon.habitat.shelters.filter(place => place.id == mind.home or mind.remembers(place.id))
-  opinions = known.map(place => Opinion {
+  (activity, shelters) = (lagoon.snappers[fish].activity, lagoon.habitat.shelters)
+  chooses_today = lagoon.calendar.phase() == :dawn and activity is not :sheltering
+  outlook = lagoon.society.outlook(if chooses_today { :today } else { :tomorrow }, fish, ledger)
+  opinions = shelters.filter(place => mind.knows(place.id)).map(place => Opinion {
     id: place.id,
     name: place.name,
-    rating: lagoon.society.rating(fish, place.id, ledger),
+    rating: outlook.ratings[place.id],
     is_home: place.id == mind.home,
   })
 
-  activity = lagoon.snappers[fish].activity
-  chooses_today = lagoon.calendar.phase() == :dawn and activity is not :sheltering
+  choice = outlook.choice()
   Dossier {
     number: fish + 1,
     character: "{sociability(mind.temperament.sociability)} and {timidity(mind.temperament.timidity)}",
     doing: doing(activity),
     carrying: ledger.bellies[fish],
-    loyalty: if chooses_today { mind.loyalty } else { mind.loyalty_tomorrow() },
-    opinions: opinions.sorted_by(opinion => -opinion.rating),
+    loyalty: outlook.loyalty,
+    opinions: opinions.sorted_by(opinion => (opinion.rating is none, -(opinion.rating else 0))),
+    moves_to: if choice == mind.home { none } else { shelters[choice].name },
+  }
+}
+
+pub fn Opinion.figure(self) -> Text {
+  if @rating is some(rating) { "{rating}" } else { "forgotten by dawn" }
+}
+
+pub fn Dossier.forecast(self) -> Text {
+  if @moves_to is some(name) {
+    "As things stand, it will move to {name} at dawn, unless other fish move first."
+  } else {
+    "As things stand, it will stay. Another shelter must lead by more than {@loyalty}."
   }
 }
 
@@ -71,8 +87,11 @@ test "after a week many fish have seen other shelters, which are listed from the
   lagoon.run(560)
   cards =
     lagoon.snappers.map(fish => Dossier.of(lagoon, fish.id).opinions.map(opinion => opinion.rating))
-  expect cards.count(ratings => ratings.size > 1) > 100
-  expect cards.all(ratings => ratings == ratings.sorted().reversed())
+  expect cards.count(ratings => ratings.size > 1) > 100 and cards.any(ratings => ratings.has(none))
+  for ratings in cards {
+    rated = ratings.filter_map(rating => rating).sorted().reversed()
+    expect ratings == List.filled_by(ratings.size, k => rated.get(k))
+  }
 }
 
 test "each card lists its fish's home, and just the shelters that have some of their week left" {

@@ -19,11 +19,49 @@ fn unsettled(alarm: Int, days_left: loyalty.Days = 7, hour: F32 = night) -> Lago
 }
 
 fn rows(card: Dossier) -> List<Text> {
-  card.opinions.map(opinion => "{opinion.name}: {opinion.rating}")
+  card.opinions.map(opinion => "{opinion.name}: {opinion.figure()}")
 }
 
+const stays = "As things stand, it will stay. Another shelter must lead by more than 30."
+const leaves = "As things stand, it will move to Lone Rock at dawn, unless other fish move first."
+
 test "at night the card rates a shelter by the alarm that it will have at dawn" {
-  expect rows(Dossier.of(unsettled(30), 0)) == ["Lone Rock: 24", "Old Thicket: -3"]
+  card = Dossier.of(unsettled(30), 0)
+  expect rows(card) == ["Lone Rock: 24", "Old Thicket: -3"] and card.forecast() == stays
+}
+
+test "a lead that only equals the fish's loyalty is no reason to move" {
+  card = Dossier.of(unsettled(32), 0)
+  expect rows(card) == ["Lone Rock: 24", "Old Thicket: -6"] and card.forecast() == stays
+}
+
+test "a larger lead is, and the fish does move" {
+  var lagoon = unsettled(36)
+  card = Dossier.of(lagoon, 0)
+  expect rows(card) == ["Lone Rock: 24", "Old Thicket: -18"] and card.forecast() == leaves
+
+  run_until(edit lagoon, 0.1)
+  expect lagoon.society.home_of(0) == 3
+}
+
+test "a shelter that the coming dawn will take from its memory is listed last, and isn't chosen" {
+  card = Dossier.of(unsettled(36, days_left: 1), 0)
+  expect rows(card) == ["Old Thicket: -18", "Lone Rock: forgotten by dawn"]
+  expect card.forecast() == stays
+}
+
+test "during the dawn, a fish that's still out goes by the present alarm and memory" {
+  card = Dossier.of(unsettled(30, days_left: each(6, 1), hour: 0), 0)
+  expect rows(card) == ["Lone Rock: 24", "Old Thicket: -18"] and card.forecast() == leaves
+}
+
+test "of two rocks that lead by as much, the card names the one that the fish takes" {
+  var minds = copy unsettled(36).society.minds
+  minds[0].memory[4] = 7
+  lagoon = stage(minds, [5600], [36], night)
+  card = Dossier.of(lagoon, 0)
+  expect rows(card) == ["Lone Rock: 24", "Far Rock: 24", "Old Thicket: -18"]
+  expect card.forecast() == leaves and check_card(lagoon, 0)
 }
 
 // Lets the fish choose with nothing changed but the time, and expects the card to have shown what
@@ -34,14 +72,19 @@ fn check_card(lagoon: Lagoon, fish: FishId) -> Bool {
   let_choose(edit later, fish)
   chosen = later.society.home_of(fish)
 
+  expect card.moves_to == (if chosen == home { none } else { later.habitat.shelters[chosen].name })
+
+  // The figures explain it.
+  at_home = card.opinions.first_where(opinion => opinion.is_home)?.rating else panic("no home")
   best = card.opinions[0]
-  at_home = card.opinions.first_where(opinion => opinion.is_home) else panic("its home is listed")
-  expect chosen == (if best.rating - at_home.rating > card.loyalty { best.id } else { home })
+  lead = (best.rating else panic("the first is rated")) - at_home
+  expect chosen == (if lead > card.loyalty { best.id } else { home })
 
   // A fish leaves itself out of the company, so its own move changes none of its ratings.
   for opinion in card.opinions {
-    expect opinion.id == home or later.society.minds[fish].remembers(opinion.id)
-    expect opinion.rating == later.society.rating(fish, opinion.id, later.habitat.ledger)
+    is_known = opinion.id == home or later.society.minds[fish].memory[opinion.id] > 0
+    weighed = later.society.rating(fish, opinion.id, later.habitat.ledger)
+    expect opinion.rating == (if is_known { some(weighed) } else { none })
   }
 
   chosen != home

@@ -1,4 +1,4 @@
-// The card for a tagged snapper, which shows how it weighs the shelters that it has seen.
+// The card for a tagged snapper, which shows how it will weigh the shelters when it next chooses.
 import ../dossier { Dossier }
 import ../rules/nutrients { belly_capacity }
 
@@ -8,14 +8,14 @@ pub view TagCard(dossier: Dossier) {
     <p>"{dossier.doing}, with {dossier.carrying} of {belly_capacity} units in its belly"</p>
     <dl>
       for opinion in dossier.opinions {
-        <div class.home={opinion.is_home}>
+        <div class.home={opinion.is_home} class.forgotten={opinion.rating is none}>
           <dt>
             {opinion.name} if opinion.is_home { " (home)" }
           </dt>
-          <dd>"{opinion.rating}"</dd>
+          <dd>{opinion.figure()}</dd>
         </div>
       }
     </dl>
-    <p>"It moves at dawn if another shelter leads by more than {dossier.loyalty}."</p>
+    <p>{dossier.forecast()}</p>
   </section>
 }

@@ -20,7 +20,31 @@ pub data Mind {
 
 pub fn Mind.remembers(self, shelter: ShelterId) -> Bool { @memory[shelter] > 0 }
 
-pub fn Mind.loyalty_tomorrow(self) -> Loyalty { min(@loyalty + 3, max_loyalty) }
+pub fn Mind.knows(self, shelter: ShelterId) -> Bool { shelter == @home or @remembers(shelter) }
+
+fn Mind.pass_day(edit self) {
+  @loyalty = min(@loyalty + 3, max_loyalty)
+  for edit days in @memory { days = max(days - 1, 0) }
+}
+
+fn faded(alarm: Alarm) -> Alarm { alarm * 5 / 6 }
+
+// The day on which a fish will next choose.
+pub type When = today | tomorrow
+
+// All that a fish weighs when it chooses. A shelter that it doesn't know then has no rating.
+pub data Outlook { home: ShelterId, loyalty: Loyalty, ratings: [Int?; shelter_limit] }
+
+// Of two shelters that lead by as much, a fish takes the one that was there first.
+pub fn Outlook.choice(self) -> ShelterId {
+  home_rating = @ratings[@home] else panic("a fish always knows its home")
+  var best = @home, to_beat = home_rating + @loyalty
+  for shelter in 0..shelter_limit {
+    if @ratings[shelter] is some(score) and score > to_beat { (best, to_beat) = (shelter, score) }
+  }
+
+  best
+}
 
 pub spec data Day { number: Int }
 
@@ -114,11 +138,8 @@ pub fn Society.pass_day(edit self) {
   claim every shelter in 0..shelter_limit { @alarms[shelter] >= (old @alarms)[shelter] / 2 }
 
   @day = proof_only(Day { number: @day.number + 1 })
-  for edit alarm in @alarms { alarm = alarm * 5 / 6 }
-  for edit mind in @minds {
-    mind.loyalty = mind.loyalty_tomorrow()
-    for edit days in mind.memory { days = max(days - 1, 0) }
-  }
+  for edit alarm in @alarms { alarm = faded(alarm) }
+  for edit mind in @minds { mind.pass_day() }
 }
 
 // What a fish thinks of a shelter right now.
@@ -130,13 +151,25 @@ pub fn Society.rating(self, fish: FishId, shelter: ShelterId, ledger: Ledger) ->
     alarm: @alarms[shelter],
   })
 
+  @rating_on(:today, fish, shelter, ledger)
+}
+
+fn Society.rating_on(self, when: When, fish: FishId, shelter: ShelterId, ledger: Ledger) -> Int {
   mind = @minds[fish]
   neighbors = @residents[shelter] - (if mind.home == shelter { 1 } else { 0 })
-  mind.temperament.rate(Prospect {
-    coral: ledger.corals[shelter],
-    neighbors,
-    alarm: @alarms[shelter],
-  })
+  alarm = if when == :tomorrow { faded(@alarms[shelter]) } else { @alarms[shelter] }
+  mind.temperament.rate(Prospect { coral: ledger.corals[shelter], neighbors, alarm })
+}
+
+// Tomorrow's outlook has today's coral and company, since those depend on the other fish.
+pub fn Society.outlook(self, when: When, fish: FishId, ledger: Ledger) -> Outlook {
+  var mind = @minds[fish], ratings: [Int?; shelter_limit] = [none; shelter_limit]
+  if when == :tomorrow { mind.pass_day() }
+  for shelter in 0..shelter_limit {
+    if mind.knows(shelter) { ratings[shelter] = @rating_on(when, fish, shelter, ledger) }
+  }
+
+  Outlook { home: mind.home, loyalty: mind.loyalty, ratings }
 }
 
 // A fish picks its shelter for the day. Fish choose one at a time, so each finds the room and the
@@ -169,14 +202,7 @@ pub fn Society.choose(edit self, fish: FishId, ledger: Ledger) {
   // Nobody else moves.
   claim every other in 0..fish_count { other == fish or @minds[other] == before.minds[other] }
 
-  home = @minds[fish].home
-  var best = home, to_beat = @rating(fish, home, ledger) + @minds[fish].loyalty
-  for shelter in 0..shelter_limit {
-    if not @minds[fish].remembers(shelter) { continue }
-    score = @rating(fish, shelter, ledger)
-    if score > to_beat { (best, to_beat) = (shelter, score) }
-  }
-
+  (home, best) = (@minds[fish].home, @outlook(:today, fish, ledger).choice())
   if best == home { return }
   @residents[home] -= 1
   @residents[best] += 1
