@@ -45,7 +45,7 @@ How far a school reaches is only tested. So is that a resting fish does give up 
 
 - A fish chooses once each time that it comes in, and at no other time. No other fish moves with it.
 - It moves only to a shelter that it remembers, and rates above its home at that moment.
-- It does move whenever such a shelter leads by more than its loyalty, and then to the best that it remembers.
+- It does move whenever such a shelter leads by more than its loyalty, and then to the best that it remembers. Ties are settled in a fixed order, with the cairns last.
 - Loyalty grows by 3 a day up to 30, and starts again from 0 after a move.
 - Each fish keeps its own body, so none sees or eats for another.
 - Fish start with no memories. When they look about, each notices just the shelters that are within its sight, and nothing else adds to a memory. It forgets one on the seventh dawn after it last saw it.
@@ -57,6 +57,8 @@ It's only tested that every fish comes in each dawn and at no other time, that f
 **The tag card shows a fish's next choice.** Each rating has today's coral and company, and the alarm as it will be when the fish next chooses. During dawn, for a fish that's still out, that's the present alarm. A shelter that it will have forgotten by then comes last, with no rating, but its home always has one. Of two shelters that lead by as much, a fish takes the one that its card lists first.
 
 The card doesn't guess what the other fish will do. They choose one at a time, so those that come in earlier can take the room or change the company. Nor does it foresee what the fish has yet to see, a new disturbance, or coral that grows or wears away.
+
+It's proved that if nothing changes but the day, a fish weighs just the ratings and the loyalty that were foreseen for it, and goes where those said. It's only tested that the card looks ahead to the right dawn, and that it lists and words that forecast rightly. Reading a card or the logbook changes nothing, since the compiler lets their code only read the lagoon.
 
 ### Where the proofs stop
 

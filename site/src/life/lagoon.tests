@@ -434,8 +434,8 @@ test "in the fourth month, fish still eat by night and feed their coral by day" 
   expect day.corals.sum() > night.corals.sum()
 }
 
-// Sets the scene for another module's test. Each fish is in or out as the hour says, and a coral can
-// only be made smaller than it is in a new lagoon.
+// Sets the scene for another module's test. Each fish is in or out as the hour says, and a coral
+// can only be made smaller than it is in a new lagoon.
 pub fn stage(take minds: List<Mind>, corals: [Int], alarms: [Int], hour: F32) -> Lagoon {
   var lagoon = Lagoon(1)
   (lagoon.society, lagoon.calendar.hour) = (Society(minds), hour)

@@ -35,7 +35,6 @@ pub type When = today | tomorrow
 // All that a fish weighs when it chooses. A shelter that it doesn't know then has no rating.
 pub data Outlook { home: ShelterId, loyalty: Loyalty, ratings: [Int?; shelter_limit] }
 
-// Of two shelters that lead by as much, a fish takes the one that was there first.
 pub fn Outlook.choice(self) -> ShelterId {
   home_rating = @ratings[@home] else panic("a fish always knows its home")
   var best = @home, to_beat = home_rating + @loyalty
@@ -137,24 +136,34 @@ pub fn Society.pass_day(edit self) {
   // But half of it, rounded down, is still there in the morning when the fish choose.
   claim every shelter in 0..shelter_limit { @alarms[shelter] >= (old @alarms)[shelter] / 2 }
 
+  // Each fish now weighs just what was foreseen for it.
+  claim every ledger: Ledger {
+    every fish in 0..fish_count {
+      @outlook(:today, fish, ledger) == (old self).outlook(:tomorrow, fish, ledger)
+    }
+  }
+
   @day = proof_only(Day { number: @day.number + 1 })
   for edit alarm in @alarms { alarm = faded(alarm) }
   for edit mind in @minds { mind.pass_day() }
+  prove every shelter in 0..shelter_limit { @alarms[shelter] == faded((old @alarms)[shelter]) }
 }
 
-// What a fish thinks of a shelter right now.
-pub fn Society.rating(self, fish: FishId, shelter: ShelterId, ledger: Ledger) -> Int {
+// What a fish thinks of a shelter right now, or will once its alarm has faded overnight.
+pub fn Society.rating(
+  self,
+  fish: FishId,
+  shelter: ShelterId,
+  ledger: Ledger,
+  when: When = :today,
+) -> Int {
   spec sharing = @minds.count(other => other.home == shelter)
   claim result == @minds[fish].temperament.rate(Prospect {
     coral: ledger.corals[shelter],
     neighbors: if @minds[fish].home == shelter { sharing - 1 } else { sharing },
-    alarm: @alarms[shelter],
+    alarm: if when == :today { @alarms[shelter] } else { faded(@alarms[shelter]) },
   })
 
-  @rating_on(:today, fish, shelter, ledger)
-}
-
-fn Society.rating_on(self, when: When, fish: FishId, shelter: ShelterId, ledger: Ledger) -> Int {
   mind = @minds[fish]
   neighbors = @residents[shelter] - (if mind.home == shelter { 1 } else { 0 })
   alarm = if when == :tomorrow { faded(@alarms[shelter]) } else { @alarms[shelter] }
@@ -163,10 +172,24 @@ fn Society.rating_on(self, when: When, fish: FishId, shelter: ShelterId, ledger:
 
 // Tomorrow's outlook has today's coral and company, since those depend on the other fish.
 pub fn Society.outlook(self, when: When, fish: FishId, ledger: Ledger) -> Outlook {
+  spec present = @minds[fish]
+  spec dawns = if when == :tomorrow { 1 } else { 0 }
+  claim result.home == present.home
+  claim result.loyalty == min(present.loyalty + 3 * dawns, max_loyalty)
+  claim every shelter in 0..shelter_limit {
+    if shelter == present.home or present.memory[shelter] > dawns {
+      result.ratings[shelter] == @rating(fish, shelter, ledger, when: when)
+    } else {
+      result.ratings[shelter] is none
+    }
+  }
+
   var mind = @minds[fish], ratings: [Int?; shelter_limit] = [none; shelter_limit]
   if when == :tomorrow { mind.pass_day() }
   for shelter in 0..shelter_limit {
-    if mind.knows(shelter) { ratings[shelter] = @rating_on(when, fish, shelter, ledger) }
+    if mind.knows(shelter) {
+      ratings[shelter] = @rating(fish, shelter, ledger, when: when)
+    }
   }
 
   Outlook { home: mind.home, loyalty: mind.loyalty, ratings }
@@ -195,6 +218,16 @@ pub fn Society.choose(edit self, fish: FishId, ledger: Ledger) {
       before.rating(fish, shelter, ledger) <= before.rating(fish, @minds[fish].home, ledger)
     }
   }
+
+  // Of two that it rates alike, it takes the one with the lower number.
+  claim every shelter in 0..@minds[fish].home {
+    if @minds[fish].home != mind.home and mind.memory[shelter] > 0 {
+      before.rating(fish, shelter, ledger) < before.rating(fish, @minds[fish].home, ledger)
+    }
+  }
+
+  // It does as its outlook said.
+  claim @minds[fish].home == before.outlook(:today, fish, ledger).choice()
 
   // Loyalty is to one shelter, so it starts again after a move.
   claim @minds[fish].loyalty == (if @minds[fish].home == mind.home { mind.loyalty } else { 0 })
