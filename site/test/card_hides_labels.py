@@ -10,35 +10,39 @@ import struct
 import subprocess
 import zlib
 
-WINDOWS = [(375, 700)]
+# The card has a layout for each of these: narrow, low, both, and neither.
+WINDOWS = [(375, 700), (667, 300), (640, 360), (1024, 600)]
 
-# Each of these moves the camera, and with it the labels.
-MOVES = ['tab.click("Close up")']
+# A picture is taken in each window after each of these, which move the camera and so the labels.
+MOVES = [
+    'wait(250ms)',
+    'tab.click("Close up"); wait(2s)',
+    'tab.key_down("down"); wait(2s); tab.key_up("down"); wait(1s)',
+]
 
 # The card's corners are rounded, so its outermost pixels are left out.
 INSET = 4
 
 
-def take_pictures(width, height):
-    """Returns the card's box, and whether a label was under it in any picture."""
+def take_pictures():
+    """Returns each one's window width and move, the card's box, and whether it covered a label."""
     steps = [
-        f'tab = open_blank_tab(); tab.add_gpu(); tab.resize({width}, {height}); tab.visit("/")',
+        'tab = open_blank_tab(); tab.add_gpu(); tab.resize(375, 700); tab.visit("/")',
         'tab.set_frame_rate(4); tab.set_gpu_drawing(false); wait(500ms)',
-        'tab.click("Pause"); tab.click("Tag a fish"); wait(500ms)',
-        'card = tab.bounding_box(css(".tag-card"))',
-        'trace([card.x, card.y, card.width, card.height])',
+        'tab.click("Pause"); tab.click("Tag a fish")',
     ]
-    for k, move in enumerate(["wait(1s)"] + MOVES):
-        steps += [
-            f'{move}; wait(2s); tab.screenshot("card-{k}")',
-            'trace(tab.bounding_boxes(css(".labels li")).any(label => label.overlaps(card)))',
-        ]
+    for k, move in enumerate(MOVES):
+        steps.append(f"""{move}; for (width, height) in {WINDOWS} {{
+            tab.resize(width, height); wait(250ms); tab.screenshot("card-{{width}}-{k}");
+            card = tab.bounding_box(css(".tag-card"));
+            covers = tab.bounding_boxes(css(".labels li")).any(label => label.overlaps(card));
+            trace((width, {k}, card.x, card.y, card.width, card.height, covers))
+        }}""".replace("\n", ""))
     printed = subprocess.run(
         ["stet", "eval", "site/src/app.stet", "--for", "10m"],
         input="; ".join(steps), text=True, stdout=subprocess.PIPE, check=True,
     ).stdout
-    box = re.search(r"traced .* = \[(.*)\]", printed)[1]
-    return [int(float(n)) for n in box.split(",")], bool(re.search(r"traced .* = true", printed))
+    return [line.split(", ") for line in re.findall(r"traced .* = \((.*)\)", printed)]
 
 
 def predict(kind, left, up, corner):
@@ -71,9 +75,15 @@ def crop(path, x, y, width, height):
 
 
 os.chdir(os.path.join(os.path.dirname(__file__), "..", ".."))
+pictures, faults = take_pictures(), []
 for window in WINDOWS:
-    (x, y, width, height), had_label = take_pictures(*window)
-    assert had_label, f"no label passed under the card in a window of {window}"
-    inside = (x + INSET, y + INSET, width - 2 * INSET, height - 2 * INSET)
-    first, *others = [crop(f"tmp/screenshots/card-{k}.png", *inside) for k in range(len(MOVES) + 1)]
-    assert all(other == first for other in others), f"a label shows through in a window of {window}"
+    looks, had_label = [], False
+    for _, move, *box, covers in [picture for picture in pictures if picture[0] == str(window[0])]:
+        x, y, width, height = [int(float(number)) for number in box]
+        inside = (x + INSET, y + INSET, width - 2 * INSET, height - 2 * INSET)
+        looks.append(crop(f"tmp/screenshots/card-{window[0]}-{move}.png", *inside))
+        had_label |= covers == "true"
+    assert len(looks) == len(MOVES) and had_label, f"no label passed under the card in {window}"
+    if any(look != looks[0] for look in looks):
+        faults.append(window)
+assert not faults, f"a label shows through the card in {faults}"
