@@ -49,11 +49,12 @@ canvas {
   width: 100%;
   padding: 0.55rem 0.8rem;
   border-radius: var(--radius);
-  background: var(--glass);
   font-size: 0.78rem;
 }
 
 .nutrients {
+  background: var(--glass);
+
   h2 { margin: 0; font: inherit; }
   .bar { display: flex; height: 6px; margin: 0.35rem 0; border-radius: 3px; overflow: hidden; }
   .bar span { background: var(--pool); }
@@ -63,6 +64,9 @@ canvas {
 }
 
 .tag-card {
+  /* The labels slide under the card, and would show through glass. */
+  background: #082440;
+
   h2 { margin: 0; font: 1rem var(--font-heading); }
   p { margin: 0; color: #c5dcec; }
   dl { display: block; margin: 0.35rem 0; }

@@ -14,9 +14,10 @@ import zlib
 WINDOWS = [(375, 700), (667, 300), (640, 360), (1024, 600)]
 
 # A picture is taken in each window after each of these, which move the camera and so the labels.
+# They use the keys, since a button that has the focus can put its tooltip over the card.
 MOVES = [
     'wait(250ms)',
-    'tab.click("Close up"); wait(2s)',
+    'tab.press("z"); wait(2s)',
     'tab.key_down("down"); wait(2s); tab.key_up("down"); wait(1s)',
 ]
 
@@ -29,7 +30,7 @@ def take_pictures():
     steps = [
         'tab = open_blank_tab(); tab.add_gpu(); tab.resize(375, 700); tab.visit("/")',
         'tab.set_frame_rate(4); tab.set_gpu_drawing(false); wait(500ms)',
-        'tab.click("Pause"); tab.click("Tag a fish")',
+        'tab.press("0"); tab.press("f")',
     ]
     for k, move in enumerate(MOVES):
         steps.append(f"""{move}; for (width, height) in {WINDOWS} {{
