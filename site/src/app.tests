@@ -476,3 +476,21 @@ test "in windows of every common shape, the panels are on the screen and clear o
     }
   }
 }
+
+const asked: List<Text> = ["Leave site?"]
+
+fn build_cairn(tab: BrowserTab) {
+  press_at(tab, 90.0, 61.0)
+  pass_time(tab, 4s)
+  tab.click("Build a cairn")
+}
+
+test "a reload asks first once a cairn has been built, even on day 1" {
+  set_time_limit(12m)
+  tab = open_lagoon()
+  build_cairn(tab)
+  pass_time(tab, 500ms)
+  expect tab.count(css(".labels li")) == 6 and tab.has_text(css(".date"), "Day 1 ")
+  tab.reload()
+  expect tab.browser_messages() == asked
+}
