@@ -479,18 +479,65 @@ test "in windows of every common shape, the panels are on the screen and clear o
 
 const asked: List<Text> = ["Leave site?"]
 
-fn build_cairn(tab: BrowserTab) {
-  press_at(tab, 90.0, 61.0)
-  pass_time(tab, 4s)
-  tab.click("Build a cairn")
-}
-
 test "a reload asks first once a cairn has been built, even on day 1" {
   set_time_limit(12m)
   tab = open_lagoon()
-  build_cairn(tab)
+  press_at(tab, 90.0, 61.0)
+  pass_time(tab, 4s)
+  tab.click("Build a cairn")
   pass_time(tab, 500ms)
   expect tab.count(css(".labels li")) == 6 and tab.has_text(css(".date"), "Day 1 ")
   tab.reload()
   expect tab.browser_messages() == asked
+}
+
+test "with no cairn, a reload asks from day 7 on and not before, even if a cairn was refused" {
+  set_time_limit(12m)
+  (date, asks) = each(("Day 6 · Night", false), ("Day 7 · Dawn", true), ("Day 9 · Day", true))
+  tab = open_lagoon()
+  tab.click("Build a cairn")
+  pass_time(tab, 500ms)
+  expect tab.is_visible("That's too near Cathedral. Swim out over open seabed.")
+
+  tab.click("Months")
+  expect becomes_true(40s, () => tab.texts(css(".date")) == [date])
+  tab.reload()
+  expect tab.browser_messages() == (if asks { asked } else { [] })
+}
+
+type Exit = reload | close | go_elsewhere
+
+fn leave(tab: BrowserTab, exit: Exit) {
+  match exit {
+    :reload => tab.reload()
+    :close => tab.close()
+    :go_elsewhere => tab.visit("/elsewhere")
+  }
+}
+
+// The figures are reported only every few frames, and not at all while there's no GPU.
+test "every way out asks first from the frame in which a cairn is built, even if it's the last" {
+  set_time_limit(12m)
+  tab = open_lagoon()
+  press_at(tab, 90.0, 61.0)
+  pass_time(tab, 4s)
+  tab.set_frame_rate(50)
+  pass_time(tab, 260ms)
+  tab.click("Build a cairn")
+  pass_time(tab, 40ms)
+  expect tab.has_text(css(".toast"), "You've built") and tab.count(css(".labels li")) == 5
+
+  tab.lose_gpu(missing_for: 1m)
+  pass_time(tab, 3s)
+  leave(tab, each(Exit.reload, :close, :go_elsewhere))
+  expect tab.browser_messages() == asked
+}
+
+test "no way out of a new lagoon asks anything, and the guide says that nothing is saved" {
+  set_time_limit(12m)
+  tab = open_lagoon()
+  tab.click("Guide")
+  expect tab.has_text(css(".guide"), "Nothing is saved")
+  leave(tab, each(Exit.reload, :close, :go_elsewhere))
+  expect tab.browser_messages().is_empty()
 }
