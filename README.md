@@ -10,17 +10,11 @@ You are a diver, and over a month or two you can grow a new reef.
 - **Tag a fish** to see how it will rate each shelter at dawn, and whether it will move.
 - **Set the pace,** from a day in 80 seconds to a month in 100. The logbook charts where the fish have sheltered, and the guide lists the keys.
 
-Nothing is saved, so a reload starts a new lagoon.
+Nothing is saved, so a reload starts a new lagoon. Once a cairn has been built or it's day 7, the page has the browser ask before it's reloaded, closed or left. A browser may skip that question, as some phones do, or if the viewer has never touched the page.
 
     stet run     # serves it at http://127.0.0.1:8080
     stet test    # takes a few minutes, since the page's tests draw in software; --scripts adds site/test
     stet prove
-
-## Questions for the owner
-
-The spec leaves these open.
-
-- **Should a lagoon outlast a reload?** Today a reload loses every reef that the viewer has grown, with no warning. The page could ask first. It could also save the lagoon, but a saved ledger would be taken on trust, apart from its totals.
 
 ## The rules
 
@@ -68,7 +62,7 @@ It's also proved that none of the Lagoon's methods changes a store, a home, a lo
 
 The proofs take each fish's position as they find it. They don't cover swimming, the rates of growth, the panels or the picture.
 
-Tests run the daily round, and generated dives at every pace and at three frame rates. They show that left alone for two months the lagoon keeps its three reefs and grows no other, while a diver can grow one in that time. Those two try two seeds each, and with others the barracuda can start a small colony by itself. Other tests keep the diver in the picture in windows of any shape from 0.3 to 5 times as wide as they're high. The page's tests look in the picture for each kind of thing in it, and read back the labels, the figures, the news and the logbook. A script compares screenshots, to show that no label shows through the tag card. It has only been run on Chromium's software GPU, so its frame rate on a real one hasn't been measured.
+Tests run the daily round, and generated dives at every pace and at three frame rates. They show that left alone for two months the lagoon keeps its three reefs and grows no other, while a diver can grow one in that time. Those two try two seeds each, and with others the barracuda can start a small colony by itself. Other tests keep the diver in the picture in windows of any shape from 0.3 to 5 times as wide as they're high. The page's tests look in the picture for each kind of thing in it, and read back the labels, the figures, the news and the logbook. They also leave the page in three ways, to see when it asks first. A script compares screenshots, to show that no label shows through the tag card. It has only been run on Chromium's software GPU, so its frame rate on a real one hasn't been measured.
 
 ## The code
 

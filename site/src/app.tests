@@ -507,12 +507,15 @@ test "with no cairn, a reload asks from day 7 on and not before, even if a cairn
 
 type Exit = reload | close | go_elsewhere
 
-fn leave(tab: BrowserTab, exit: Exit) {
+// Returns what the browser has asked, by way of another tab, since a closed one can't say.
+fn leave(tab: BrowserTab, exit: Exit) -> List<Text> {
   match exit {
     :reload => tab.reload()
     :close => tab.close()
     :go_elsewhere => tab.visit("/elsewhere")
   }
+
+  open_blank_tab().browser_messages()
 }
 
 // The figures are reported only every few frames, and not at all while there's no GPU.
@@ -529,8 +532,7 @@ test "every way out asks first from the frame in which a cairn is built, even if
 
   tab.lose_gpu(missing_for: 1m)
   pass_time(tab, 3s)
-  leave(tab, each(Exit.reload, :close, :go_elsewhere))
-  expect tab.browser_messages() == asked
+  expect leave(tab, each(Exit.reload, :close, :go_elsewhere)) == asked
 }
 
 test "no way out of a new lagoon asks anything, and the guide says that nothing is saved" {
@@ -538,6 +540,5 @@ test "no way out of a new lagoon asks anything, and the guide says that nothing 
   tab = open_lagoon()
   tab.click("Guide")
   expect tab.has_text(css(".guide"), "Nothing is saved")
-  leave(tab, each(Exit.reload, :close, :go_elsewhere))
-  expect tab.browser_messages().is_empty()
+  expect leave(tab, each(Exit.reload, :close, :go_elsewhere)).is_empty()
 }

@@ -83,6 +83,11 @@ pub fn Dive.build_cairn(edit self) -> Text {
   "You've built {cairn.name}. No fish will shelter there until it has seen it."
 }
 
+// Whether the viewer has put enough into this lagoon to be asked before losing it.
+pub fn Dive.is_worth_keeping(self) -> Bool {
+  @lagoon.habitat.has_cairn() or @lagoon.calendar.day >= 7
+}
+
 // Tags the fish that's nearest to the diver, or takes off the tag that's on one.
 pub fn Dive.switch_tag(edit self) {
   nearest = @lagoon.snappers.min_by(fish => (fish.at - @lagoon.diver.at).length())

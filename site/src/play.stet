@@ -2,6 +2,7 @@
 import browser
 import gpu
 import graphics
+import router
 import shading { Camera2d, Vec2, vec2 }
 import widgets/shortcuts { Command }
 import widgets/toasts
@@ -29,6 +30,7 @@ pub var has_gpu: Bool? = none
 pub var controls = Controls {}
 var screen: HTMLCanvasElement? = none
 var is_pressed = false
+var is_worth_keeping = false
 var keys = Keyboard()
 
 // Buffers are lost with the GPU that held them, so each GPU that's found gets a new number.
@@ -80,6 +82,7 @@ fn run_frames(edit dive: Dive, canvas: HTMLCanvasElement) {
     // A hidden tab gets no frames, so the gap is limited.
     dive.advance(@controls, F32(min(now - last_frame, 250.0) / 1000.0))
     last_frame = now
+    @is_worth_keeping = dive.is_worth_keeping()
     if not @is_pressed { @controls.touch = none }
     scene.draw(canvas, dive)
     @shown = dive.camera.view()
@@ -90,6 +93,12 @@ fn run_frames(edit dive: Dive, canvas: HTMLCanvasElement) {
       tell_news(edit dive)
     }
   }
+}
+
+task ask_before_leaving {
+  run while @is_worth_keeping
+
+  await router.ask_before_leaving("Leave the lagoon? Nothing is saved.")
 }
 
 fn tell_news(edit dive: Dive) {

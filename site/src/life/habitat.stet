@@ -65,6 +65,8 @@ pub type Refusal = no_stones | too_near(name: Text)
 
 pub fn Habitat.cairns_left(self) -> Int { shelter_limit - @shelters.size }
 
+pub fn Habitat.has_cairn(self) -> Bool { @cairns_left() < shelter.cairn_names.size }
+
 // Piles up a new shelter. It's bare rock, and no fish knows of it until one swims by.
 pub fn Habitat.build_cairn(edit self, near: Vec2) -> Shelter {
   id = ShelterId.of(@shelters.size) else fail Refusal.no_stones

@@ -30,6 +30,7 @@ pub view Guide(on.close) {
         "Leave the newcomers in peace. At {reef_coral.with_commas()} units of coral, it's a reef."
       </li>
     </ol>
+    <p>"Nothing is saved. If you reload, close or leave this page, the lagoon is gone."</p>
     <p>"To swim, press or drag on the water, or use the arrow keys. These keys do the rest:"</p>
     <shortcuts.Sheet commands={toolbar.commands}/>
     <button class="primary" on.click={on.close()}>"Back to the water"</button>
