@@ -74,3 +74,7 @@ test "a shelter is known to each fish that has any of its week left" {
   expect Report.of(lagoon).shelters.map(census => census.known_by)
     == List.filled_by(5, id => 420 - memories.count(memory => memory[id] == 0))
 }
+
+test "in a new lagoon, each shelter is known to the fish that live there" {
+  expect Report.of(Lagoon(1)).shelters.map(census => census.known_by) == [170, 133, 117, 0, 0]
+}
