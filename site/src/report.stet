@@ -53,6 +53,11 @@ pub fn Report.of(lagoon: Lagoon) -> Report {
 pub fn Report.units_in(self, pool: Pool) -> Int { @units[Int(pool)] }
 
 fn census_of(lagoon: Lagoon, place: Shelter) -> Census {
+  // Each fish that lives there or remembers it counts once, so it's known to all of its own.
+  claim result.known_by
+    == lagoon.society.minds.count(mind => mind.home == place.id or mind.memory[place.id] > 0)
+  claim result.fish <= result.known_by <= nutrients.fish_count
+
   coral = lagoon.habitat.coral(place.id)
   Census {
     id: place.id,
