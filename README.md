@@ -52,7 +52,11 @@ It's only tested that every fish comes in each dawn and at no other time, that f
 
 The card doesn't guess what the other fish will do. They choose one at a time, so those that come in earlier can take the room or change the company. Nor does it foresee what the fish has yet to see, a new disturbance, or coral that grows or wears away.
 
-It's proved that if nothing changes but the day, a fish weighs just the ratings and the loyalty that were foreseen for it, and goes where those said. It's only tested that the card looks ahead to the right dawn, and that it lists and words that forecast rightly. Reading a card or the logbook changes nothing, since the compiler lets their code only read the lagoon.
+It's proved that if nothing changes but the day, a fish weighs just the ratings and the loyalty that were foreseen for it, and goes where those said. It's only tested that the card looks ahead to the right dawn, and that it lists and words that forecast rightly.
+
+**In the logbook, a shelter is known to each fish that lives there or remembers it.** It's proved that each of those counts once, so a shelter is never known to fewer fish than live there. That the table shows this count is only tested.
+
+Reading a card or the logbook changes nothing, since the compiler lets their code only read the lagoon.
 
 ### Where the proofs stop
 

@@ -292,6 +292,13 @@ test "a diver left in a school grows coral on a bare rock, and the news and the 
   expect tab.count(css("polygon")) == 0
 }
 
+test "on the first afternoon, the logbook has each reef known to the fish that live there" {
+  set_time_limit(12m)
+  tab = open_lagoon()
+  tab.click("Logbook")
+  expect figures_in(tab, "td:nth-child(6)") == [170, 133, 117, 0, 0]
+}
+
 test "tagging rings the nearest fish, and shows what it thinks of its home" {
   set_time_limit(12m)
   tab = open_lagoon()

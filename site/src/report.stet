@@ -17,7 +17,8 @@ pub table Pool | label: Str {
   water        | "Water"
 }
 
-// `label_at` is the place in the lagoon for its name, and `known_by` is how many fish remember it.
+// `label_at` is the place in the lagoon for its name, and `known_by` is how many fish live there or
+// remember it.
 pub data Census {
   key id: ShelterId,
   name: Text,
@@ -67,17 +68,17 @@ fn census_of(lagoon: Lagoon, place: Shelter) -> Census {
     room: rating.room_in(coral),
     coral,
     alarm: lagoon.society.alarms[place.id],
-    known_by: lagoon.society.minds.count(mind => mind.remembers(place.id)),
+    known_by: lagoon.society.minds.count(mind => mind.knows(place.id)),
   }
 }
 
-test "a shelter is known to each fish that has any of its week left" {
+test "a shelter is known to its own fish, and to each other that has any of its week left" {
   var lagoon = Lagoon(1)
   lagoon.run(800)
-  memories = lagoon.society.minds.map(mind => mind.memory)
-  expect memories.any(memory => memory.has(1))
+  minds = lagoon.society.minds
+  expect minds.any(mind => mind.memory.has(1))
   expect Report.of(lagoon).shelters.map(census => census.known_by)
-    == List.filled_by(5, id => 420 - memories.count(memory => memory[id] == 0))
+    == List.filled_by(5, id => 420 - minds.count(mind => mind.home != id and mind.memory[id] == 0))
 }
 
 test "in a new lagoon, each shelter is known to the fish that live there" {
