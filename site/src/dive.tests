@@ -1,4 +1,5 @@
 // Generated dives, with the rules that no proof reaches checked from outside after every frame.
+import ./rules/nutrients { contents }
 
 // A browser's frames, from the fastest that's common to the longest that the page passes on.
 table FrameRate | seconds: F32 {
@@ -35,6 +36,7 @@ fn watch(edit dive: Dive, spells: [Spell]) -> Int {
       dive.advance(Controls { is_torch_on, pace: spell.pace }, spell.frames.seconds)
       seconds = spell.frames.seconds * spell.pace.rate
       watcher.check_moves(before, dive.lagoon, seconds)
+      check_corals(before, dive.lagoon)
     }
   }
 
@@ -67,6 +69,18 @@ fn Watcher.check_moves(edit self, before: Lagoon, after: Lagoon, seconds: F32) {
   }
 }
 
+// No coral gains more than its own fish have lost. A long frame can hold both a bite and a gift,
+// which leave a belly as it was.
+fn check_corals(before: Lagoon, after: Lagoon) {
+  (was, now) = (before.habitat.ledger, after.habitat.ledger)
+  var given = [after.transfers.count(transfer => not transfer.is_gift); 9]
+  for fish, mind in after.society.minds {
+    given[mind.home] += max(was.bellies[fish] - now.bellies[fish], 0)
+  }
+
+  for id, units in given { expect now.corals[id] - was.corals[id] <= units }
+}
+
 test "whatever the diver does, fish choose at dawn among shelters they were near that week" (
   seed: u8,
   spells: Spells,
@@ -91,6 +105,23 @@ test "the same holds while a diver drives fish from reef to reef, with all four 
 
   var dive = Dive(1)
   expect watch(edit dive, spells) > 200 and dive.lagoon.habitat.cairns_left() == 0
+}
+
+test "while time is paused no store changes, even with a young coral on a cairn" {
+  set_time_limit(3m)
+  var dive = Dive(1)
+  dive.lagoon.diver = Diver { at: vec2(16, 44), target: vec2(16, 44) }
+  _ = dive.build_cairn()
+  center = dive.lagoon.schools()[0].center()
+  dive.lagoon.diver = Diver { at: center, target: center }
+  while dive.lagoon.habitat.coral(5) < 320 and dive.lagoon.calendar.day <= 5 {
+    dive.advance(Controls {}, 0.25)
+  }
+
+  expect dive.lagoon.calendar.day == 5
+  before = contents(dive.lagoon.habitat.ledger)
+  for _ in 0..100 { dive.advance(Controls { pace: :paused }, 0.25) }
+  expect contents(dive.lagoon.habitat.ledger) == before
 }
 
 test "the diver is in the picture on a screen that's 32 by 9" {
