@@ -30,7 +30,7 @@ A fish that follows the torch eats from the patch under it, however high it swim
 
 - A coral gains a unit only when one leaves a fish's belly for that very coral. That goes for the first three reefs too, which are carried in before the first frame.
 - From then on, that fish lives there, is resting in the school over that coral, and isn't frightened.
-- A coral stops at 10,500 units. A unit that it has no room for stays in the fish.
+- A coral stops at 10,500 units, and refuses any more.
 - A new cairn has no coral, no fish lives there, and none remembers it.
 
 How far a school reaches is only tested. So is that a resting fish does give up its meal, and how much of it drifts away.
@@ -62,7 +62,9 @@ Reading a card or the logbook changes nothing, since the compiler lets their cod
 
 The ledger of nutrients and the fish's minds can be changed only by code in site/src/rules. Other code can't replace them either: the compiler refuses to copy them, and it's proved that a dive makes just one of each. The claims at the top of app.stet list the few functions that may move a unit, raise an alarm, or make a fish notice or choose. Each of those has a claim about when it does, apart from the one that stocks the lagoon at the start.
 
-It's also proved that none of the Lagoon's methods changes a store, a home, a loyalty, a memory or an alarm without calling the rule for that very change. So a new function in rules/ that got round the rules couldn't be used there, except to add to a change that a rule was making anyway. It could still be used while the lagoon is first stocked, or by a function in lagoon.stet that isn't a method. It would always have to keep the totals right.
+It's also proved that once the lagoon is stocked, nothing on the page but `Lagoon.run` changes a store, a home, a loyalty, a memory or an alarm. So no code outside the Lagoon's methods can feed a coral of any size, whether time is running or paused. Those claims are in play.stet. And none of the Lagoon's methods makes such a change without calling the rule for that very change.
+
+That leaves two places where a new function in rules/ could get round the rules, though it would have to keep the totals right. One is the first stocking, where a test checks the size of each reef. The other is a Lagoon method that adds to a change that a rule was making anyway. For coral that's proved impossible in `digest`, which makes each gift. In the methods that call it, it's only tested: in generated dives, no coral gains more in a frame than its own fish can have lost.
 
 The proofs take each fish's position as they find it. They don't cover swimming, the rates of growth, the panels or the picture.
 

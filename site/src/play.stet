@@ -11,6 +11,8 @@ import ./chronicle { Morning }
 import ./dive { Controls, Dive, Pace }
 import ./dossier { Dossier }
 import ./keyboard { Keyboard }
+import ./life/habitat { Habitat }
+import ./life/lagoon { Lagoon }
 import ./report { Report }
 import ./rules/loyalty { Society }
 import ./rules/nutrients { Ledger }
@@ -52,14 +54,38 @@ task find_gpu {
   }
 }
 
+// Whether the lagoon is as `run_frames` last left it, or else as it was first stocked.
+spec fn is_as_frames_left(lagoon: Lagoon) -> Bool {
+  if run_frames called {
+    last run_frames(left, _) returned _ and lagoon.agrees_with(left.lagoon)
+  } else {
+    (every Habitat.new returned stocked { identical(lagoon.habitat.ledger, stocked.ledger) })
+      and (every Society.new returned founded { identical(lagoon.society, founded) })
+  }
+}
+
+// Whether the lagoon is as `Lagoon.run` last left it, or else as it was at first.
+spec fn is_as_run_left(lagoon: Lagoon, first: Lagoon) -> Bool {
+  if Lagoon.run called {
+    last Lagoon.run(left, _) returned _ and lagoon.agrees_with(left)
+  } else {
+    lagoon.agrees_with(first)
+  }
+}
+
 // The dive outlasts a lost GPU, so months of work aren't lost with it.
 task run_dive {
   run while @screen is some(canvas)
 
   claim Society.new.calls.size <= 1 and Ledger.new.calls.size <= 1
 
+  // Nothing outside `run_frames` changes a store or a fish's mind.
+  claim before run_frames(resumed, _) { is_as_frames_left(resumed.lagoon) }
+
   var dive = Dive(Random.below(1_000_000))
   loop {
+    invariant is_as_frames_left(dive.lagoon)
+
     if @has_gpu == true { await run_frames(edit dive, canvas) } else { await sleep(100ms) }
   }
 }
@@ -68,9 +94,17 @@ fn run_frames(edit dive: Dive, canvas: HTMLCanvasElement) {
   claim never uses Society.new
   claim never uses Ledger.new
 
+  // And here only `Lagoon.run` does, so no other code gets round the Lagoon's claims.
+  spec first = old dive.lagoon
+  claim before Lagoon.run(running, _) { is_as_run_left(running, first) }
+  claim before Scene.draw(_, _, drawn) { is_as_run_left(drawn.lagoon, first) }
+  claim is_as_run_left(dive.lagoon, first)
+
   (scene, gpu_number) = (Scene(), @gpus_found)
   var last_frame = await Window.next_frame(), last_report = last_frame - report_milliseconds
   loop {
+    invariant is_as_run_left(dive.lagoon, first)
+
     now = await Window.next_frame()
     if @has_gpu != true or @gpus_found != gpu_number { return }
 

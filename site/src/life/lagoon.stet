@@ -153,6 +153,11 @@ pub fn Lagoon.is_torch_shining(self) -> Bool { @diver.is_torch_on and @calendar.
 
 pub fn Lagoon.build_cairn(edit self) -> Shelter { @habitat.build_cairn(@diver.foot()) }
 
+// Whether every store, home, loyalty, memory and alarm is the same in both.
+pub spec fn Lagoon.agrees_with(self, other: Lagoon) -> Bool {
+  identical(@habitat.ledger, other.habitat.ledger) and identical(@society, other.society)
+}
+
 pub fn Lagoon.run(edit self, seconds: F32) {
   @transfers.clear()
   steps = (seconds / longest_step).ceil().to_int_clamped()
@@ -331,6 +336,14 @@ fn Lagoon.digest(edit self, id: FishId, schools: [School]) {
       and body.activity is :sheltering
       and schools[shelter].holds(body)
       and (to == :water or (to == :coral(shelter) and not body.is_frightened()))
+  }
+
+  // Only that coral can gain, and by no more than this fish has lost.
+  spec before = old @habitat.ledger
+  claim every shelter in 0..shelter_limit {
+    spec lost = before.bellies[id] - @habitat.ledger.bellies[id]
+    @habitat.ledger.corals[shelter] - before.corals[shelter]
+      <= (if shelter == @society.minds[id].home { lost } else { 0 })
   }
 
   (fish, home) = (@snappers[id], @society.home_of(id))
