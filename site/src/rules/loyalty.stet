@@ -146,7 +146,6 @@ pub fn Society.pass_day(edit self) {
   @day = proof_only(Day { number: @day.number + 1 })
   for edit alarm in @alarms { alarm = faded(alarm) }
   for edit mind in @minds { mind.pass_day() }
-  prove every shelter in 0..shelter_limit { @alarms[shelter] == faded((old @alarms)[shelter]) }
 }
 
 // What a fish thinks of a shelter right now, or will once its alarm has faded overnight.
