@@ -50,7 +50,7 @@ It's only tested that every fish comes in each dawn and at no other time, that f
 
 **The tag card shows a fish's next choice.** Each rating has today's coral and company, and the alarm as it will be when the fish next chooses. During dawn, for a fish that's still out, that's the present alarm. A shelter that it will have forgotten by then comes last, with no rating, but its home always has one. Of two shelters that lead by as much, a fish takes the one that its card lists first.
 
-The card doesn't guess what the other fish will do. They choose one at a time, so those that come in earlier can take the room or change the company. Nor does it foresee what the fish has yet to see, a new disturbance, or coral that grows or wears away.
+The card doesn't guess what the other fish will do. They choose one at a time, so those that come in earlier can take the room or change the company. With a diver in Old Thicket for a month, about half of the moves that cards forecast late at night take place. Nor does the card foresee what the fish has yet to see, a new disturbance, or coral that grows or wears away.
 
 It's proved that if nothing changes but the day, a fish weighs just the ratings and the loyalty that were foreseen for it, and goes where those said. It's only tested that the card looks ahead to the right dawn, and that it lists and words that forecast rightly.
 
