@@ -64,11 +64,11 @@ The ledger of nutrients and the fish's minds can be changed only by code in site
 
 It's also proved that once the lagoon is stocked, nothing on the page but `Lagoon.run` changes a store, a home, a loyalty, a memory or an alarm. So no code outside the Lagoon's methods can feed a coral of any size, whether time is running or paused. Those claims are in play.stet. And none of the Lagoon's methods makes such a change without calling the rule for that very change.
 
-That leaves two places where a new function in rules/ could get round the rules, though it would have to keep the totals right. One is the first stocking, where a test checks the size of each reef. The other is a Lagoon method that adds to a change that a rule was making anyway. For coral that's proved impossible in `digest`, which makes each gift. In the methods that call it, it's only tested: in generated dives, no coral gains more in a frame than its own fish can have lost.
+That leaves two places where a new function in rules/ could get round the rules, though it would have to keep the totals right. One is the first stocking, where a test checks the size of each reef. The other is a Lagoon method that adds to a change that a rule was making anyway. It's proved that `digest`, which makes each gift, gives a fish's coral no more than that fish loses. For the methods that call it, that's only tested: in generated dives, no coral gains more in a frame than its own fish can have lost.
 
 The proofs take each fish's position as they find it. They don't cover swimming, the rates of growth, the panels or the picture.
 
-Tests run the daily round, and generated dives at every pace and at three frame rates. They show that left alone for two months the lagoon keeps its three reefs and grows no other, while a diver can grow one in that time. Those two try two seeds each, and with others the barracuda can start a small colony by itself. Other tests keep the diver in the picture in windows of any shape from 0.3 to 5 times as wide as they're high. The page's tests look in the picture for each kind of thing in it, and read back the labels, the figures, the news and the logbook. They also leave the page in three ways, to see when it asks first. A script compares screenshots, to show that no label shows through the tag card. It has only been run on Chromium's software GPU, so its frame rate on a real one hasn't been measured.
+Tests run the daily round, and generated dives at every pace and at three frame rates. They show that left alone for two months the lagoon keeps its three reefs and grows no other, while a diver can grow one in that time. Those two try two seeds each, and with others the barracuda can start a small colony by itself. Other tests keep the diver in the picture in windows of any shape from 0.3 to 5 times as wide as they're high. The page's tests look in the picture for each kind of thing in it, and read back the labels, the figures, the news and the logbook. They also leave the page in three ways, to see when it asks first. A script compares screenshots, to show that no label shows through the tag card. The page has only been run on Chromium's software GPU, so its frame rate on a real one hasn't been measured.
 
 ## The code
 
