@@ -48,13 +48,23 @@ How far a school reaches is only tested. So is that a resting fish does give up 
 
 It's only tested that every fish comes in each dawn and at no other time, that fish keep looking about as they swim, and that a fright does raise the alarm, in a school of any size. So are how far a fish can see, how near it has to be to count as at home, the length of a day, and the rating's exact weights.
 
-**The tag card shows a fish's next choice.** Each rating has today's coral and company, and the alarm as it will be when the fish next chooses. During dawn, for a fish that's still out, that's the present alarm. A shelter that it will have forgotten by then comes last, with no rating, but its home always has one. Of two shelters that lead by as much, a fish takes the one that its card lists first.
+**Fish grow fond of a shelter that they see by torchlight.** Each fish has a fondness for each shelter, from 0 to 70, which is added to its rating.
+
+- It starts at 0, and grows only when the fish sees the shelter while following the shining torch. It then gains 30, up to 70, at most once a night for each shelter, its home included.
+- It falls by 10 each dawn, before any fish chooses, and moving doesn't change it.
+- A fish has no fondness for a shelter that it has forgotten.
+
+**The torch is either in the diver's hand or hanging on one shelter.** It's hung on the nearest of the shelters that would get a cairn refused, which switches it on. It can be taken back from as near to that shelter. The switch works wherever it is.
+
+A hung torch draws hunters from about 30 units, frightens none, and makes them fond only of its own shelter. Each circles it for about three seconds, and then ignores it until the next night. They still follow a held torch.
+
+**The tag card shows a fish's next choice.** Each rating has today's coral and company, and the alarm and the fondness as they will be when the fish next chooses. During dawn, for a fish that's still out, those are the present ones. A fondness above 0 is also shown by itself, as "fond +20". A shelter that it will have forgotten by then comes last, with no rating, but its home always has one. Of two shelters that lead by as much, a fish takes the one that its card lists first.
 
 The card doesn't guess what the other fish will do. They choose one at a time, so those that come in earlier can take the room or change the company. With a diver in Old Thicket for a month, about half of the moves that cards forecast late at night take place. Nor does the card foresee what the fish has yet to see, a new disturbance, or coral that grows or wears away.
 
 It's proved that if nothing changes but the day, a fish weighs just the ratings and the loyalty that were foreseen for it, and goes where those said. It's only tested that the card looks ahead to the right dawn, and that it lists and words that forecast rightly.
 
-**In the logbook, a shelter is known to each fish that lives there or remembers it.** It's proved that each of those counts once, so a shelter is never known to fewer fish than live there. That the table shows this count is only tested.
+**In the logbook, a shelter is known to each fish that lives there or remembers it.** It's proved that each of those counts once, so a shelter is never known to fewer fish than live there. That the table shows this count is only tested. "Fond" is how many fish now have any fondness for it.
 
 Reading a card or the logbook changes nothing, since the compiler lets their code only read the lagoon.
 
