@@ -1,21 +1,29 @@
-// Where each snapper lives, which shelters it remembers, and when it moves. Other modules can only
-// change a Society through these methods, and only `choose` changes a fish's home.
+// Where each snapper lives, which shelters it remembers and is fond of, and when it moves. Other
+// modules can only change a Society through these methods, and only `choose` changes a fish's home.
 import ./nutrients { FishId, Ledger, ShelterId, fish_count, shelter_limit }
 import ./rating { Alarm, Prospect, Temperament, max_alarm }
 
 pub const memory_days = 7
 pub const max_loyalty = 30
+pub const max_fondness = 70
+
+const fondness_gained = 30
+const fondness_lost = 10
 
 pub type Days = Int where 0 <= it <= memory_days
 pub type Loyalty = Int where 0 <= it <= max_loyalty
+pub type Fondness = Int where 0 <= it <= max_fondness
 
 // `memory` has the days that are left until the fish forgets each shelter. `loyalty` is the margin
-// by which another shelter has to beat its home, and builds up while it stays.
+// by which another shelter has to beat its home, and builds up while it stays. `is_charmed` says
+// which shelters it has already seen by torchlight tonight.
 pub data Mind {
   home: ShelterId,
   temperament: Temperament,
   loyalty: Loyalty = 0,
   memory: [Days; shelter_limit] = [0; shelter_limit],
+  fondness: [Fondness; shelter_limit] = [0; shelter_limit],
+  is_charmed: [Bool; shelter_limit] = [false; shelter_limit],
 }
 
 pub fn Mind.remembers(self, shelter: ShelterId) -> Bool { @memory[shelter] > 0 }
@@ -25,15 +33,25 @@ pub fn Mind.knows(self, shelter: ShelterId) -> Bool { shelter == @home or @remem
 fn Mind.pass_day(edit self) {
   @loyalty = min(@loyalty + 3, max_loyalty)
   for edit days in @memory { days = max(days - 1, 0) }
+  for edit fondness in @fondness { fondness = cooled(fondness) }
+  @is_charmed = [false; shelter_limit]
 }
 
 fn faded(alarm: Alarm) -> Alarm { alarm * 5 / 6 }
+
+fn cooled(fondness: Fondness) -> Fondness { max(fondness - fondness_lost, 0) }
 
 // The day on which a fish will next choose.
 pub type When = today | tomorrow
 
 // All that a fish weighs when it chooses. A shelter that it doesn't know then has no rating.
-pub data Outlook { home: ShelterId, loyalty: Loyalty, ratings: [Int?; shelter_limit] }
+// Each rating includes that shelter's `fondness`.
+pub data Outlook {
+  home: ShelterId,
+  loyalty: Loyalty,
+  ratings: [Int?; shelter_limit],
+  fondness: [Fondness; shelter_limit],
+}
 
 pub fn Outlook.choice(self) -> ShelterId {
   home_rating = @ratings[@home] else panic("a fish always knows its home")
@@ -105,6 +123,14 @@ pub fn Society.notice(edit self, fish: FishId, shelter: ShelterId) {
   @minds[fish].memory[shelter] = memory_days
 }
 
+// A fish has just seen a shelter by torchlight. Only the first time in a night counts.
+pub fn Society.charm(edit self, fish: FishId, shelter: ShelterId) {
+  edit mind = @minds[fish]
+  if mind.is_charmed[shelter] { return }
+  mind.is_charmed[shelter] = true
+  mind.fondness[shelter] = min(mind.fondness[shelter] + fondness_gained, max_fondness)
+}
+
 pub fn Society.disturb(edit self, shelter: ShelterId) {
   claim identical(@minds, old @minds)
   claim every place in 0..shelter_limit {
@@ -115,7 +141,7 @@ pub fn Society.disturb(edit self, shelter: ShelterId) {
   @alarms[shelter] = min(@alarms[shelter] + 1, max_alarm)
 }
 
-// Alarms and memories fade, and habits deepen.
+// Alarms, memories and fondness fade, and habits deepen.
 pub fn Society.pass_day(edit self) {
   claim @day.number == old @day.number + 1
   claim every fish in 0..fish_count {
@@ -148,7 +174,8 @@ pub fn Society.pass_day(edit self) {
   for edit mind in @minds { mind.pass_day() }
 }
 
-// What a fish thinks of a shelter right now, or will once its alarm has faded overnight.
+// What a fish thinks of a shelter right now, or will once the alarm and its fondness have faded
+// overnight.
 pub fn Society.rating(
   self,
   fish: FishId,
@@ -157,16 +184,19 @@ pub fn Society.rating(
   when: When = :today,
 ) -> Int {
   spec sharing = @minds.count(other => other.home == shelter)
-  claim result == @minds[fish].temperament.rate(Prospect {
-    coral: ledger.corals[shelter],
-    neighbors: if @minds[fish].home == shelter { sharing - 1 } else { sharing },
-    alarm: if when == :today { @alarms[shelter] } else { faded(@alarms[shelter]) },
-  })
+  spec liking = max(@minds[fish].fondness[shelter] - (if when == :today { 0 } else { 10 }), 0)
+  claim result
+    == liking + @minds[fish].temperament.rate(Prospect {
+      coral: ledger.corals[shelter],
+      neighbors: if @minds[fish].home == shelter { sharing - 1 } else { sharing },
+      alarm: if when == :today { @alarms[shelter] } else { faded(@alarms[shelter]) },
+    })
 
   mind = @minds[fish]
   neighbors = @residents[shelter] - (if mind.home == shelter { 1 } else { 0 })
   alarm = if when == :tomorrow { faded(@alarms[shelter]) } else { @alarms[shelter] }
-  mind.temperament.rate(Prospect { coral: ledger.corals[shelter], neighbors, alarm })
+  fondness = if when == :tomorrow { cooled(mind.fondness[shelter]) } else { mind.fondness[shelter] }
+  mind.temperament.rate(Prospect { coral: ledger.corals[shelter], neighbors, alarm }) + fondness
 }
 
 // Tomorrow's outlook has today's coral and company, since those depend on the other fish.
@@ -191,7 +221,7 @@ pub fn Society.outlook(self, when: When, fish: FishId, ledger: Ledger) -> Outloo
     }
   }
 
-  Outlook { home: mind.home, loyalty: mind.loyalty, ratings }
+  Outlook { home: mind.home, loyalty: mind.loyalty, ratings, fondness: mind.fondness }
 }
 
 // A fish picks its shelter for the day. Fish choose one at a time, so each finds the room and the

@@ -111,3 +111,55 @@ test "seeing a shelter again starts its week again" {
     expect society.minds[5].remembers(3) == (day < 7)
   }
 }
+
+fn see_by_torchlight(edit society: Society, fish: FishId, shelter: ShelterId) {
+  society.notice(fish, shelter)
+  society.charm(fish, shelter)
+}
+
+test "fondness grows by 30 a night up to 70, however often the shelter is seen in that night" {
+  var society = crowded()
+  for fondness in [30, 50, 70, 70] {
+    for _ in 0..3 { see_by_torchlight(edit society, 5, 3) }
+    expect society.minds[5].fondness == [0, 0, 0, fondness, 0, 0, 0, 0, 0]
+    society.pass_day()
+  }
+
+  expect society.minds.count(mind => mind.fondness.any(fondness => fondness > 0)) == 1
+}
+
+test "the greatest fondness is gone on the dawn when its shelter is forgotten" {
+  var society = crowded()
+  for _ in 0..3 {
+    society.pass_day()
+    see_by_torchlight(edit society, 5, 3)
+  }
+
+  for fondness in [60, 50, 40, 30, 20, 10, 0, 0] {
+    society.pass_day()
+    expect society.minds[5].fondness[3] == fondness
+    expect society.minds[5].remembers(3) == (fondness > 0)
+  }
+}
+
+test "of two rocks that are alike a fish takes the one that it's fond of, and stays as fond" {
+  var society = crowded()
+  society.notice(5, 1)
+  see_by_torchlight(edit society, 5, 2)
+  expect society.rating(5, 1, Ledger()) == 24 and society.rating(5, 2, Ledger()) == 54
+  expect society.rating(5, 2, Ledger(), when: :tomorrow) == 44
+
+  society.choose(5, Ledger())
+  expect society.minds[5].home == 2 and society.minds[5].fondness[2] == 30
+}
+
+test "fondness for its home keeps a fish there through a disturbance" {
+  var society = crowded()
+  is_fond = each(false, true)
+  for shelter in 1..3 { society.notice(0, shelter) }
+  society.choose(0, Ledger())
+  if is_fond { see_by_torchlight(edit society, 0, 1) }
+  for _ in 0..15 { society.disturb(1) }
+  society.choose(0, Ledger())
+  expect society.minds[0].home == (if is_fond { 1 } else { 2 })
+}
