@@ -319,8 +319,11 @@ fn Lagoon.look_about(edit self, id: FishId) {
   }
 
   foot = @snappers[id].foot()
+  is_in_torchlight = @snappers[id].activity is :following and @is_torch_shining()
   for place in @habitat.shelters {
-    if place.is_visible_from(@habitat.coral(place.id), foot) { @society.notice(id, place.id) }
+    if not place.is_visible_from(@habitat.coral(place.id), foot) { continue }
+    @society.notice(id, place.id)
+    if is_in_torchlight { @society.charm(id, place.id) }
   }
 }
 

@@ -105,6 +105,41 @@ test "hunters follow the torch to a rock that they wouldn't have seen, and leave
   expect count_following(lit) == 0
 }
 
+fn fondness_of(lagoon: Lagoon, fish: FishId) -> List<Int> {
+  lagoon.society.minds[fish].fondness[..5].map(fondness => Int(fondness))
+}
+
+test "fish that follow the torch past two rocks in one night have a fondness of 30 for each" {
+  var lagoon = Lagoon(1)
+  put_diver(edit lagoon, vec2(130, 82))
+  lagoon.diver.is_torch_on = true
+  run_until(edit lagoon, 0.7)
+  for rock in 3..5 {
+    carry_light_to(edit lagoon, lagoon.habitat.shelters[rock].at, 11)
+  }
+
+  expect lagoon.snappers.count(fish => fondness_of(lagoon, fish.id)[3..] == [30, 30]) > 20
+  expect lagoon.society.minds.all(mind => mind.fondness.all(fondness => fondness is 0 | 30))
+}
+
+// Fish 7 looks about from over Lone Rock, and has to remember it. Returns its fondness for it.
+fn glimpse_lone_rock(edit lagoon: Lagoon, activity: snapper.Activity) -> Int {
+  edit fish = lagoon.snappers[7]
+  (fish.at, fish.altitude, fish.activity) = (vec2(104, 91), 4, activity)
+  lagoon.look_about(7)
+  expect lagoon.society.minds[7].remembers(3)
+  lagoon.society.minds[7].fondness[3]
+}
+
+test "a fish that sees a rock grows fond of it only while it follows a torch that's shining" {
+  var lagoon = Lagoon(1)
+  activity = each(snapper.Activity.following, :hunting(vec2(90, 80), 1), :filing(0), :sheltering)
+  (is_on, hour) = (each(true, false), each(F32(0.8), 0.56, 0.01))
+  (lagoon.diver.is_torch_on, lagoon.calendar.hour) = (is_on, hour)
+  expect glimpse_lone_rock(edit lagoon, activity)
+    == (if activity is :following and is_on and hour == 0.8 { 30 } else { 0 })
+}
+
 test "the torch draws no fish until late in the dusk" {
   var lagoon = Lagoon(1)
   put_diver(edit lagoon, vec2(70, 70))
@@ -135,6 +170,15 @@ test "left alone for two months, the three reefs last and no new one grows" {
   ledger = lagoon.habitat.ledger
   expect ledger.corals[..3].all(coral => coral > 5000) and ledger.corals[3..].sum() < 500
   expect ledger.meadow.sum() > 5000
+}
+
+// These are the corals that seed 1 had before there was any fondness.
+test "a lagoon whose torch is never lit runs as it always has, and no fish is fond of anything" {
+  set_time_limit(3m)
+  var lagoon = Lagoon(1)
+  lagoon.run(60 * day_seconds)
+  expect lagoon.habitat.ledger.corals[..5] == [10_372, 7406, 7373, 1, 1]
+  expect lagoon.society.minds.all(mind => mind.fondness.all(fondness => fondness == 0))
 }
 
 test "a diver who haunts one reef for a month grows new ones, which outlast the visit" {
