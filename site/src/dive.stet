@@ -83,6 +83,18 @@ pub fn Dive.build_cairn(edit self) -> Text {
   "You've built {cairn.name}. No fish will shelter there until it has seen it."
 }
 
+// Hanging the torch also switches it on. Returns a sentence that tells the viewer how it went.
+pub fn Dive.hang_or_take_torch(edit self, edit controls: Controls) -> Text {
+  if @lagoon.torch_hung_on is some(id) {
+    if @lagoon.take_torch() { return "You have your torch again." }
+    return "Your torch is on {@lagoon.habitat.shelters[id].name}. Swim back for it."
+  }
+
+  place = @lagoon.hang_torch() else return "Swim nearer to a shelter to hang your torch."
+  controls.is_torch_on = true
+  "Your torch is hanging on {place.name}."
+}
+
 // Whether the viewer has put enough into this lagoon to be asked before losing it.
 pub fn Dive.is_worth_keeping(self) -> Bool {
   @lagoon.habitat.has_cairn() or @lagoon.calendar.day >= 7

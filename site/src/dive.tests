@@ -150,3 +150,71 @@ test "the diver is always in the picture, with water on every side to press on" 
     }
   }
 }
+
+fn place_diver(edit dive: Dive, x: F32, y: F32) {
+  dive.lagoon.diver = Diver { at: vec2(x, y), target: vec2(x, y) }
+}
+
+test "the torch is hung and taken only beside its shelter, and no store or mind changes" {
+  var dive = Dive(1), controls = Controls { pace: :paused }
+  before = copy dive.lagoon
+  place_diver(edit dive, 90, 61)
+  expect dive.hang_or_take_torch(edit controls) == "Swim nearer to a shelter to hang your torch."
+  expect not controls.is_torch_on and dive.lagoon.torch_hung_on is none
+
+  _ = dive.build_cairn()
+  expect dive.hang_or_take_torch(edit controls) == "Your torch is hanging on Diver's Cairn."
+  expect controls.is_torch_on
+
+  // Neither a refusal nor taking it touches the switch.
+  is_on = each(true, false)
+  controls.is_torch_on = is_on
+  place_diver(edit dive, 160, 80)
+  dive.advance(controls, 0.25)
+  expect dive.hang_or_take_torch(edit controls)
+    == "Your torch is on Diver's Cairn. Swim back for it."
+  expect dive.lagoon.torch_hung_on == 5
+
+  place_diver(edit dive, 90, 61)
+  expect dive.hang_or_take_torch(edit controls) == "You have your torch again."
+  expect dive.lagoon.torch_hung_on is none and controls.is_torch_on == is_on
+  expect contents(dive.lagoon.habitat.ledger) == contents(before.habitat.ledger)
+  expect dive.lagoon.society.minds == before.society.minds
+}
+
+test "the torch can be hung from just the places where a cairn would be refused" {
+  var dive = Dive(1), controls = Controls {}
+  for x in 5..=195 by 5 {
+    for y in 9..=105 by 4 {
+      place_diver(edit dive, F32(x), F32(y))
+      var builder = copy dive
+      is_refused = builder.build_cairn().starts_with("That's too near")
+      expect dive.hang_or_take_torch(edit controls).starts_with("Your torch is hanging")
+        == is_refused
+      if is_refused { expect dive.lagoon.take_torch() }
+    }
+  }
+}
+
+test "of two shelters the torch is hung on the nearer, and it can be taken from beside the other" {
+  var dive = Dive(1), controls = Controls {}
+  place_diver(edit dive, 86, 83)
+  expect dive.build_cairn().starts_with("That's too near Old Thicket.")
+  expect dive.hang_or_take_torch(edit controls) == "Your torch is hanging on Lone Rock."
+  expect dive.lagoon.take_torch()
+
+  place_diver(edit dive, 60, 83)
+  expect dive.hang_or_take_torch(edit controls) == "Your torch is hanging on Old Thicket."
+  place_diver(edit dive, 86, 83)
+  expect dive.hang_or_take_torch(edit controls) == "You have your torch again."
+}
+
+test "the torch can be hung on the last cairn, when no stones are left" {
+  var dive = Dive(1), controls = Controls {}
+  for (x, y) in [(16, 44), (92, 57), (175, 44), (38, 51)] {
+    place_diver(edit dive, F32(x), F32(y))
+    _ = dive.build_cairn()
+  }
+
+  expect dive.hang_or_take_torch(edit controls) == "Your torch is hanging on Last Cairn."
+}

@@ -67,16 +67,20 @@ pub fn Habitat.cairns_left(self) -> Int { shelter_limit - @shelters.size }
 
 pub fn Habitat.has_cairn(self) -> Bool { @cairns_left() < shelter.cairn_names.size }
 
+// The shelters that leave no room for a cairn here. The torch can be hung or taken from as near.
+pub fn Habitat.shelters_near(self, foot: Vec2) -> List<Shelter> {
+  at = seabed.keep_inside(foot, cairn_margin)
+  @shelters.filter(
+    place => seabed.distance(at, place.at) < place.radius(@coral(place.id)) + cairn_clearance
+  )
+}
+
 // Piles up a new shelter. It's bare rock, and no fish knows of it until one swims by.
 pub fn Habitat.build_cairn(edit self, near: Vec2) -> Shelter {
   id = ShelterId.of(@shelters.size) else fail Refusal.no_stones
-  at = seabed.keep_inside(near, cairn_margin)
-  for place in @shelters {
-    if seabed.distance(at, place.at) < place.radius(@coral(place.id)) + cairn_clearance {
-      fail Refusal.too_near(place.name)
-    }
-  }
+  if @shelters_near(near).first() is some(place) { fail Refusal.too_near(place.name) }
 
+  at = seabed.keep_inside(near, cairn_margin)
   cairn = Shelter { id, name: shelter.cairn_names[shelter.cairn_names.size - @cairns_left()], at }
   @shelters.push(cairn)
   cairn

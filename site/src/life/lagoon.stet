@@ -34,7 +34,7 @@ const alarm_chance = 0.35
 pub data Transfer { from: Vec2, to: Vec2, is_gift: Bool }
 
 // `transfers` has those of the latest call of `run`. `time` is in seconds, and only sets the rhythm
-// of the swaying.
+// of the swaying. `torch_hung_on` is none while the diver has the torch.
 pub type Lagoon {
   pub readonly habitat: Habitat,
   pub readonly society: Society,
@@ -42,6 +42,7 @@ pub type Lagoon {
   pub readonly calendar: Calendar = Calendar {},
   pub readonly barracuda: Barracuda = Barracuda {},
   pub readonly transfers: List<Transfer> = [],
+  pub readonly torch_hung_on: ShelterId? = none,
   pub diver: Diver = Diver {},
   hunters: Hunters = Hunters.among([]),
   time: F32 = 0,
@@ -152,6 +153,23 @@ pub fn Lagoon.schools(self) -> List<School> {
 pub fn Lagoon.is_torch_shining(self) -> Bool { @diver.is_torch_on and @calendar.hour > 0.57 }
 
 pub fn Lagoon.build_cairn(edit self) -> Shelter { @habitat.build_cairn(@diver.foot()) }
+
+// Returns the shelter that it now hangs on, or none if the diver isn't near one.
+pub fn Lagoon.hang_torch(edit self) -> Shelter? {
+  require @torch_hung_on is none
+
+  foot = @diver.foot()
+  nearest = try @habitat.shelters_near(foot).min_by(place => seabed.distance(foot, place.at))
+  @torch_hung_on = nearest.id
+  nearest
+}
+
+// Returns whether the diver was near enough to the shelter that it hung on.
+pub fn Lagoon.take_torch(edit self) -> Bool {
+  is_near = @habitat.shelters_near(@diver.foot()).any(place => place.id == @torch_hung_on)
+  if is_near { @torch_hung_on = none }
+  is_near
+}
 
 // Whether every store, home, loyalty, memory and alarm is the same in both.
 pub spec fn Lagoon.agrees_with(self, other: Lagoon) -> Bool {
