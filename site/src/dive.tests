@@ -8,18 +8,23 @@ table FrameRate | seconds: F32 {
   slowest       | 0.25
 }
 
-type Deed = hover_in_school(u8) | swim_to(u8, u8) | switch_torch | build_cairn
+type Deed = hover_in_school(u8) | swim_to(u8, u8) | switch_torch | hang_or_take | build_cairn
 
 // The viewer does something, and then watches 120 frames go by.
 data Spell { deed: Deed, pace: Pace, frames: FrameRate }
 type Spells = List<Spell> where it.size <= 8
 
-// `last_near` has the last day on which each fish may have been within sight of each shelter.
-data Watcher { last_near: Map<(Int, Int), Int> = Map(), moves: Int = 0 }
+// `last_near` has the last day on which each fish may have been within sight of each shelter, and
+// `last_fonder` the last on which it grew fonder of it.
+data Watcher {
+  last_near: Map<(Int, Int), Int> = Map(),
+  last_fonder: Map<(Int, Int), Int> = Map(),
+  moves: Int = 0,
+}
 
 // Returns how many times a fish changed shelters.
 fn watch(edit dive: Dive, spells: [Spell]) -> Int {
-  var watcher = Watcher {}, is_torch_on = false
+  var watcher = Watcher {}, controls = Controls {}
   for spell in spells {
     match spell.deed {
       :hover_in_school(k) => {
@@ -27,15 +32,17 @@ fn watch(edit dive: Dive, spells: [Spell]) -> Int {
         dive.lagoon.diver.head_for(schools[Int(k) % schools.size].center())
       }
       :swim_to(x, y) => dive.lagoon.diver.head_for(vec2(F32(x), F32(y) / 2))
-      :switch_torch => is_torch_on = not is_torch_on
+      :switch_torch => controls.is_torch_on = not controls.is_torch_on
+      :hang_or_take => _ = dive.hang_or_take_torch(edit controls)
       :build_cairn => _ = dive.build_cairn()
     }
 
     for _ in 0..120 {
       before = copy dive.lagoon
-      dive.advance(Controls { is_torch_on, pace: spell.pace }, spell.frames.seconds)
+      dive.advance(Controls { ..controls, pace: spell.pace }, spell.frames.seconds)
       seconds = spell.frames.seconds * spell.pace.rate
       watcher.check_moves(before, dive.lagoon, seconds)
+      watcher.check_fondness(before, dive.lagoon)
       check_corals(before, dive.lagoon)
     }
   }
@@ -66,6 +73,23 @@ fn Watcher.check_moves(edit self, before: Lagoon, after: Lagoon, seconds: F32) {
     @moves += 1
     expect is_in and not was_in
     expect @last_near.get((fish.id, home)) is some(day) and today - day < 7
+  }
+}
+
+// A frame that holds a dawn may begin with the last of the night.
+fn Watcher.check_fondness(edit self, before: Lagoon, after: Lagoon) {
+  (night, dawns) = (before.calendar.day, after.calendar.day - before.calendar.day)
+  for fish, mind in after.society.minds {
+    for id, fondness in mind.fondness {
+      was = before.society.minds[fish].fondness[id]
+      if fondness == max(was - 10 * dawns, 0) { continue }
+      expect fondness == min(was + 30, 70) - 10 * dawns and mind.remembers(id)
+      expect after.diver.is_torch_on and max(before.calendar.hour, after.calendar.hour) > 0.57
+      expect after.torch_hung_on is none or after.torch_hung_on == id
+      expect @last_near.get((fish, id)) == after.calendar.day
+      expect @last_fonder.get((fish, id)) != night
+      @last_fonder[(fish, id)] = night
+    }
   }
 }
 
@@ -105,6 +129,20 @@ test "the same holds while a diver drives fish from reef to reef, with all four 
 
   var dive = Dive(1)
   expect watch(edit dive, spells) > 200 and dive.lagoon.habitat.cairns_left() == 0
+}
+
+test "the same holds while the torch is hung, carried to another rock and hung again" {
+  set_time_limit(3m)
+  var spells = List<Spell>()
+  for deed in [Deed.swim_to(104, 168), :swim_to(62, 84)] {
+    spells.push(Spell { deed, pace: :natural, frames: :slowest })
+    spells.push(Spell { deed: :hang_or_take, pace: :months, frames: :slowest })
+    spells.push(Spell { deed: :hang_or_take, pace: :quick, frames: :uneven })
+  }
+
+  var dive = Dive(1)
+  expect watch(edit dive, spells) > 10
+  expect dive.lagoon.society.minds.any(mind => mind.fondness[4] > 30)
 }
 
 test "while time is paused no store changes, even with a young coral on a cairn" {

@@ -10,7 +10,7 @@ import ./barracuda { Barracuda }
 import ./calendar { Calendar }
 import ./diver { Diver }
 import ./habitat { Habitat }
-import ./routine { Hunters }
+import ./routine { Hunters, Lure }
 import ./school { School }
 import ./seabed
 import ./shelter { Shelter }
@@ -152,6 +152,11 @@ pub fn Lagoon.schools(self) -> List<School> {
 // The torch is only of use once the light has begun to fail.
 pub fn Lagoon.is_torch_shining(self) -> Bool { @diver.is_torch_on and @calendar.hour > 0.57 }
 
+fn Lagoon.lure(self) -> Lure {
+  id = @torch_hung_on else return :held(@diver.lure())
+  :hung(@habitat.shelters[id].hook(), @habitat.shelters[id].at)
+}
+
 pub fn Lagoon.build_cairn(edit self) -> Shelter { @habitat.build_cairn(@diver.foot()) }
 
 // Returns the shelter that it now hangs on, or none if the diver isn't near one.
@@ -192,7 +197,7 @@ fn Lagoon.step(edit self, seconds: F32) {
 
   schools = @schools()
   @barracuda.swim(schools, @calendar, seconds)
-  (intruders, lure) = ([@diver.intruder(), @barracuda.intruder()], @diver.lure())
+  (intruders, lure) = ([@diver.intruder(), @barracuda.intruder()], @lure())
   for id in 0..fish_count {
     @follow_routine(id, seconds)
     edit fish = @snappers[id]
@@ -269,14 +274,14 @@ fn Lagoon.tick(edit self, schools: [School]) {
 
   @habitat.step(tick_seconds, edit @rng)
   @hunters = Hunters.among(@snappers)
-  lure = if @is_torch_shining() { some(@diver.lure()) } else { none }
+  lure = if @is_torch_shining() { some(@lure()) } else { none }
   for id in 0..fish_count {
     // This is found without help, but only by a long search.
     invariant every fish in 0..id {
       Lagoon.look_about(id: fish) called and Lagoon.digest(id: fish) called
     }
 
-    routine.heed_torch(edit @snappers[id], lure, edit @rng)
+    routine.heed_torch(edit @snappers[id], lure, tick_seconds, edit @rng)
     @look_about(id)
     @digest(id, schools)
   }
@@ -341,7 +346,9 @@ fn Lagoon.look_about(edit self, id: FishId) {
   for place in @habitat.shelters {
     if not place.is_visible_from(@habitat.coral(place.id), foot) { continue }
     @society.notice(id, place.id)
-    if is_in_torchlight { @society.charm(id, place.id) }
+    if is_in_torchlight and (@torch_hung_on is none or @torch_hung_on == place.id) {
+      @society.charm(id, place.id)
+    }
   }
 }
 

@@ -478,6 +478,140 @@ test "in the fourth month, fish still eat by night and feed their coral by day" 
   expect day.corals.sum() > night.corals.sum()
 }
 
+// The diver swims here, builds a cairn if there's room for one, hangs the torch, switches it on and
+// leaves for open water. Returns the shelter that has the torch.
+pub fn hang_torch_at(edit lagoon: Lagoon, at: Vec2) -> ShelterId {
+  put_diver(edit lagoon, at)
+  if lagoon.habitat.shelters_near(lagoon.diver.foot()).is_empty() { _ = lagoon.build_cairn() }
+  place = lagoon.hang_torch() else panic("the diver is beside a shelter")
+  put_diver(edit lagoon, vec2(100, 15))
+  lagoon.diver.is_torch_on = true
+  place.id
+}
+
+pub const over_lone_rock = vec2(104, 84)
+const over_far_rock = vec2(62, 42)
+
+test "each hunter circles a hung torch once a night for about three seconds, and isn't frightened" {
+  var lagoon = Lagoon(1), earlier = Set<Int>()
+  id = hang_torch_at(edit lagoon, each(over_lone_rock, over_far_rock, vec2(16, 44)))
+  for night in 1..=2 {
+    run_until(edit lagoon, 0.56)
+    var arrivals = [0; fish_count], ticks_beside = [0; fish_count]
+    while lagoon.calendar.hour < 0.99 {
+      was_following = lagoon.snappers.map(fish => fish.activity is :following)
+      lagoon.run(0.25)
+      for fish in lagoon.snappers {
+        if fish.activity is not :following { continue }
+        if not was_following[fish.id] { arrivals[fish.id] += 1 }
+        if (fish.at - lagoon.habitat.shelters[id].hook()).length() < 9 {
+          ticks_beside[fish.id] += 1
+          expect not fish.is_frightened()
+        }
+      }
+    }
+
+    done = lagoon.snappers.filter(fish => arrivals[fish.id] > 0 and fish.activity is not :following)
+    expect done.size > 25 and arrivals.max() == 1
+    for fish in done {
+      expect 10 <= ticks_beside[fish.id] <= 14 and fish.activity is :hunting(_, _)
+      expect lagoon.society.minds[fish.id].fondness[id]
+        == (if earlier.has(fish.id) { 50 } else { 30 })
+    }
+
+    expect night == 1 or done.count(fish => earlier.has(fish.id)) > 10
+    for fish, mind in lagoon.society.minds {
+      expect mind.fondness.sum(fondness => Int(fondness)) == mind.fondness[id]
+      if mind.fondness[id] > 0 { _ = earlier.add(fish) }
+    }
+  }
+}
+
+// Holds fish 7 at this place for ten seconds of the night, and returns whether it was drawn.
+fn is_drawn_from(edit lagoon: Lagoon, at: Vec2) -> Bool {
+  lagoon.calendar.hour = 0.8
+  (lagoon.snappers[7].at, lagoon.snappers[7].activity) = (at, :hunting(at, 1))
+  for _ in 0..40 { lagoon.tick(lagoon.schools()) }
+  lagoon.snappers[7].activity is :following
+}
+
+test "a held torch draws from 18 units, and a hung one from 30 while the diver draws none" {
+  var lagoon = Lagoon(1)
+  put_diver(edit lagoon, vec2(100, 15))
+  lagoon.diver.is_torch_on = true
+  held = lagoon.diver.lure()
+  expect is_drawn_from(edit lagoon, held + vec2(17, 0))
+  expect not is_drawn_from(edit lagoon, held + vec2(19, 0))
+
+  hook = lagoon.habitat.shelters[hang_torch_at(edit lagoon, over_lone_rock)].hook()
+  expect not is_drawn_from(edit lagoon, held)
+  expect not is_drawn_from(edit lagoon, hook + vec2(31, 0))
+  expect is_drawn_from(edit lagoon, hook + vec2(29, 0))
+
+  lagoon.diver.is_torch_on = false
+  expect not is_drawn_from(edit lagoon, hook)
+}
+
+test "a fish on its way to a hung torch isn't made fond of another rock that it passes" {
+  var lagoon = Lagoon(1)
+  _ = hang_torch_at(edit lagoon, over_far_rock)
+  lagoon.calendar.hour = 0.8
+  expect glimpse_lone_rock(edit lagoon, :following) == 0
+}
+
+test "a fish that has left the hung torch follows it once it's held, and grows no fonder that night" {
+  var lagoon = Lagoon(1)
+  _ = hang_torch_at(edit lagoon, over_lone_rock)
+  run_until(edit lagoon, 0.85)
+  visitors = lagoon.snappers.filter(
+    fish => fondness_of(lagoon, fish.id)[3] == 30 and fish.activity is not :following
+  )
+
+  lagoon.diver.at = vec2(86, 86)
+  expect lagoon.take_torch()
+  carry_light_to(edit lagoon, lagoon.habitat.shelters[3].at, 8)
+  back = visitors
+    .map(fish => lagoon.snappers[fish.id])
+    .filter(
+      fish => fish.activity is :following
+        and lagoon.habitat.shelters[3].is_visible_from(0, fish.foot())
+    )
+  expect back.size > 5 and visitors.all(fish => fondness_of(lagoon, fish.id)[3] == 30)
+}
+
+test "fish go back to hunting from a hung torch even if the diver hovers in front of it" {
+  var lagoon = Lagoon(1)
+  _ = hang_torch_at(edit lagoon, over_lone_rock)
+  lagoon.diver.at = lagoon.habitat.shelters[3].hook()
+  run_until(edit lagoon, 0.76)
+  drawn = lagoon.snappers.filter(fish => fish.activity is :following)
+  lagoon.run(16)
+  expect drawn.size > 10 and drawn.all(fish => lagoon.snappers[fish.id].activity is :hunting(_, _))
+}
+
+test "in two months a hung torch grows a reef that ruins no other, and that lasts without it" {
+  set_time_limit(5m)
+  var lagoon = Lagoon(each(1, 2))
+  id = hang_torch_at(edit lagoon, each(over_lone_rock, vec2(90, 60), vec2(16, 44)))
+  lagoon.run(60 * day_seconds)
+  expect lagoon.habitat.coral(id) >= 2000
+  expect lagoon.habitat.ledger.corals[..3].all(coral => coral >= 3500)
+
+  lagoon.diver.is_torch_on = false
+  lagoon.run(60 * day_seconds)
+  expect lagoon.habitat.coral(id) >= 2000
+}
+
+test "fish that are driven from Old Thicket go mostly to the rock that has the torch" {
+  set_time_limit(3m)
+  var lagoon = Lagoon(each(1, 2))
+  (over, other) = each((over_far_rock, 3), (over_lone_rock, 4))
+  id = hang_torch_at(edit lagoon, over)
+  lagoon.diver.at = lagoon.schools()[0].center()
+  lagoon.run(30 * day_seconds)
+  expect id == 7 - other and lagoon.habitat.coral(id) >= 2 * lagoon.habitat.coral(other) > 0
+}
+
 // Sets the scene for another module's test. Each fish is in or out as the hour says, and a coral
 // can only be made smaller than it is in a new lagoon.
 pub fn stage(take minds: List<Mind>, corals: [Int], alarms: [Int], hour: F32) -> Lagoon {

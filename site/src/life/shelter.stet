@@ -28,6 +28,9 @@ pub fn Shelter.scale(self) -> F32 { seabed.scale_at(@at.y) }
 
 pub fn Shelter.radius(self, coral: Size) -> F32 { spread_of(coral) * @scale() }
 
+// Where a hung torch shines from. It's over the rock itself, so coral never moves it.
+pub fn Shelter.hook(self) -> Vec2 { @at - vec2(0, 5.5 * @scale()) }
+
 // A reef stands in a ring of bare sand, which widens as it grows.
 pub fn Shelter.keeps_bare(self, coral: Size, at: Vec2) -> Bool {
   seabed.distance(at, @at) < @radius(coral) + 5

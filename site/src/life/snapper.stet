@@ -6,7 +6,7 @@ import ../rules/nutrients { FishId }
 import ./intruder { Intruder }
 
 // A filing fish has come `distance` along its trail. A hunting one bites at `spot` and moves on
-// once its `patience` has run out. A following one keeps to the diver's torchlight.
+// once its `patience` has run out. A following one keeps to the torchlight, held or hung.
 pub type Activity =
   | sheltering
   | filing(distance: F32)
@@ -16,7 +16,8 @@ pub type Activity =
 // `at` is its place in the picture, which is `altitude` above the seabed. `slot` is its place in a
 // school of radius 1, and `turn` its place in a queue, from 0.0 to 1.0. `facing` runs from -1.0
 // for left to 1.0 for right, and `stroke` is the angle that its tail has reached in its cycle.
-// `fright` fades from 1.0 after a scare.
+// `fright` fades from 1.0 after a scare. `circled` is how many seconds it has spent on a hung torch
+// tonight.
 pub data Snapper {
   id: FishId,
   slot: Vec2,
@@ -29,6 +30,7 @@ pub data Snapper {
   pitch: F32 = 0,
   stroke: F32 = 0,
   fright: F32 = 0,
+  circled: F32 = 0,
 }
 
 // Where a fish would like to be. Once it's there, it lies as `facing` and `pitch` say.
