@@ -72,7 +72,9 @@ canvas {
   dl { display: block; margin: 0.35rem 0; }
   dl div { display: flex; justify-content: space-between; align-items: baseline; }
   dt, dd { margin: 0; color: inherit; font-size: inherit; font-variant-numeric: tabular-nums; }
+  dt { margin-right: auto; }
   .home { color: #ffd83d; }
+  .fond { margin-inline: 0.5em; color: #ffb3cf; font-size: 0.87em; white-space: nowrap; }
   .forgotten dd { color: #c5dcec; font-size: 0.87em; }
 }
 

@@ -4,8 +4,8 @@ import ./life/snapper { Activity }
 import ./rules/nutrients { FishId, ShelterId }
 import ./rules/rating { Leaning }
 
-// `rating` is none if the fish will have forgotten the shelter.
-pub data Opinion { key id: ShelterId, name: Text, rating: Int?, is_home: Bool }
+// `rating` includes the `fondness`, and is none if the fish will have forgotten the shelter.
+pub data Opinion { key id: ShelterId, name: Text, rating: Int?, fondness: Int, is_home: Bool }
 
 // `opinions` has its home and each other shelter that it remembers, with the best first. Those and
 // `loyalty` are as they'll be when the fish next chooses, and `moves_to` is where it would then go.
@@ -28,6 +28,7 @@ pub fn Dossier.of(lagoon: Lagoon, fish: FishId) -> Dossier {
     id: place.id,
     name: place.name,
     rating: outlook.ratings[place.id],
+    fondness: outlook.fondness[place.id],
     is_home: place.id == mind.home,
   })
 
@@ -45,6 +46,10 @@ pub fn Dossier.of(lagoon: Lagoon, fish: FishId) -> Dossier {
 
 pub fn Opinion.figure(self) -> Text {
   if @rating is some(rating) { "{rating}" } else { "forgotten by dawn" }
+}
+
+pub fn Opinion.remark(self) -> Text? {
+  if @fondness > 0 { "fond +{@fondness}" } else { none }
 }
 
 pub fn Dossier.forecast(self) -> Text {
@@ -78,8 +83,15 @@ test "a new fish knows only its home, and rates it by the spare room and the com
   lagoon = Lagoon(1)
   dossier = Dossier.of(lagoon, 200)
   company = 24 * lagoon.society.minds[200].temperament.sociability
-  expect dossier.opinions
-    == [Opinion { id: 1, name: "Cathedral", rating: 2 * (137 - 132) + company, is_home: true }]
+  expect dossier.opinions == [
+    Opinion {
+      id: 1,
+      name: "Cathedral",
+      rating: 2 * (137 - 132) + company,
+      fondness: 0,
+      is_home: true,
+    },
+  ]
 }
 
 test "after a week many fish have seen other shelters, which are listed from the best down" {

@@ -1,4 +1,4 @@
-import ./life/lagoon { let_choose, run_until, stage }
+import ./life/lagoon { hang_torch_at, let_choose, let_visit, over_lone_rock, run_until, stage }
 import ./rules/loyalty { Mind }
 import ./rules/rating { Temperament }
 
@@ -19,7 +19,10 @@ fn unsettled(alarm: Int, days_left: loyalty.Days = 7, hour: F32 = night) -> Lago
 }
 
 fn rows(card: Dossier) -> List<Text> {
-  card.opinions.map(opinion => "{opinion.name}: {opinion.figure()}")
+  card.opinions.map(opinion => {
+    remark = opinion.remark().map(words => ", {words}") else ""
+    "{opinion.name}: {opinion.figure()}{remark}"
+  })
 }
 
 const stays = "As things stand, it will stay. Another shelter must lead by more than 30."
@@ -64,6 +67,72 @@ test "of two rocks that lead by as much, the card names the one that the fish ta
   expect card.forecast() == leaves and check_card(lagoon, 0)
 }
 
+// Fish 0 is aloof and bold, and shares Old Thicket's 5,600 units of coral with 107 others. The
+// torch hangs on Lone Rock.
+fn courted() -> Lagoon {
+  temperament = Temperament { sociability: 1, timidity: 1 }
+  minds = List.filled_by(420, id => Mind {
+    home: if id <= 107 { 0 } else { 1 },
+    temperament,
+    loyalty: 30,
+  })
+
+  var lagoon = stage(minds, [5600], [], night)
+  _ = hang_torch_at(edit lagoon, over_lone_rock)
+  lagoon
+}
+
+test "three nights at the torch win a loyal fish over, as its card shows each time" {
+  var lagoon = courted()
+  for (fondness, row, forecast) in [
+    (30, "Lone Rock: 44, fond +20", stays),
+    (50, "Lone Rock: 64, fond +40", stays),
+    (70, "Lone Rock: 84, fond +60", leaves),
+  ] {
+    expect lagoon.society.home_of(0) == 0
+    let_visit(edit lagoon, 0)
+    card = Dossier.of(lagoon, 0)
+    expect lagoon.society.minds[0].fondness[3] == fondness
+    expect rows(card) == [row, "Old Thicket: 34"] and card.forecast() == forecast
+    let_choose(edit lagoon, 0)
+  }
+
+  mind = lagoon.society.minds[0]
+  expect mind.home == 3 and mind.loyalty == 0 and mind.fondness[3] == 60
+}
+
+test "a fourth night brings its fondness only to 70, and that's gone a week after the torch is off" {
+  var lagoon = courted()
+  for _ in 0..3 {
+    let_visit(edit lagoon, 0)
+    let_choose(edit lagoon, 0)
+  }
+
+  let_visit(edit lagoon, 0)
+  expect lagoon.society.minds[0].fondness[3] == 70
+
+  lagoon.diver.is_torch_on = false
+  for fondness in [60, 50, 40, 30, 20, 10, 0] {
+    remark = if fondness > 0 { ", fond +{fondness}" } else { "" }
+    expect rows(Dossier.of(lagoon, 0)) == ["Lone Rock: {24 + fondness}{remark}"]
+    let_choose(edit lagoon, 0)
+    expect lagoon.society.minds[0].fondness[3] == fondness
+
+    // It still swims by the rock.
+    let_visit(edit lagoon, 0)
+    expect lagoon.society.minds[0].memory[3] == 7
+  }
+}
+
+test "during the dawn, a fish that's still out goes by its present fondness" {
+  var minds = copy unsettled(0).society.minds
+  minds[0].fondness[3] = 10
+  expect rows(Dossier.of(stage(minds, [5600], [], 0), 0))
+    == ["Old Thicket: 72", "Lone Rock: 34, fond +10"]
+  expect rows(Dossier.of(stage(minds, [5600], [], night), 0))
+    == ["Old Thicket: 72", "Lone Rock: 24"]
+}
+
 // Lets the fish choose with nothing changed but the time, and expects the card to have shown what
 // it then weighed and did. Returns whether it moved.
 fn check_card(lagoon: Lagoon, fish: FishId) -> Bool {
@@ -85,6 +154,7 @@ fn check_card(lagoon: Lagoon, fish: FishId) -> Bool {
     is_known = opinion.id == home or later.society.minds[fish].memory[opinion.id] > 0
     weighed = later.society.rating(fish, opinion.id, later.habitat.ledger)
     expect opinion.rating == (if is_known { some(weighed) } else { none })
+    expect opinion.fondness == later.society.minds[fish].fondness[opinion.id]
   }
 
   chosen != home
@@ -98,18 +168,23 @@ test "whatever a fish knows, and at any hour, it goes on to do what its card sho
   temperament: Temperament,
   attachment: loyalty.Loyalty,
   memory: [loyalty.Days; 5],
+  fondness: [loyalty.Fondness; 5],
   alarms: [rating.Alarm; 5],
   hour: Hundredths,
 ) {
   var minds = List.filled_by(420, id => Mind { home: id % 3, temperament })
   minds[0] = Mind { home, temperament, loyalty: attachment }
-  for id, days in memory { minds[0].memory[id] = days }
+  for id, days in memory {
+    (minds[0].memory[id], minds[0].fondness[id]) = (days, min(fondness[id], 10 * days))
+  }
+
   _ = check_card(stage(minds, [], alarms.map(alarm => Int(alarm)), F32(hour) / 100), 0)
 }
 
 test "with a diver in Old Thicket, every card is borne out, by day, by night and during the dawn" {
   set_time_limit(3m)
   var lagoon = Lagoon(each(1, 2, 3)), moves = 0
+  if each(false, true) { _ = hang_torch_at(edit lagoon, over_lone_rock) }
   lagoon.diver.at = lagoon.schools()[0].center()
   for _ in 0..10 {
     for hour in [F32(0.55), 0.99, 0.03, 0.3] {

@@ -632,6 +632,27 @@ pub fn stage(take minds: List<Mind>, corals: [Int], alarms: [Int], hour: F32) ->
   lagoon
 }
 
+// This fish alone hunts beside the hung torch, and swims as it likes for ten seconds. No other fish
+// moves or looks about, and no coral grows.
+pub fn let_visit(edit lagoon: Lagoon, id: FishId) {
+  while lagoon.calendar.phase() != :night {
+    _ = lagoon.calendar.advance(1)
+    lagoon.follow_routine(id, 1)
+  }
+
+  place = lagoon.habitat.shelters[lagoon.torch_hung_on else panic("the torch is hanging")]
+  edit fish = lagoon.snappers[id]
+  (fish.at, fish.activity) = (place.at + vec2(15, -3), :hunting(place.at, 100))
+  (lure, is_shining) = (lagoon.lure(), lagoon.is_torch_shining())
+  school = lagoon.schools()[lagoon.society.home_of(id)]
+  for _ in 0..40 {
+    edit body = lagoon.snappers[id]
+    routine.heed_torch(edit body, if is_shining { some(lure) } else { none }, 0.25, edit lagoon.rng)
+    for _ in 0..2 { body.swim(routine.goal_of(body, school, lure, 0), [], 0.125) }
+    lagoon.look_about(id)
+  }
+}
+
 // Lets time pass for this fish alone until it next comes in. No other fish moves, no coral grows
 // and no shelter is seen or disturbed.
 pub fn let_choose(edit lagoon: Lagoon, id: FishId) {

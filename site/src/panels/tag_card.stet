@@ -12,6 +12,7 @@ pub view TagCard(dossier: Dossier) {
           <dt>
             {opinion.name} if opinion.is_home { " (home)" }
           </dt>
+          if opinion.remark() is some(remark) { <dd class="fond">{remark}</dd> }
           <dd>{opinion.figure()}</dd>
         </div>
       }
