@@ -167,7 +167,7 @@ dialog {
   .books { position: absolute; top: 0; right: 0; }
   .books span { display: none; }
   .tag-card { position: fixed; inset: auto var(--edge) 4.8rem; width: auto; }
-  .tools button { flex-direction: column; gap: 0; height: auto; padding: 0.3rem 0.6rem; font-size: 0.72rem; }
+  .tools button { flex-direction: column; gap: 0; height: auto; padding: 0.3rem min(0.6rem, 1.25vw); font-size: 0.72rem; }
 }
 
 @media (max-height: 560px) {

@@ -262,6 +262,62 @@ test "a cairn appears under the diver, but not beside another shelter" {
   expect colors_near(tab, 90.0, 70.5, 3.0).count(is_stone) >= 15
 }
 
+// Presses H, and returns what the page says to that.
+fn press_h(tab: BrowserTab) -> Text {
+  while tab.count(css(".toast")) > 0 { pass_time(tab, 1s) }
+  tab.press("h")
+  pass_time(tab, 500ms)
+  tab.texts(css(".toast")).join("").replace(" ×", "")
+}
+
+test "while time is paused, the torch is hung on a cairn and taken back only from beside it" {
+  set_time_limit(12m)
+  tab = open_lagoon()
+  tab.click("Pause")
+  press_at(tab, 90.0, 61.0)
+  pass_time(tab, 4s)
+  nutrients = figures_in(tab, ".nutrients dd")
+  expect press_h(tab) == "Swim nearer to a shelter to hang your torch."
+  expect tab.attribute("Torch", "aria-pressed") == "false" and tab.is_visible("Hang the torch")
+
+  tab.press("c")
+  pass_time(tab, 500ms)
+  expect press_h(tab) == "Your torch is hanging on Diver's Cairn."
+  expect tab.attribute("Torch", "aria-pressed") == "true" and tab.is_visible("Take the torch")
+
+  press_at(tab, 160.0, 80.0)
+  pass_time(tab, 8s)
+  expect press_h(tab) == "Your torch is on Diver's Cairn. Swim back for it."
+  tab.press("t")
+  expect tab.attribute("Torch", "aria-pressed") == "false" and tab.is_visible("Take the torch")
+
+  press_at(tab, 90.0, 61.0)
+  pass_time(tab, 8s)
+  tab.click("Take the torch")
+  pass_time(tab, 500ms)
+  expect tab.is_visible("You have your torch again.") and tab.is_visible("Hang the torch")
+  expect tab.attribute("Torch", "aria-pressed") == "false"
+  expect figures_in(tab, ".nutrients dd") == nutrients
+}
+
+test "the five tools fit across a phone, with the torch held or hung" {
+  set_time_limit(12m)
+  tab = open_lagoon()
+  for label in ["Hang the torch", "Take the torch"] {
+    for width in [320, 375] {
+      tab.resize(width, 700)
+      pass_time(tab, 500ms)
+      expect tab.texts(css(".tools span"))
+        == ["Torch", label, "Build a cairn", "Tag a fish", "Close up"]
+      boxes = tab.bounding_boxes(css(".tools button"))
+      expect boxes.all(box => box.x >= 0.0 and box.x + box.width <= F64(width))
+      expect not tab.overflows_horizontally(css(".tools"))
+    }
+
+    tab.click(label)
+  }
+}
+
 test "a diver left in a school grows coral on a bare rock, and the news and the logbook say so" {
   set_time_limit(12m)
   tab = open_lagoon()

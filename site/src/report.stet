@@ -38,6 +38,7 @@ pub data Report {
   units: [Int; 4],
   shelters: List<Census>,
   cairns_left: Int,
+  is_torch_hung: Bool,
 }
 
 pub fn Report.of(lagoon: Lagoon) -> Report {
@@ -48,6 +49,7 @@ pub fn Report.of(lagoon: Lagoon) -> Report {
     units: [ledger.meadow.sum(), ledger.bellies.sum(), ledger.corals.sum(), ledger.water],
     shelters: lagoon.habitat.shelters.map(place => census_of(lagoon, place)),
     cairns_left: lagoon.habitat.cairns_left(),
+    is_torch_hung: lagoon.torch_hung_on is not none,
   }
 }
 

@@ -11,10 +11,18 @@ pub var open_book: Book? = none
 
 pub fn close_book() { @open_book = none }
 
-pub type Action = set_pace(Pace) | torch | build_cairn | tag | close_up | open(Book)
+pub type Action =
+  | set_pace(Pace)
+  | torch
+  | hang_or_take_torch
+  | build_cairn
+  | tag
+  | close_up
+  | open(Book)
 
 pub const commands: List<Command<Action>> = [
   Command { id: :torch, label: "Switch the torch on or off", keys: "t" },
+  Command { id: :hang_or_take_torch, label: "Hang the torch on a shelter, or take it", keys: "h" },
   Command { id: :build_cairn, label: "Pile up a new shelter below you", keys: "c" },
   Command { id: :tag, label: "Tag the nearest fish, and read its mind", keys: "f" },
   Command { id: :close_up, label: "Look closely, or stand back", keys: "z" },
@@ -30,6 +38,7 @@ pub fn perform(chosen: Action) {
   match chosen {
     :set_pace(pace) => play.set_pace(pace)
     :torch => play.switch_torch()
+    :hang_or_take_torch => play.give(:hang_or_take_torch)
     :build_cairn => play.give(:build_cairn)
     :open(book) => @open_book = book
     :tag => play.give(:switch_tag)
@@ -55,6 +64,12 @@ pub view Tools(report: Report) {
   <footer class="buttons tools">
     <Tool does={:torch} label="Torch" aria-pressed={play.controls.is_torch_on}>
       <Icon name={icons.flashlight}/>
+    </Tool>
+    <Tool
+      does={:hang_or_take_torch}
+      label={if report.is_torch_hung { "Take the torch" } else { "Hang the torch" }}
+    >
+      <Icon name={if report.is_torch_hung { icons.hand_grab } else { icons.lamp_wall_down }}/>
     </Tool>
     <Tool does={:build_cairn} label="Build a cairn" disabled={report.cairns_left == 0}>
       <Icon name={icons.mountain}/>
