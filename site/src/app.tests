@@ -300,6 +300,33 @@ test "while time is paused, the torch is hung on a cairn and taken back only fro
   expect figures_in(tab, ".nutrients dd") == nutrients
 }
 
+test "a hung torch shows in front of a full reef, and by night it glows while the diver is dark" {
+  set_time_limit(12m)
+  tab = open_lagoon()
+  tab.click("Pause")
+  press_at(tab, 48.0, 75.0)
+  pass_time(tab, 6s)
+  tab.press("h")
+  press_at(tab, 104.0, 66.0)
+  pass_time(tab, 8s)
+  tab.press("t")
+  look(tab)
+  expect colors_in(tab, 181, 324, 3, 16, stride: 1).count(is_wetsuit) >= 24
+
+  tab.press("t")
+  tab.click("Days")
+  pass_time(tab, 9s)
+  tab.click("Pause")
+  look(tab)
+  expect colors_near(tab, 48.0, 84.2, 0.5).all(is_white_hot)
+  (ahead, behind) = (colors_near(tab, 127.0, 73.0, 8.0), colors_near(tab, 84.0, 62.0, 8.0))
+  expect ahead.sum(color => color.g) < 3 * behind.sum(color => color.g) / 2
+
+  tab.press("t")
+  look(tab)
+  expect not colors_near(tab, 48.0, 84.2, 0.5).any(is_white_hot)
+}
+
 test "the five tools fit across a phone, with the torch held or hung" {
   set_time_limit(12m)
   tab = open_lagoon()

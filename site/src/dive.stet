@@ -111,12 +111,19 @@ pub fn Dive.light(self, pixel: F32) -> Light {
   natural = light.palette_at(hour)
   palette = natural + (light.palette_at(0.3) * 0.8 - natural) * (@steadiness * 0.85)
   power = if diver.is_torch_on { max(smoothstep(0.16, 0.6, natural.night), 0.2) } else { 0 }
+  torch = if @lagoon.torch_hung_on is some(id) {
+    hook = @lagoon.habitat.shelters[id].hook()
+    Torch { at: hook, lure: hook, power, halo: 1 }
+  } else {
+    Torch { at: diver.torch(), lure: diver.lure(), power }
+  }
+
   Light {
     palette,
     time: @time,
     pixel,
     sun_x: seabed.width * (0.5 - cos((hour - 0.04) * tau) * 0.25 * (1 - @steadiness)),
-    torch: Torch { at: diver.torch(), lure: diver.lure(), power },
+    torch,
   }
 }
 

@@ -1,8 +1,9 @@
-// Paints the diver, who is built of rounded limbs.
+// Paints the diver and the torch, which are built of rounded limbs.
 import gpu
 import graphics { RenderPass }
 import shading { Rgb, Rgba, Vec2, direction, rgb, sin, smoothstep, vec2 }
 import ../life/diver { Diver }
+import ../life/shelter { Shelter }
 import ./light { Light }
 import ./limb { Limb, sun_on }
 import ./shadow { Shadow }
@@ -20,8 +21,8 @@ fn member(from: Vec2, to: Vec2, from_radius: F32, to_radius: F32, color: Rgb) ->
 }
 
 // The members from far to near, in the body's own units.
-fn body(kick: F32) -> List<Member> {
-  leg(kick + 3.1, 0.55) + trunk() + leg(kick, 1) + head() + arm(kick)
+fn body(kick: F32, has_torch: Bool) -> List<Member> {
+  leg(kick + 3.1, 0.55) + trunk() + leg(kick, 1) + head() + arm(kick, has_torch)
 }
 
 // The kick travels down the leg and into the fin. The far leg is in the near one's shade.
@@ -60,13 +61,30 @@ fn head() -> List<Member> {
   ]
 }
 
-fn arm(kick: F32) -> List<Member> {
+fn arm(kick: F32, has_torch: Bool) -> List<Member> {
   (elbow, hand) = (vec2(4 + sin(kick) * 0.1, 2.1), vec2(6.2, 2.3))
-  [
+  var members: List<Member> = [
     member(vec2(3, 0.2), elbow, 0.62, 0.46, suit * 1.5),
     member(elbow, hand, 0.46, 0.34, suit * 1.5),
-    member(hand + vec2(-0.2, 0.05), hand + vec2(1.2, 0.45), 0.28, 0.42, steel),
-    member(hand, hand + vec2(0.3, 0.05), 0.38, 0.38, skin),
+  ]
+  if has_torch {
+    members.push(member(hand + vec2(-0.2, 0.05), hand + vec2(1.2, 0.45), 0.28, 0.42, steel))
+  }
+
+  members.push(member(hand, hand + vec2(0.3, 0.05), 0.38, 0.38, skin))
+  members
+}
+
+// The torch dangles by its strap from a spike in the rock, with its lens at the origin. It's larger
+// than life, so that it can be found among the coral.
+fn hung_torch() -> List<Member> {
+  [
+    member(vec2(-2.6, 2.2), vec2(-2.3, -3.3), 0.42, 0.34, suit),
+    member(vec2(-2.3, -3.3), vec2(0, -3.8), 0.34, 0.3, suit),
+    member(vec2(0, -3.8), vec2(0, -2.8), 0.2, 0.2, trim),
+    member(vec2(0, -2.4), vec2(0, -0.5), 0.9, 1.45, suit),
+    member(vec2(0, -2.3), vec2(0, -1.2), 0.42, 0.68, trim),
+    member(vec2(-0.45, 0), vec2(0.45, 0), 0.5, 0.5, steel),
   ]
 }
 
@@ -74,8 +92,8 @@ pub fn shadow(diver: Diver) -> Shadow {
   Shadow { at: diver.foot(), size: vec2(11, 2.6) * diver.scale(), darkness: 0.45 }
 }
 
-pub fn draw(edit pass: RenderPass, diver: Diver, light: Light) {
-  var members = body(diver.kick)
+pub fn draw(edit pass: RenderPass, diver: Diver, has_torch: Bool, light: Light) {
+  var members = body(diver.kick, has_torch)
   for edit part in members {
     part.limb = Limb {
       from: diver.place(part.limb.from),
@@ -85,6 +103,24 @@ pub fn draw(edit pass: RenderPass, diver: Diver, light: Light) {
     }
   }
 
+  draw_members(edit pass, members, light)
+}
+
+pub fn draw_hung_torch(edit pass: RenderPass, place: Shelter, light: Light) {
+  var members = hung_torch()
+  for edit part in members {
+    part.limb = Limb {
+      from: place.hook() + part.limb.from * place.scale(),
+      to: place.hook() + part.limb.to * place.scale(),
+      from_radius: part.limb.from_radius * place.scale(),
+      to_radius: part.limb.to_radius * place.scale(),
+    }
+  }
+
+  draw_members(edit pass, members, light)
+}
+
+fn draw_members(edit pass: RenderPass, members: [Member], light: Light) {
   pass.draw_quads(
     gpu.Buffer.of(members),
     :alpha,

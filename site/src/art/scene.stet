@@ -42,9 +42,15 @@ pub fn Scene.draw(self, canvas: HTMLCanvasElement, dive: Dive) {
     turtle.draw(edit pass, lighting)
     draw_shadows(edit pass, lagoon, figures)
     @draw_layers(edit pass, lagoon, figures, lighting)
+
+    // Neither coral nor a school may hide it.
+    if lagoon.torch_hung_on is some(id) {
+      diver_figure.draw_hung_torch(edit pass, lagoon.habitat.shelters[id], lighting)
+    }
+
     draw_shafts(edit pass, lighting)
     barracuda_figure.draw(edit pass, lagoon.barracuda, lighting)
-    diver_figure.draw(edit pass, lagoon.diver, lighting)
+    diver_figure.draw(edit pass, lagoon.diver, lagoon.torch_hung_on is none, lighting)
     dive.motes.draw(edit pass, lighting)
     specks.draw(edit pass, @specks, F32(lagoon.habitat.ledger.water), lagoon.diver.at, lighting)
     if dive.tagged is some(id) { fish.draw_ring(edit pass, lagoon.snappers[id].at, lighting) }
