@@ -143,6 +143,8 @@ dialog {
 }
 
 .logbook {
+  width: min(46rem, 100% - 1rem);
+
   figure { margin: 0 0 0.6rem; }
   figure svg { display: block; width: 100%; height: 10rem; border-radius: 8px; }
   figcaption { display: flex; justify-content: space-between; font-size: 0.8rem; }
@@ -154,6 +156,21 @@ dialog {
 
 @media (max-width: 1150px) {
   .toasts { --toasts-inset: auto 0.6rem 4rem auto; }
+}
+
+/* The logbook's columns close up, so that all seven fit. Only a sorted one has room for its arrow. */
+@media (max-width: 760px) {
+  .logbook {
+    padding-inline: 0.5rem;
+
+    table { table-layout: auto; width: 100%; min-width: 0; font-size: 0.75rem; }
+    th { width: auto; }
+    th, td { padding-inline: 0.15rem; font-size: inherit; line-height: 1.1; white-space: normal; }
+    .table-sort { margin: 0; padding: 0; gap: 0; font-size: inherit; }
+    .table-sort span { white-space: normal; text-align: end; }
+    th:not([aria-sort$="ending"]) svg { display: none; }
+    .swatch { margin-right: 0.25em; }
+  }
 }
 
 @media (max-width: 640px) {

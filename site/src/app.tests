@@ -361,7 +361,7 @@ test "a diver left in a school grows coral on a bare rock, and the news and the 
   expect colors_near(tab, 62.0, 50.0, 4.0).count(color => is_coral(color) or is_snapper(color)) >= 8
 
   tab.click("Logbook")
-  expect tab.texts(css("th")) == ["Shelter", "Fish", "Room", "Coral", "Alarm", "Known to"]
+  expect tab.texts(css("th")) == ["Shelter", "Fish", "Room", "Coral", "Alarm", "Known to", "Fond"]
   (fish, room) = (figures_in(tab, "td:nth-child(2)"), figures_in(tab, "td:nth-child(3)"))
   coral = figures_in(tab, "td:nth-child(4)")
   expect fish.sum() == 420 and fish[0] < 100 and fish[4] > 20
@@ -369,6 +369,7 @@ test "a diver left in a school grows coral on a bare rock, and the news and the 
   expect room == coral.map(units => 12 + units / 56)
   expect figures_in(tab, "td:nth-child(5)")[0] > 70
   expect figures_in(tab, "td:nth-child(6)")[4] > fish[4]
+  expect figures_in(tab, "td:nth-child(7)") == [0, 0, 0, 0, 0]
   expect tab.count(css("polygon")) == 5
 
   tab.click("Back to the water")
@@ -380,6 +381,40 @@ test "on the first afternoon, the logbook has each reef known to the fish that l
   tab = open_lagoon()
   tab.click("Logbook")
   expect figures_in(tab, "td:nth-child(6)") == [170, 133, 117, 0, 0]
+}
+
+test "the logbook counts the fish that are fond of a cairn, and fits a phone with nine shelters" {
+  set_time_limit(12m)
+  tab = open_lagoon()
+  tab.click("Pause")
+  for (x, y) in [(16.0, 44.0), (92.0, 57.0), (175.0, 44.0), (38.0, 51.0)] {
+    press_at(tab, x, y)
+    pass_time(tab, 12s)
+    tab.press("c")
+  }
+
+  tab.press("h")
+  tab.click("Months")
+  pass_time(tab, 12s)
+  tab.click("Pause")
+  pass_time(tab, 250ms)
+  tab.click("Logbook")
+  (known_to, fond) = (figures_in(tab, "td:nth-child(6)"), figures_in(tab, "td:nth-child(7)"))
+  expect fond[..8].sum() == 0 and 100 < fond[8] < known_to[8]
+  corals = figures_in(tab, "td:nth-child(4)")
+  expect tab.texts(css("td:nth-child(4)"))[0]
+    == "{corals[0] / 1000},{(corals[0] % 1000).zero_pad(3)}"
+
+  // The arrow of a sorted column takes a little more room.
+  tab.click("Coral")
+  for width in [320, 375, 667, 761] {
+    tab.resize(width, 700)
+    pass_time(tab, 250ms)
+    expect not tab.overflows_horizontally(css(".data-table"))
+    cells = tab.bounding_boxes(css("th, td"))
+    expect cells.size == 70
+      and cells.all(cell => cell.x >= 0.0 and cell.x + cell.width <= F64(width))
+  }
 }
 
 test "tagging rings the nearest fish, and shows what it thinks of its home" {

@@ -17,8 +17,8 @@ pub table Pool | label: Str {
   water        | "Water"
 }
 
-// `label_at` is the place in the lagoon for its name, and `known_by` is how many fish live there or
-// remember it.
+// `label_at` is the place in the lagoon for its name. `known_by` is how many fish live there or
+// remember it, and `fond` how many have any fondness for it.
 pub data Census {
   key id: ShelterId,
   name: Text,
@@ -28,6 +28,7 @@ pub data Census {
   coral: Size,
   alarm: Int,
   known_by: Int,
+  fond: Int,
 }
 
 pub Census is fields.Fields
@@ -71,6 +72,7 @@ fn census_of(lagoon: Lagoon, place: Shelter) -> Census {
     coral,
     alarm: lagoon.society.alarms[place.id],
     known_by: lagoon.society.minds.count(mind => mind.knows(place.id)),
+    fond: lagoon.society.minds.count(mind => mind.is_fond_of(place.id)),
   }
 }
 
@@ -81,6 +83,22 @@ test "a shelter is known to its own fish, and to each other that has any of its 
   expect minds.any(mind => mind.memory.has(1))
   expect Report.of(lagoon).shelters.map(census => census.known_by)
     == List.filled_by(5, id => 420 - minds.count(mind => mind.home != id and mind.memory[id] == 0))
+}
+
+test "a shelter's fond fish are those with any fondness left, down to the last 10" {
+  var lagoon = Lagoon(1)
+  lagoon.diver.at = vec2(104, 84)
+  _ = lagoon.hang_torch()
+  (lagoon.diver.at, lagoon.diver.is_torch_on) = (vec2(100, 15), true)
+  lagoon.run(52)
+  fond = lagoon.society.minds.count(mind => mind.fondness[3] == 30)
+  expect fond > 50
+
+  lagoon.diver.is_torch_on = false
+  for count in [fond, fond, fond, 0] {
+    expect Report.of(lagoon).shelters.map(census => census.fond) == [0, 0, 0, count, 0]
+    lagoon.run(80)
+  }
 }
 
 test "in a new lagoon, each shelter is known to the fish that live there" {

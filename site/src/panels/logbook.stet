@@ -25,6 +25,7 @@ pub view Logbook(report: Report, mornings: List<Morning>, on.close) {
     column("coral", "Coral", width: 84, numeric: true),
     column("alarm", "Alarm", width: 84, numeric: true),
     column("known_by", "Known to", width: 110, numeric: true),
+    column("fond", "Fond", width: 84, numeric: true),
   ]
   live rows =
     data_table.table(report.shelters, shelter => "{shelter.id}", @columns, is_paged: false)
@@ -40,7 +41,11 @@ pub view Logbook(report: Report, mornings: List<Morning>, on.close) {
         if field == "name" {
           <span class="swatch" style.background-color={color_of(shelter.id)}></span>
         }
-        "{@rows.cell_text(shelter, field)}"
+        if field == "coral" {
+          "{shelter.coral.with_commas()}"
+        } else {
+          "{@rows.cell_text(shelter, field)}"
+        }
       }
     </data_table.Table>
     <button class="primary" autofocus on.click={on.close()}>"Back to the water"</button>

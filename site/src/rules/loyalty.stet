@@ -30,6 +30,8 @@ pub fn Mind.remembers(self, shelter: ShelterId) -> Bool { @memory[shelter] > 0 }
 
 pub fn Mind.knows(self, shelter: ShelterId) -> Bool { shelter == @home or @remembers(shelter) }
 
+pub fn Mind.is_fond_of(self, shelter: ShelterId) -> Bool { @fondness[shelter] > 0 }
+
 fn Mind.pass_day(edit self) {
   @loyalty = min(@loyalty + 3, max_loyalty)
   for edit days in @memory { days = max(days - 1, 0) }
