@@ -141,7 +141,7 @@ fn figures_in(tab: BrowserTab, target: Str) -> List<Int> {
 test "the page gives the date, each shelter's fish and room, and where the nutrients are" {
   set_time_limit(12m)
   tab = open_lagoon()
-  expect tab.texts(css(".date")) == ["Day 1 · Day"]
+  expect tab.texts(css(".date")) == ["Day 1 · Daytime"]
   expect tab.texts(css(".labels strong"))
     == ["Old Thicket", "Cathedral", "Rose Garden", "Lone Rock", "Far Rock"]
   expect tab.texts(css(".labels span"))[1..4]
@@ -167,7 +167,7 @@ test "time stands still when it's paused, and months go by at the fastest pace" 
   tab = open_lagoon()
   tab.press("0")
   pass_time(tab, 15s)
-  expect tab.texts(css(".date")) == ["Day 1 · Day"]
+  expect tab.texts(css(".date")) == ["Day 1 · Daytime"]
 
   tab.click("Months")
   pass_time(tab, 11500ms)
@@ -618,7 +618,7 @@ test "a reload asks first once a cairn has been built, even on day 1" {
 
 test "with no cairn, a reload asks from day 7 on and not before, even if a cairn was refused" {
   set_time_limit(12m)
-  (date, asks) = each(("Day 6 · Night", false), ("Day 7 · Dawn", true), ("Day 9 · Day", true))
+  (date, asks) = each(("Day 6 · Night", false), ("Day 7 · Dawn", true), ("Day 9 · Daytime", true))
   tab = open_lagoon()
   tab.click("Build a cairn")
   pass_time(tab, 500ms)

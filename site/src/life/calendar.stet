@@ -4,7 +4,7 @@ pub const day_seconds: F32 = 80
 
 pub table Phase | label: Str | begins: F32 {
   dawn          | "Dawn"     | 0.0
-  day           | "Day"      | 0.1
+  day           | "Daytime"  | 0.1
   dusk          | "Dusk"     | 0.48
   night         | "Night"    | 0.62
 }
