@@ -8,6 +8,7 @@
   --radius: 10px;
   --glass: rgb(4 26 48 / 0.62);
   --edge: 1.1rem;
+  --tools-reach: 3.3rem;
 }
 
 html, body { height: 100%; overflow: hidden; background: #04223c; }
@@ -88,10 +89,13 @@ canvas {
   margin: 0;
   padding: 0;
   list-style: none;
+  container-type: size;
 
+  /* A label slides up to clear the toolbar, as far as its limit. */
   li {
     position: absolute;
-    translate: -50% 0;
+    top: var(--top);
+    translate: -50% clamp(var(--limit) - var(--top), 100cqh - var(--tools-reach) - var(--top) - 100%, 0px);
     display: grid;
     margin: 0;
     padding: 0.15rem 0.55rem;
@@ -174,7 +178,7 @@ dialog {
 }
 
 @media (max-width: 640px) {
-  :root { --edge: 0.7rem; }
+  :root { --edge: 0.7rem; --tools-reach: 3.8rem; }
   .top { flex-direction: column; }
   .top > div:last-child { flex: none; }
   .heading h1 { font-size: 1.25rem; }

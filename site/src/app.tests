@@ -147,7 +147,11 @@ test "the page gives the date, each shelter's fish and room, and where the nutri
   expect tab.texts(css(".labels span"))[1..4]
     == ["133 fish, room for 137", "117 fish, room for 122", "0 fish, room for 12"]
   label = tab.bounding_box(css(".labels li", showing: "Lone Rock"))
-  expect label.x < 104.0 * zoom < label.x + label.width and 96.0 * zoom < label.y < 102.0 * zoom
+  expect label.x < 104.0 * zoom < label.x + label.width and 92.0 * zoom < label.y < 95.0 * zoom
+  expect not label.overlaps(tab.bounding_box(css(".tools")))
+  tab.resize(1600, 900)
+  pass_time(tab, 250ms)
+  expect 96.0 * 8.0 < tab.bounding_box(css(".labels li", showing: "Lone Rock")).y < 102.0 * 8.0
 
   expect tab.texts(css(".nutrients dt")) == ["Meadow", "Fish", "Coral", "Water"]
   [meadow, fish, coral, water] = figures_in(tab, ".nutrients dd") else { panic("four pools") }
@@ -374,6 +378,37 @@ test "a diver left in a school grows coral on a bare rock, and the news and the 
 
   tab.click("Back to the water")
   expect tab.count(css("polygon")) == 0
+}
+
+test "Lone Rock's label is clear of the toolbar and the torch once it's a reef, even if disturbed" {
+  set_time_limit(12m)
+  tab = open_lagoon()
+  press_at(tab, 104.0, 84.0)
+  pass_time(tab, 5s)
+  tab.press("h")
+  press_at(tab, 48.0, 75.0)
+  tab.click("Months")
+  expect becomes_true(100s, () => tab.has_text(css(".labels li:nth-child(4)"), "room for 54"))
+
+  is_disturbed = each(false, true)
+  if is_disturbed {
+    press_at(tab, 104.0, 85.0)
+    expect becomes_true(20s, () => tab.count(css(".labels li:nth-child(4) em")) == 1)
+  }
+
+  tab.click("Pause")
+  for (width, height) in [(1280, 720), (375, 700), (1024, 600), (1920, 1080)] {
+    tab.resize(width, height)
+    pass_time(tab, 250ms)
+    tools = tab.bounding_box(css(".tools"))
+    label = tab.bounding_box(css(".labels li", showing: "Lone Rock"))
+    expect label.y + label.height < tools.y and label.y > F64(height) * 92.0 / 112.5
+    expect not tab.bounding_boxes(css(".labels li")).any(other => other.overlaps(tools))
+  }
+
+  tab.click("Logbook")
+  coral = tab.texts(css("td:nth-child(4)"))[3]
+  expect coral.size == 5 and coral.starts_with("2,") and coral >= "2,300"
 }
 
 test "on the first afternoon, the logbook has each reef known to the fish that live there" {

@@ -7,8 +7,8 @@ import ./life/shelter { Shelter }
 import ./rules/nutrients { ShelterId }
 import ./rules/rating
 
-// A label that was any lower would be under the toolbar.
-const lowest_label: F32 = 100
+// A label may rise this far over its rock's foot to clear the toolbar, which is short of the torch.
+const label_overlap: F32 = 2
 
 pub table Pool | label: Str {
   meadow       | "Meadow"
@@ -17,12 +17,14 @@ pub table Pool | label: Str {
   water        | "Water"
 }
 
-// `label_at` is the place in the lagoon for its name. `known_by` is how many fish live there or
-// remember it, and `fond` how many have any fondness for it.
+// `label_at` is the place in the lagoon for its name, which can slide up as far as
+// `label_limit`. `known_by` is how many fish live there or remember it, and `fond` how many have any
+// fondness for it.
 pub data Census {
   key id: ShelterId,
   name: Text,
   label_at: Vec2,
+  label_limit: F32,
   fish: Size,
   room: Size,
   coral: Size,
@@ -66,7 +68,8 @@ fn census_of(lagoon: Lagoon, place: Shelter) -> Census {
   Census {
     id: place.id,
     name: place.name,
-    label_at: vec2(place.at.x, min(place.at.y + place.radius(coral) * 0.33 + 1.5, lowest_label)),
+    label_at: vec2(place.at.x, place.at.y + place.radius(coral) * 0.33 + 1.5),
+    label_limit: place.at.y - label_overlap,
     fish: lagoon.society.residents[place.id],
     room: rating.room_in(coral),
     coral,

@@ -51,7 +51,8 @@ pub view Labels(shelters: List<Census>, shown: Camera2d) {
   <ul class="labels" aria-label="Shelters">
     for shelter in shelters {
       at = (shelter.label_at - shown.top_left) / shown.size * 100
-      <li style.left="{at.x}%" style.top="{at.y}%">
+      limit = (shelter.label_limit - shown.top_left.y) / shown.size.y * 100
+      <li style.left="{at.x}%" style.--top="{at.y}cqh" style.--limit="{limit}cqh">
         <strong>{shelter.name}</strong>
         <span>"{shelter.fish} fish, room for {shelter.room}"</span>
         if shelter.alarm >= noticeable_alarm { <em>"disturbed"</em> }
