@@ -1,4 +1,6 @@
-import test_tabs { BrowserTab, TestColor, becomes_true, css, open_blank_tab, open_tab, wait }
+import test_tabs {
+  BoundingBox, BrowserTab, TestColor, becomes_true, css, open_blank_tab, open_tab, wait,
+}
 
 with test_tabs
 
@@ -329,6 +331,27 @@ test "a hung torch shows in front of a full reef, and by night it glows while th
   tab.press("t")
   look(tab)
   expect not colors_near(tab, 48.0, 84.2, 0.5).any(is_white_hot)
+}
+
+test "no label covers a torch that hangs on a cairn just below Far Rock" {
+  set_time_limit(12m)
+  tab = open_lagoon()
+  tab.click("Pause")
+  press_at(tab, each(60.0, 64.0), 53.0)
+  pass_time(tab, 7s)
+  tab.press("c")
+  pass_time(tab, 500ms)
+  cairn = tab.bounding_box(css(".labels li", showing: "Diver's Cairn"))
+  torch = BoundingBox {
+    x: cairn.x + cairn.width / 2.0 - 2.5 * zoom,
+    y: 56.0 * zoom,
+    width: 4.0 * zoom,
+    height: 5.0 * zoom,
+  }
+
+  expect tab.bounding_boxes(css(".labels li")).any(label => label.overlaps(torch))
+  expect press_h(tab) == "Your torch is hanging on Diver's Cairn."
+  expect not tab.bounding_boxes(css(".labels li")).any(label => label.overlaps(torch))
 }
 
 test "the five tools fit across a phone, with the torch held or hung" {

@@ -10,6 +10,10 @@ import ./rules/rating
 // A label may rise this far over its rock's foot to clear the toolbar, which is short of the torch.
 const label_overlap: F32 = 2
 
+// A torch within this far to either side of a label's top, or this far below it, could be behind
+// that label in a small window.
+const label_reach = vec2(15, 12)
+
 pub table Pool | label: Str {
   meadow       | "Meadow"
   fish         | "Fish"
@@ -58,6 +62,15 @@ pub fn Report.of(lagoon: Lagoon) -> Report {
 
 pub fn Report.units_in(self, pool: Pool) -> Int { @units[Int(pool)] }
 
+// A label lies below its own shelter, and steps aside for a torch that hangs on the next one down.
+fn label_place(lagoon: Lagoon, place: Shelter) -> Vec2 {
+  at = place.at + vec2(0, place.radius(lagoon.habitat.coral(place.id)) * 0.33 + 1.5)
+  torch = lagoon.habitat.shelters[lagoon.torch_hung_on else return at].hook()
+  offset = torch - at
+  if offset.x.abs() >= label_reach.x or torch.y < place.at.y or offset.y > label_reach.y { return at }
+  vec2(torch.x + (if offset.x > 0 { -label_reach.x } else { label_reach.x }), at.y)
+}
+
 fn census_of(lagoon: Lagoon, place: Shelter) -> Census {
   // Each fish that lives there or remembers it counts once, so it's known to all of its own.
   claim result.known_by
@@ -68,7 +81,7 @@ fn census_of(lagoon: Lagoon, place: Shelter) -> Census {
   Census {
     id: place.id,
     name: place.name,
-    label_at: vec2(place.at.x, place.at.y + place.radius(coral) * 0.33 + 1.5),
+    label_at: label_place(lagoon, place),
     label_limit: place.at.y - label_overlap,
     fish: lagoon.society.residents[place.id],
     room: rating.room_in(coral),
