@@ -162,7 +162,9 @@ test "the page gives the date, each shelter's fish and room, and where the nutri
   tab.click("Days")
   pass_time(tab, 10s)
   expect tab.texts(css(".date")) == ["Day 1 · Night"]
-  expect tab.is_visible("They hunt alone. Light your torch, and lead them to a bare rock.")
+  expect tab.is_visible(
+    "They hunt alone. Hang your torch on a bare rock, and they'll grow fond of it."
+  )
   expect figures_in(tab, ".nutrients dd")[1] > 1000
   expect figures_in(tab, ".nutrients dd").sum() == 35_000
   expect tab.is_visible("35,000 units of nutrients")
@@ -529,6 +531,38 @@ test "the guide opens by its key, and everything fits on a phone" {
   expect tab.is_visible("How to grow a reef") and tab.is_visible("Switch the torch on or off")
   tab.press("escape")
   expect not tab.is_visible("How to grow a reef")
+}
+
+test "the guide and the captions teach the gentle way and the costly one, in two lines on a phone" {
+  set_time_limit(12m)
+  tab = open_lagoon()
+  tab.resize(375, 700)
+  var captions = Set<Text>()
+  for _ in 0..2 {
+    for (pace, seconds) in [("Days", 20), ("Months", 1)] {
+      tab.click(pace)
+      for _ in 0..seconds {
+        pass_time(tab, 1s)
+        _ = captions.add(tab.texts(css(".caption"))[0])
+        expect tab.bounding_box(css(".caption")).height < 40.0
+      }
+    }
+
+    tab.press("h")
+  }
+
+  expect captions.size == 7
+  expect captions.count(words => words.contains("gently") and words.contains("quick, but costly"))
+    == 2
+  expect captions.has("They hunt alone. While your torch shines, they grow fond of its shelter.")
+
+  tab.click("Guide")
+  for words in ["Hang your torch on it.", "the gentle way", "The quick, costly way is to hover"] {
+    expect tab.has_text(css(".guide"), words)
+  }
+
+  expect tab.is_visible("Hang the torch on a shelter, or take it")
+  expect not tab.overflows_horizontally(css(".guide"))
 }
 
 // Open water is far bluer than this, even in a shaft of light.

@@ -17,19 +17,21 @@ pub view Guide(on.close) {
         "Two bare rocks are waiting, and you have stones for four cairns of your own."
       </li>
       <li>
-        <strong>"Show it to them. "</strong>
-        "A fish only moves to a shelter that it has seen in the past week. At night they follow "
-        "your torch, so lead them past it."
-      </li>
-      <li>
-        <strong>"Unsettle their home. "</strong>
-        "Hover in a school by day. At dawn, the timid ones start to choose somewhere calmer."
+        <strong>"Hang your torch on it. "</strong>
+        "Swim near to hang it, and then keep clear. Each night, hunters come to circle the light, "
+        "and grow fond of that shelter. You can also carry the torch, and lead them past."
       </li>
       <li>
         <strong>"Let months go by. "</strong>
-        "Leave the newcomers in peace. At {reef_coral.with_commas()} units of coral, it's a reef."
+        "At dawn, a fish that's fond enough moves in. This is the gentle way, and the old reefs "
+        "live on. At {reef_coral.with_commas()} units of coral, yours is a reef too."
       </li>
     </ol>
+    <p>
+      <strong>"The quick, costly way "</strong>
+      "is to hover in a school by day. Its fish leave for any calmer shelter that they've seen in the "
+      "past week, and their old reef wastes away. A hung torch draws most of them to your rock."
+    </p>
     <p>"Nothing is saved. If you reload, close or leave this page, the lagoon is gone."</p>
     <p>"To swim, press or drag on the water, or use the arrow keys. These keys do the rest:"</p>
     <shortcuts.Sheet commands={toolbar.commands}/>

@@ -9,19 +9,21 @@ import ../rules/nutrients { supply }
 const noticeable_alarm = 15
 
 // While months go by, a caption for each phase would change too fast to read.
-table caption(phase: Phase, pace: Pace) -> Str {
-  _      | :months => "Hover in a school, and it will slowly move elsewhere."
-  :dawn  | _       => "Each fish picks a shelter by its room, its company and its calm."
-  :day   | _       => "The resting schools feed their coral. Press anywhere to swim there."
-  :dusk  | _       => "The snappers file out to the meadow."
-  :night | _       => "They hunt alone. Light your torch, and lead them to a bare rock."
+table caption(phase: Phase, pace: Pace, is_torch_hung: Bool) -> Str {
+  _      | :months | false => "Hang your torch to grow a reef gently. Hovering in a school is quick, but costly."
+  _      | :months | true  => "A shining torch wins fish gently. Hovering in a school is quick, but costly."
+  :dawn  | _       | _     => "Each fish picks a shelter by room, company, calm and fondness."
+  :day   | _       | _     => "The resting schools feed their coral. Press anywhere to swim there."
+  :dusk  | _       | _     => "The snappers file out to the meadow."
+  :night | _       | false => "They hunt alone. Hang your torch on a bare rock, and they'll grow fond of it."
+  :night | _       | true  => "They hunt alone. While your torch shines, they grow fond of its shelter."
 }
 
 pub view Heading(report: Report, pace: Pace) {
   <div class="heading">
     <h1>"The School Feeds Its Shelter"</h1>
     <p class="date">"Day {report.day} · {report.phase.label}"</p>
-    <p class="caption">{caption(report.phase, pace)}</p>
+    <p class="caption">{caption(report.phase, pace, report.is_torch_hung)}</p>
   </div>
 }
 
