@@ -200,7 +200,7 @@ dialog {
   /* There isn't room for both, so the card takes the nutrients' place while a fish is tagged. */
   .top:has(.tag-card) .nutrients { display: none; }
   .tag-card { font-size: 0.7rem; line-height: 1.25; }
-  .tag-card dl { display: grid; grid-template-columns: 1fr 1fr; gap: 0 0.8rem; }
+  .tag-card dl { display: grid; grid-template-columns: auto auto; gap: 0 0.8rem; }
 }
 
 /* Each of the card's two columns has to hold a name and "forgotten by dawn". */

@@ -516,6 +516,30 @@ test "a disturbed fish's card names its next home, and later a shelter that it's
   expect tab.is_visible("forgotten by dawn") and rows.all(row => row.height < 20.0)
 }
 
+test "a fish that the torch has won over is shown as fond of its home, on one line on a phone" {
+  set_time_limit(12m)
+  tab = open_lagoon()
+  press_at(tab, 175.0, 44.0)
+  pass_time(tab, 8s)
+  for key in ["c", "h", "3"] { tab.press(key) }
+  press_at(tab, 100.0, 15.0)
+  expect becomes_true(60s, () => tab.texts(css(".date")) == ["Day 12 · Dusk"])
+  tab.click("Pause")
+  press_at(tab, 175.0, 48.0)
+  pass_time(tab, 8s)
+  tab.click("Tag a fish")
+  pass_time(tab, 500ms)
+  expect tab.texts(css(".tag-card .home dt")) == ["Diver's Cairn (home)"]
+  expect tab.texts(css(".tag-card .fond")) == tab.texts(css(".tag-card .home .fond"))
+  expect tab.texts(css(".tag-card .fond")) == ["fond +40"]
+
+  for (width, height) in [(375, 700), (667, 300)] {
+    tab.resize(width, height)
+    pass_time(tab, 250ms)
+    expect tab.bounding_boxes(css(".tag-card dl div")).all(row => row.height < 20.0)
+  }
+}
+
 test "the guide opens by its key, and everything fits on a phone" {
   set_time_limit(12m)
   tab = open_lagoon()
