@@ -150,10 +150,6 @@ test "the page gives the date, each shelter's fish and room, and where the nutri
     == ["133 fish, room for 137", "117 fish, room for 122", "0 fish, room for 12"]
   label = tab.bounding_box(css(".labels li", showing: "Lone Rock"))
   expect label.x < 104.0 * zoom < label.x + label.width and 92.0 * zoom < label.y < 95.0 * zoom
-  expect not label.overlaps(tab.bounding_box(css(".tools")))
-  tab.resize(1600, 900)
-  pass_time(tab, 250ms)
-  expect 96.0 * 8.0 < tab.bounding_box(css(".labels li", showing: "Lone Rock")).y < 102.0 * 8.0
 
   expect tab.texts(css(".nutrients dt")) == ["Meadow", "Fish", "Coral", "Water"]
   [meadow, fish, coral, water] = figures_in(tab, ".nutrients dd") else { panic("four pools") }
@@ -168,6 +164,19 @@ test "the page gives the date, each shelter's fish and room, and where the nutri
   expect figures_in(tab, ".nutrients dd")[1] > 1000
   expect figures_in(tab, ".nutrients dd").sum() == 35_000
   expect tab.is_visible("35,000 units of nutrients")
+}
+
+test "Lone Rock's label is below the rock where there's room, and rises to clear the toolbar" {
+  set_time_limit(12m)
+  tab = open_lagoon()
+  lone_rock = css(".labels li", showing: "Lone Rock")
+  for (width, height) in [(800, 450), (667, 375), (375, 700), (1600, 900)] {
+    tab.resize(width, height)
+    pass_time(tab, 250ms)
+    expect not tab.bounding_box(lone_rock).overlaps(tab.bounding_box(css(".tools")))
+  }
+
+  expect 96.0 * 8.0 < tab.bounding_box(lone_rock).y < 102.0 * 8.0
 }
 
 test "time stands still when it's paused, and months go by at the fastest pace" {
@@ -422,12 +431,13 @@ test "Lone Rock's label is clear of the toolbar and the torch once it's a reef, 
   }
 
   tab.click("Pause")
-  for (width, height) in [(1280, 720), (375, 700), (1024, 600), (1920, 1080)] {
+  for (width, height) in [(1280, 720), (375, 700), (1024, 600), (800, 450), (1920, 1080)] {
     tab.resize(width, height)
     pass_time(tab, 250ms)
     tools = tab.bounding_box(css(".tools"))
     label = tab.bounding_box(css(".labels li", showing: "Lone Rock"))
-    expect label.y + label.height < tools.y and label.y > F64(height) * 92.0 / 112.5
+    torch_bottom = F64(height) * 90.0 / 112.5
+    expect torch_bottom < label.y and label.y + label.height < tools.y
     expect not tab.bounding_boxes(css(".labels li")).any(other => other.overlaps(tools))
   }
 

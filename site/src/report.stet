@@ -7,9 +7,6 @@ import ./life/shelter { Shelter }
 import ./rules/nutrients { ShelterId }
 import ./rules/rating
 
-// A label may rise this far over its rock's foot to clear the toolbar, which is short of the torch.
-const label_overlap: F32 = 2
-
 // A torch within this far to either side of a label's top, or this far below it, could be behind
 // that label in a small window.
 const label_reach = vec2(15, 12)
@@ -22,8 +19,8 @@ pub table Pool | label: Str {
 }
 
 // `label_at` is the place in the lagoon for its name, which can slide up as far as
-// `label_limit`. `known_by` is how many fish live there or remember it, and `fond` how many have any
-// fondness for it.
+// `label_limit`, just under a hung torch. `known_by` is how many fish live there or remember it,
+// and `fond` how many have any fondness for it.
 pub data Census {
   key id: ShelterId,
   name: Text,
@@ -82,7 +79,7 @@ fn census_of(lagoon: Lagoon, place: Shelter) -> Census {
     id: place.id,
     name: place.name,
     label_at: label_place(lagoon, place),
-    label_limit: place.at.y - label_overlap,
+    label_limit: place.hook().y + place.scale(),
     fish: lagoon.society.residents[place.id],
     room: rating.room_in(coral),
     coral,
