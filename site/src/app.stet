@@ -23,8 +23,10 @@ claim never uses Ledger.new except [play.run_dive]
 claim never uses Ledger.pass except [Habitat.new, Habitat.step, Lagoon.bite, Lagoon.digest]
 claim never uses Lagoon.bite except [Lagoon.follow_routine]
 
-// In the same way, these alone make a fish notice a shelter or choose one, or raise an alarm.
+// In the same way, these alone make a fish notice a shelter, grow fond of one or choose one, or
+// raise an alarm.
 claim never uses Society.notice except [Lagoon.look_about]
+claim never uses Society.charm except [Lagoon.look_about]
 claim never uses Society.choose except [Lagoon.follow_routine]
 claim never uses Society.disturb except [Lagoon.raise_alarms]
 

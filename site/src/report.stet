@@ -64,7 +64,10 @@ fn label_place(lagoon: Lagoon, place: Shelter) -> Vec2 {
   at = place.at + vec2(0, place.radius(lagoon.habitat.coral(place.id)) * 0.33 + 1.5)
   torch = lagoon.habitat.shelters[lagoon.torch_hung_on else return at].hook()
   offset = torch - at
-  if offset.x.abs() >= label_reach.x or torch.y < place.at.y or offset.y > label_reach.y { return at }
+  if offset.x.abs() >= label_reach.x or torch.y < place.at.y or offset.y > label_reach.y {
+    return at
+  }
+
   vec2(torch.x + (if offset.x > 0 { -label_reach.x } else { label_reach.x }), at.y)
 }
 
@@ -73,6 +76,10 @@ fn census_of(lagoon: Lagoon, place: Shelter) -> Census {
   claim result.known_by
     == lagoon.society.minds.count(mind => mind.home == place.id or mind.memory[place.id] > 0)
   claim result.fish <= result.known_by <= nutrients.fish_count
+
+  // No fish is counted as fond of a shelter that it doesn't know.
+  claim result.fond == lagoon.society.minds.count(mind => mind.fondness[place.id] > 0)
+  claim result.fond <= result.known_by
 
   coral = lagoon.habitat.coral(place.id)
   Census {

@@ -96,6 +96,26 @@ pub type Lagoon {
         and (rise >= 0 or Society.pass_day called)
     }
   }
+  // A fondness grows only by `charm`, and fades only as a day passes.
+  claim every method {
+    every id in 0..fish_count {
+      every place in 0..shelter_limit {
+        spec gain = @society.minds[id].fondness[place] - (old @society).minds[id].fondness[place]
+        (gain <= 0 or Society.charm(fish: id, shelter: place) called)
+          and (gain >= 0 or Society.pass_day called)
+      }
+    }
+  }
+  // It grows by at most 30 from one dawn to the next, however many calls that takes.
+  claim every method {
+    every id in 0..fish_count {
+      every place in 0..shelter_limit {
+        Society.pass_day called
+          or fondest_tonight(@society.minds[id], place)
+            <= fondest_tonight((old @society).minds[id], place)
+      }
+    }
+  }
   // No fish comes in without choosing.
   claim every method {
     every id in 0..fish_count {
@@ -105,9 +125,14 @@ pub type Lagoon {
     }
   }
 
+spec fn fondest_tonight(mind: Mind, shelter: ShelterId) -> Int {
+  mind.fondness[shelter] + (if mind.is_charmed[shelter] { 0 } else { 30 })
+}
+
 pub fn Lagoon.new(seed: Int) -> Lagoon {
   claim Society.new.calls.size == 1 and Ledger.new.calls.size == 1
   claim every mind in result.society.minds { mind.memory.all(days => days == 0) }
+  claim every mind in result.society.minds { mind.fondness.all(fondness => fondness == 0) }
 
   var rng = random.new(seed), minds = List<Mind>(), snappers = List<Snapper>()
   for id in 0..fish_count {
@@ -176,7 +201,7 @@ pub fn Lagoon.take_torch(edit self) -> Bool {
   is_near
 }
 
-// Whether every store, home, loyalty, memory and alarm is the same in both.
+// Whether every store, home, loyalty, memory, fondness and alarm is the same in both.
 pub spec fn Lagoon.agrees_with(self, other: Lagoon) -> Bool {
   identical(@habitat.ledger, other.habitat.ledger) and identical(@society, other.society)
 }
@@ -326,6 +351,14 @@ spec fn Lagoon.is_in_sight(self, fish: FishId, place: Shelter) -> Bool {
   place.is_visible_from(@habitat.ledger.corals[place.id], @snappers[fish].foot())
 }
 
+// Whether this fish is following the shining torch, and that's held or else hangs on this shelter.
+spec fn Lagoon.lights_for(self, fish: FishId, shelter: ShelterId) -> Bool {
+  @snappers[fish].activity is :following
+    and @diver.is_torch_on
+    and @calendar.hour > 0.57
+    and (if @torch_hung_on is some(host) { host == shelter })
+}
+
 fn Lagoon.look_about(edit self, id: FishId) {
   spec lagoon = old self
 
@@ -339,6 +372,21 @@ fn Lagoon.look_about(edit self, id: FishId) {
 
   claim every place in lagoon.habitat.shelters {
     if lagoon.is_in_sight(id, place) { @society.minds[id].memory[place.id] == 7 }
+  }
+
+  // It grows fond of just those that it sees by torchlight.
+  claim before Society.charm(_, fish, shelter) {
+    fish == id
+      and lagoon.lights_for(id, shelter)
+      and (any place in lagoon.habitat.shelters {
+        place.id == shelter and lagoon.is_in_sight(id, place)
+      })
+  }
+
+  claim every place in lagoon.habitat.shelters {
+    if lagoon.is_in_sight(id, place) and lagoon.lights_for(id, place.id) {
+      Society.charm(fish: id, shelter: place.id) called
+    }
   }
 
   foot = @snappers[id].foot()

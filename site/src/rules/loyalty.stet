@@ -33,6 +33,14 @@ pub fn Mind.knows(self, shelter: ShelterId) -> Bool { shelter == @home or @remem
 pub fn Mind.is_fond_of(self, shelter: ShelterId) -> Bool { @fondness[shelter] > 0 }
 
 fn Mind.pass_day(edit self) {
+  claim @home == old @home and @temperament == old @temperament
+  claim @loyalty == min(old @loyalty + 3, max_loyalty)
+  claim every shelter in 0..shelter_limit {
+    @memory[shelter] == max((old @memory)[shelter] - 1, 0)
+      and @fondness[shelter] == max((old @fondness)[shelter] - 10, 0)
+      and not @is_charmed[shelter]
+  }
+
   @loyalty = min(@loyalty + 3, max_loyalty)
   for edit days in @memory { days = max(days - 1, 0) }
   for edit fondness in @fondness { fondness = cooled(fondness) }
@@ -82,6 +90,13 @@ pub unique type Society {
   claim every shelter in 0..shelter_limit {
     @residents[shelter] == @minds.count(mind => mind.home == shelter)
   }
+  // Fondness fades at least as fast as memory, so a fish has none for a shelter that it's
+  // forgotten.
+  claim every fish in 0..fish_count {
+    every shelter in 0..shelter_limit {
+      @minds[fish].fondness[shelter] <= 10 * @minds[fish].memory[shelter]
+    }
+  }
   // Each thing has just the causes that are listed here, whatever methods are added.
   claim every method except [choose] {
     every fish in 0..fish_count { @minds[fish].home == (old @minds)[fish].home }
@@ -92,6 +107,12 @@ pub unique type Society {
   claim every method except [choose, pass_day] {
     every fish in 0..fish_count { @minds[fish].loyalty == (old @minds)[fish].loyalty }
   }
+  claim every method except [charm, pass_day] {
+    every fish in 0..fish_count {
+      @minds[fish].fondness == (old @minds)[fish].fondness
+        and @minds[fish].is_charmed == (old @minds)[fish].is_charmed
+    }
+  }
   claim every method except [disturb, pass_day] { @alarms == old @alarms }
   claim every method except [pass_day] { @day == old @day }
   claim every method {
@@ -100,6 +121,10 @@ pub unique type Society {
 
 pub fn Society.new(take minds: List<Mind>) -> Society {
   require minds.size == fish_count
+  require every mind in minds {
+    every shelter in 0..shelter_limit { mind.fondness[shelter] <= 10 * mind.memory[shelter] }
+  }
+
   claim result.minds == minds and result.alarms.all(alarm => alarm == 0)
 
   residents: List<Size> =
@@ -127,6 +152,17 @@ pub fn Society.notice(edit self, fish: FishId, shelter: ShelterId) {
 
 // A fish has just seen a shelter by torchlight. Only the first time in a night counts.
 pub fn Society.charm(edit self, fish: FishId, shelter: ShelterId) {
+  proved require @minds[fish].memory[shelter] == memory_days
+  claim every id in 0..fish_count {
+    every place in 0..shelter_limit {
+      spec before = (old @minds)[id]
+      spec is_first = id == fish and place == shelter and not before.is_charmed[place]
+      @minds[id].is_charmed[place] == (is_first or before.is_charmed[place])
+        and @minds[id].fondness[place]
+          == (if is_first { min(before.fondness[place] + 30, 70) } else { before.fondness[place] })
+    }
+  }
+
   edit mind = @minds[fish]
   if mind.is_charmed[shelter] { return }
   mind.is_charmed[shelter] = true
@@ -154,6 +190,14 @@ pub fn Society.pass_day(edit self) {
 
   claim every fish in 0..fish_count {
     @minds[fish].loyalty == min((old @minds)[fish].loyalty + 3, max_loyalty)
+  }
+
+  // Every fondness falls by 10, and can grow again in the coming night.
+  claim every fish in 0..fish_count {
+    every shelter in 0..shelter_limit {
+      @minds[fish].fondness[shelter] == max((old @minds)[fish].fondness[shelter] - 10, 0)
+        and not @minds[fish].is_charmed[shelter]
+    }
   }
 
   // No disturbance is held against a shelter for ever.
@@ -207,6 +251,10 @@ pub fn Society.outlook(self, when: When, fish: FishId, ledger: Ledger) -> Outloo
   spec dawns = if when == :tomorrow { 1 } else { 0 }
   claim result.home == present.home
   claim result.loyalty == min(present.loyalty + 3 * dawns, max_loyalty)
+  claim every shelter in 0..shelter_limit {
+    result.fondness[shelter] == max(present.fondness[shelter] - 10 * dawns, 0)
+  }
+
   claim every shelter in 0..shelter_limit {
     if shelter == present.home or present.memory[shelter] > dawns {
       result.ratings[shelter] == @rating(fish, shelter, ledger, when: when)
