@@ -4,8 +4,9 @@ A lagoon in the browser, drawn by WebGPU. By day, 420 yellow snappers pack among
 
 You are a diver, and over a month or two you can grow a new reef.
 
-- **Swim** by pressing or dragging on the water, or with the arrow keys. A school parts around you, and if you stay, its fish start to look for a calmer home.
-- **Light the torch** at night. Hunters follow it, so you can show them a rock that they haven't seen.
+- **Hang the torch** on a shelter, and keep clear. Night by night, hunters grow fond of that shelter, and some move in. This is the gentle way.
+- **Swim** by pressing or dragging on the water, or with the arrow keys. A school parts around you, and if you stay, its fish start to look for a calmer home. That's quicker, and it ruins their reef.
+- **Carry the lit torch** at night. Hunters follow it, and grow fond of each shelter that you lead them past.
 - **Build a cairn,** up to four times, as a new place to shelter.
 - **Tag a fish** to see how it will rate each shelter at dawn, and whether it will move.
 - **Set the pace,** from a day in 80 seconds to a month in 100. The logbook charts where the fish have sheltered, and the guide lists the keys.
@@ -43,42 +44,47 @@ How far a school reaches is only tested. So is that a resting fish does give up 
 - Loyalty grows by 3 a day up to 30, and starts again from 0 after a move.
 - Each fish keeps its own body, so none sees or eats for another.
 - Fish start with no memories. When they look about, each notices just the shelters that are within its sight, and nothing else adds to a memory. It forgets one on the seventh dawn after it last saw it.
-- A rating comes from the shelter's present coral, its present alarm and the true number of other fish there. More coral never lowers it, and more alarm always does. Other things being equal, a fish in a crowd prefers a shelter with room for it, and one with few neighbors on a reef prefers more.
+- A rating comes from the shelter's present coral, its present alarm, the true number of other fish there and the fish's fondness for it. More coral never lowers it, and more alarm always does. Other things being equal, a fish in a crowd prefers a shelter with room for it, and one with few neighbors on a reef prefers more.
 - An alarm rises only while more than one in 25 of a shelter's fish are frightened at home there, and it falls each day, by no more than about half.
 
 It's only tested that every fish comes in each dawn and at no other time, that fish keep looking about as they swim, and that a fright does raise the alarm, in a school of any size. So are how far a fish can see, how near it has to be to count as at home, the length of a day, and the rating's exact weights.
 
-**Fish grow fond of a shelter that they see by torchlight.** Each fish has a fondness for each shelter, from 0 to 70, which is added to its rating.
+**Fish grow fond of a shelter that they see by torchlight.** Each fish has a fondness for each shelter, from 0 to 70, which is added to its rating. These are proved:
 
-- It starts at 0, and grows only when the fish sees the shelter while following the shining torch. It then gains 30, up to 70, at most once a night for each shelter, its home included.
-- It falls by 10 each dawn, before any fish chooses, and moving doesn't change it.
+- It starts at 0, and grows only when the fish sees the shelter while following the shining torch. If the torch is hanging, that has to be the shelter that it hangs on.
+- The first such sight of each shelter in a night adds 30, up to 70, even for its home. Later ones add nothing.
+- It falls by 10 each dawn, down to 0, before any fish chooses. Nothing else lowers it, so moving doesn't.
 - A fish has no fondness for a shelter that it has forgotten.
 
-**The torch is either in the diver's hand or hanging on one shelter.** It's hung on the nearest of the shelters that would get a cairn refused, which switches it on. It can be taken back from as near to that shelter. The switch works wherever it is.
+Which fish follow the torch, and for how long, is only tested.
 
-A hung torch draws hunters from about 30 units, frightens none, and makes them fond only of its own shelter. Each circles it for about three seconds, and then ignores it until the next night. They still follow a held torch.
+**The torch is either in the diver's hand or hanging on one shelter.** It's hung on the nearest of the shelters that would get a cairn refused, going by the middle of each rock, and that switches it on. It can be taken back from as near to its shelter, even if another is nearer. The switch works wherever it is, and taking it back leaves the switch alone.
+
+A hung torch draws hunters from 30 units, and frightens none. Each circles it for about three seconds, and then ignores it until the next night, even if it's hung somewhere else. They still follow it if it's taken down. A fish that the diver keeps from the light gives up after 15 seconds. It's proved that hanging or taking the torch changes no store and no fish's mind, and the rest of these two paragraphs is only tested.
+
+The torch is drawn in front of its coral and its school. A label slides up to clear the toolbar, but stops below where its own torch would hang, so in a very low window the toolbar can still cut into it. It steps aside for a torch on another shelter.
 
 **The tag card shows a fish's next choice.** Each rating has today's coral and company, and the alarm and the fondness as they will be when the fish next chooses. During dawn, for a fish that's still out, those are the present ones. A fondness above 0 is also shown by itself, as "fond +20". A shelter that it will have forgotten by then comes last, with no rating, but its home always has one. Of two shelters that lead by as much, a fish takes the one that its card lists first.
 
-The card doesn't guess what the other fish will do. They choose one at a time, so those that come in earlier can take the room or change the company. With a diver in Old Thicket for a month, about half of the moves that cards forecast late at night take place. Nor does the card foresee what the fish has yet to see, a new disturbance, or coral that grows or wears away.
+The card doesn't guess what the other fish will do. They choose one at a time, so those that come in earlier can take the room or change the company. With a diver in Old Thicket for a month, about half of the moves that cards forecast late at night take place. Nor does the card foresee what the fish has yet to see, a visit to the torch that it has yet to make, a new disturbance, or coral that grows or wears away.
 
 It's proved that if nothing changes but the day, a fish weighs just the ratings and the loyalty that were foreseen for it, and goes where those said. It's only tested that the card looks ahead to the right dawn, and that it lists and words that forecast rightly.
 
-**In the logbook, a shelter is known to each fish that lives there or remembers it.** It's proved that each of those counts once, so a shelter is never known to fewer fish than live there. That the table shows this count is only tested. "Fond" is how many fish now have any fondness for it.
+**In the logbook, a shelter is known to each fish that lives there or remembers it.** It's proved that each of those counts once, so a shelter is never known to fewer fish than live there. "Fond" is proved to count just the fish that now have any fondness for it. That the table shows these counts is only tested.
 
 Reading a card or the logbook changes nothing, since the compiler lets their code only read the lagoon.
 
 ### Where the proofs stop
 
-The ledger of nutrients and the fish's minds can be changed only by code in site/src/rules. Other code can't replace them either: the compiler refuses to copy them, and it's proved that a dive makes just one of each. The claims at the top of app.stet list the few functions that may move a unit, raise an alarm, or make a fish notice or choose. Each of those has a claim about when it does, apart from the one that stocks the lagoon at the start.
+The ledger of nutrients and the fish's minds can be changed only by code in site/src/rules. Other code can't replace them either: the compiler refuses to copy them, and it's proved that a dive makes just one of each. The claims at the top of app.stet list the few functions that may move a unit, raise an alarm, or make a fish notice, grow fond or choose. Each of those has a claim about when it does, apart from the one that stocks the lagoon at the start.
 
-It's also proved that once the lagoon is stocked, nothing on the page but `Lagoon.run` changes a store, a home, a loyalty, a memory or an alarm. So no code outside the Lagoon's methods can feed a coral of any size, whether time is running or paused. Those claims are in play.stet. And none of the Lagoon's methods makes such a change without calling the rule for that very change.
+It's also proved that once the lagoon is stocked, nothing on the page but `Lagoon.run` changes a store, a home, a loyalty, a memory, a fondness or an alarm. So no code outside the Lagoon's methods can feed a coral of any size, whether time is running or paused. Those claims are in play.stet. And none of the Lagoon's methods makes such a change without calling the rule for that very change.
 
 That leaves two places where a new function in rules/ could get round the rules, though it would have to keep the totals right. One is the first stocking, where a test checks the size of each reef. The other is a Lagoon method that adds to a change that a rule was making anyway. It's proved that `digest`, which makes each gift, gives a fish's coral no more than that fish loses. For the methods that call it, that's only tested: in generated dives, no coral gains more in a frame than its own fish can have lost.
 
 The proofs take each fish's position as they find it. They don't cover swimming, the rates of growth, the panels or the picture.
 
-Tests run the daily round, and generated dives at every pace and at three frame rates. They show that left alone for two months the lagoon keeps its three reefs and grows no other, while a diver can grow one in that time. Those two try two seeds each, and with others the barracuda can start a small colony by itself. Other tests keep the diver in the picture in windows of any shape from 0.3 to 5 times as wide as they're high. The page's tests look in the picture for each kind of thing in it, and read back the labels, the figures, the news and the logbook. They also leave the page in three ways, to see when it asks first. A script compares screenshots, to show that no label shows through the tag card. The page has only been run on Chromium's software GPU, so its frame rate on a real one hasn't been measured.
+Tests run the daily round, and generated dives at every pace and at three frame rates. They show that left alone for two months the lagoon keeps its three reefs and grows no other, while a diver can grow one in that time. Those two try two seeds each, and with others the barracuda can start a small colony by itself. With the same two seeds, a torch that's left hanging for two months grows a reef at each of three places, ruins none, and the new reef lasts two more months without it. A cairn in the far left corner has the least to spare, with about 2,300 units. Other tests keep the diver in the picture in windows of any shape from 0.3 to 5 times as wide as they're high. The page's tests look in the picture for each kind of thing in it, and read back the labels, the figures, the news and the logbook. They also leave the page in three ways, to see when it asks first. A script compares screenshots, to show that no label shows through the tag card. The page has only been run on Chromium's software GPU, so its frame rate on a real one hasn't been measured.
 
 ## The code
 

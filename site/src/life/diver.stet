@@ -8,7 +8,8 @@ const top_speed: F32 = 19
 const start = vec2(99, 36)
 
 // The diver swims to `target`, and then hovers there. `facing` runs from -1.0 for left to 1.0 for
-// right, and `kick` is the angle that the legs have reached in their cycle.
+// right, and `kick` is the angle that the legs have reached in their cycle. `is_torch_on` holds
+// wherever the torch is.
 pub data Diver {
   at: Vec2 = start,
   target: Vec2 = start,
