@@ -68,6 +68,8 @@ pub fn heed_torch(edit fish: Snapper, lure: Lure?, seconds: F32, edit rng: Rng) 
     some(:held(at)) => ((at - fish.at).length(), torch_reach)
     some(:hung(at, _)) if fish.circled < circling_seconds =>
       ((at - fish.at).length(), hung_torch_reach)
+
+    // A light that's out, or that it has finished circling, might as well be across the lagoon.
     else => (seabed.width, torch_reach)
   }
 
