@@ -7,15 +7,20 @@ You are a diver, and over a month or two you can grow a new reef.
 - **Hang the torch** on a shelter, and keep clear. Night by night, hunters grow fond of that shelter, and some move in. This is the gentle way.
 - **Swim** by pressing or dragging on the water, or with the arrow keys. A school parts around you, and if you stay, its fish start to look for a calmer home. That's quicker, and it ruins their reef.
 - **Carry the lit torch** at night. Hunters follow it, and grow fond of each shelter that you lead them past.
-- **Build a cairn,** up to four times, as a new place to shelter.
+- **Build a cairn,** as a new place to shelter. You have stones for four.
+- **Take back the newest cairn** with U, or from the logbook, if no fish lives there.
 - **Tag a fish** to see how it will rate each shelter at dawn, and whether it will move.
 - **Set the pace,** from a day in 80 seconds to a month in 100. The logbook charts where the fish have sheltered, and the guide lists the keys.
 
-Nothing is saved, so a reload starts a new lagoon. Once a cairn has been built or it's day 7, the page has the browser ask before it's reloaded, closed or left. A browser may skip that question, as some phones do, or if the viewer has never touched the page.
+Nothing is saved, so a reload starts a new lagoon. While a cairn is standing, and from day 7 on, the page has the browser ask before it's reloaded, closed or left. A browser may skip that question, as some phones do, or if the viewer has never touched the page.
 
     stet run     # serves it at http://127.0.0.1:8080
     stet test    # takes a few minutes, since the page's tests draw in software; --scripts adds site/test
     stet prove
+
+## An open question
+
+**Should a cairn be taken back while fish live there?** The ticket for U says that it works however long ago the cairn was built. But SPEC.md lets a fish change shelters only for one that it has seen and rates higher, and a fish that's turned out may know of none. The spec's rule is kept, so U refuses: "You can't take back Lantern Cairn while it's home to 12 fish." To empty a cairn, switch the torch off and hover in its school for some days. Turning fish out would need an exception in SPEC.md.
 
 ## The rules
 
@@ -63,6 +68,14 @@ Which fish follow the torch, and for how long, is only tested.
 A hung torch draws hunters from 30 units, and frightens none. Each circles it for about three seconds, and then ignores it until the next night, even if it's hung somewhere else. They still follow it if it's taken down. A fish that the diver keeps from the light gives up within 15 seconds. It's proved that hanging or taking the torch changes no store and no fish's mind, and the rest of these two paragraphs is only tested.
 
 The torch is drawn in front of its coral and its school. A label slides up to clear the toolbar, but stops below where its own torch would hang, so in a very low window the toolbar can still cut into it. It steps aside for a torch on another shelter.
+
+**Only the newest standing cairn is ever taken back, and never one of the first five shelters.** It can be taken at any hour and pace, from anywhere, unless it's home to a fish, even one that's out hunting.
+
+- The cairns that are standing and those that can still be built always make four. The next one takes the name of the one that was taken back.
+- When nothing is taken back, nothing in the lagoon changes.
+- The cairn's coral goes into the water. Every fish forgets the cairn at once, along with any fondness for it, and its alarm is gone. So the next cairn inherits only the name.
+- A torch that hangs on it returns to the diver's hand, with its switch as it was. A barracuda that was to visit it swims off.
+- The logbook's chart keeps the days that fish spent there, in gray. The news says no more about it.
 
 **The tag card shows a fish's next choice.** Each rating has today's coral and company, and the alarm and the fondness as they will be when the fish next chooses. During dawn, for a fish that's still out, those are the present ones. A fondness above 0 is also shown by itself, as "fond +20". A shelter that it will have forgotten by then comes last, with no rating, but its home always has one. Of two shelters that lead by as much, a fish takes the one that its card lists first.
 
