@@ -67,6 +67,10 @@ pub fn Habitat.cairns_left(self) -> Int { shelter_limit - @shelters.size }
 
 pub fn Habitat.has_cairn(self) -> Bool { @cairns_left() < shelter.cairn_names.size }
 
+pub fn Habitat.newest_cairn(self) -> Shelter? {
+  if @has_cairn() { @shelters.last() } else { none }
+}
+
 // The shelters that leave no room for a cairn here. The torch can be hung or taken from as near.
 pub fn Habitat.shelters_near(self, foot: Vec2) -> List<Shelter> {
   at = seabed.keep_inside(foot, cairn_margin)
@@ -84,6 +88,15 @@ pub fn Habitat.build_cairn(edit self, near: Vec2) -> Shelter {
   cairn = Shelter { id, name: shelter.cairn_names[shelter.cairn_names.size - @cairns_left()], at }
   @shelters.push(cairn)
   cairn
+}
+
+// Its coral crumbles into the water.
+pub fn Habitat.remove_newest_cairn(edit self) {
+  require @has_cairn()
+
+  id = @shelters.size - 1
+  while @ledger.pass(:coral(id), :water) {}
+  @shelters.truncate(id)
 }
 
 pub fn Habitat.step(edit self, seconds: F32, edit rng: Rng) {

@@ -184,6 +184,25 @@ fn Lagoon.lure(self) -> Lure {
 
 pub fn Lagoon.build_cairn(edit self) -> Shelter { @habitat.build_cairn(@diver.foot()) }
 
+// Why no cairn can be taken back.
+pub type Hindrance = no_cairn | inhabited(name: Text, fish: Size)
+
+// Returns the cairn that's gone. One that's a fish's home has to stay, since a fish moves only by
+// its own choice.
+pub fn Lagoon.take_back_cairn(edit self) -> Shelter {
+  cairn = @habitat.newest_cairn() else fail Hindrance.no_cairn
+  residents = @society.residents[cairn.id]
+  if residents > 0 { fail Hindrance.inhabited(cairn.name, residents) }
+
+  if @torch_hung_on == cairn.id { @torch_hung_on = none }
+
+  // The barracuda picks its school at first light, and those fish may have moved out since.
+  if @barracuda.haunt == cairn.id { @barracuda.haunt = none }
+  @society.forget(cairn.id)
+  @habitat.remove_newest_cairn()
+  cairn
+}
+
 // Returns the shelter that it now hangs on, or none if the diver isn't near one.
 pub fn Lagoon.hang_torch(edit self) -> Shelter? {
   require @torch_hung_on is none

@@ -663,3 +663,121 @@ pub fn let_choose(edit lagoon: Lagoon, id: FishId) {
     if was_out and lagoon.snappers[id].activity is :sheltering { return }
   }
 }
+
+fn build_at(edit lagoon: Lagoon, x: F32, y: F32) -> Shelter {
+  put_diver(edit lagoon, vec2(x, y))
+  lagoon.build_cairn()
+}
+
+test "cairns are taken back from the newest to the oldest, and then all four can be built again" {
+  var lagoon = Lagoon(1)
+  places: [(F32, F32); 4] = [(90, 61), (16, 44), (175, 44), (38, 51)]
+  for _ in 0..2 {
+    for (x, y) in places { expect build_at(edit lagoon, x, y) succeeds }
+    expect build_at(edit lagoon, 190, 61) fails habitat.Refusal.no_stones
+    for taken, name in ["Last Cairn", "Pilgrim Cairn", "Lantern Cairn", "Diver's Cairn"] {
+      expect lagoon.take_back_cairn().name == name and lagoon.habitat.cairns_left() == taken + 1
+    }
+
+    expect lagoon.take_back_cairn() fails Hindrance.no_cairn
+    expect lagoon.habitat.shelters == shelter.natural_shelters()
+  }
+}
+
+test "a cairn that's taken back before any time passes leaves the next two months as they were" {
+  set_time_limit(3m)
+  var lagoon = Lagoon(1)
+  _ = build_at(edit lagoon, 90, 61)
+  _ = lagoon.take_back_cairn()
+  lagoon.diver = Diver {}
+  lagoon.run(60 * day_seconds)
+  expect lagoon.habitat.ledger.corals[..5] == [10_372, 7406, 7373, 1, 1]
+}
+
+test "a cairn that no fish has chosen in a month is taken back, and the grass grows over its place" {
+  set_time_limit(3m)
+  var lagoon = Lagoon(4)
+  cairn = build_at(edit lagoon, 175, 44)
+  lagoon.diver = Diver {}
+  lagoon.run(30 * day_seconds)
+  expect count_who_know(lagoon, cairn.id) > 100 and lagoon.habitat.grass_at(cairn.at) == 0
+
+  expect lagoon.take_back_cairn() == cairn and lagoon.habitat.grass_at(cairn.at) == 0
+  lagoon.run(3 * day_seconds)
+  expect lagoon.habitat.grass_at(cairn.at) > 5 and count_who_know(lagoon, cairn.id) == 0
+}
+
+test "a cairn stays while it's home to even one fish, by day or night, and so do those before it" {
+  var lagoon = Lagoon(1)
+  _ = build_at(edit lagoon, 16, 44)
+  gather(edit lagoon, hang_torch_at(edit lagoon, vec2(90, 61)), 1)
+  run_until(edit lagoon, each(F32(0.3), 0.8))
+  before = copy lagoon
+  expect lagoon.take_back_cairn() fails Hindrance.inhabited("Lantern Cairn", 1)
+  expect lagoon.habitat.shelters.size == 7 and lagoon.torch_hung_on == 6
+  expect lagoon.society.minds == before.society.minds
+  expect nutrients.contents(lagoon.habitat.ledger) == nutrients.contents(before.habitat.ledger)
+}
+
+// The torch draws fish to a cairn for 20 days, and the diver then hovers there until the moment
+// when the last of them has moved out.
+pub fn settle_and_empty_cairn(edit lagoon: Lagoon) {
+  id = hang_torch_at(edit lagoon, vec2(90, 61))
+  lagoon.run(20 * day_seconds)
+  expect lagoon.society.residents[id] > 20
+
+  lagoon.diver = Diver { at: lagoon.schools()[id].center() }
+  while lagoon.society.residents[id] > 0 {
+    expect lagoon.calendar.day < 40
+    lagoon.run(0.125)
+  }
+}
+
+test "a cairn that the diver has emptied gives its coral to the water, and nothing to the next" {
+  set_time_limit(3m)
+  var lagoon = Lagoon(each(1, 2))
+  settle_and_empty_cairn(edit lagoon)
+  (was, minds) = (copy lagoon.habitat.ledger, copy lagoon.society.minds)
+  alarms = copy lagoon.society.alarms
+  expect was.corals[5] > 200 and alarms[5] > 20 and minds.any(mind => mind.is_fond_of(5))
+
+  _ = lagoon.take_back_cairn()
+  expect build_at(edit lagoon, 175, 44).name == "Diver's Cairn"
+  now = lagoon.habitat.ledger
+  expect now.water == was.water + was.corals[5] and now.corals == was.corals[..5] + [0, 0, 0, 0]
+  expect now.meadow == was.meadow and now.bellies == was.bellies
+  expect lagoon.society.alarms[..5] == alarms[..5] and lagoon.society.alarms[5] == 0
+  for fish, mind in lagoon.society.minds {
+    var expected = copy minds[fish]
+    (expected.memory[5], expected.fondness[5]) = (0, 0)
+    expect mind == expected
+  }
+}
+
+test "fish that circled a cairn's torch can grow fond of the next cairn in the same night" {
+  var lagoon = Lagoon(1)
+  _ = hang_torch_at(edit lagoon, vec2(90, 61))
+  run_until(edit lagoon, 0.8)
+  circling = lagoon.snappers.filter(
+    fish => fish.activity is :following and lagoon.society.minds[fish.id].is_fond_of(5)
+  )
+
+  _ = lagoon.take_back_cairn()
+  expect lagoon.torch_hung_on is none and lagoon.diver.is_torch_on
+  _ = hang_torch_at(edit lagoon, vec2(90, 61))
+  lagoon.run(0.25)
+  expect circling.count(fish => lagoon.society.minds[fish.id].fondness[5] == 30) > 5
+}
+
+test "the barracuda swims off if its cairn is taken back, and keeps to any other school" {
+  var lagoon = Lagoon(1)
+  _ = build_at(edit lagoon, 90, 61)
+  haunt = each(5, 1)
+  (lagoon.calendar.hour, lagoon.barracuda.haunt) = (0.15, haunt)
+  lagoon.run(5)
+  expect lagoon.barracuda.at.x > 0
+
+  _ = lagoon.take_back_cairn()
+  lagoon.run(10)
+  expect (lagoon.barracuda.at.x > 0) == (haunt == 1)
+}

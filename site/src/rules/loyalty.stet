@@ -101,19 +101,19 @@ pub unique type Society {
   claim every method except [choose] {
     every fish in 0..fish_count { @minds[fish].home == (old @minds)[fish].home }
   }
-  claim every method except [notice, pass_day] {
+  claim every method except [notice, pass_day, forget] {
     every fish in 0..fish_count { @minds[fish].memory == (old @minds)[fish].memory }
   }
   claim every method except [choose, pass_day] {
     every fish in 0..fish_count { @minds[fish].loyalty == (old @minds)[fish].loyalty }
   }
-  claim every method except [charm, pass_day] {
+  claim every method except [charm, pass_day, forget] {
     every fish in 0..fish_count {
       @minds[fish].fondness == (old @minds)[fish].fondness
         and @minds[fish].is_charmed == (old @minds)[fish].is_charmed
     }
   }
-  claim every method except [disturb, pass_day] { @alarms == old @alarms }
+  claim every method except [disturb, pass_day, forget] { @alarms == old @alarms }
   claim every method except [pass_day] { @day == old @day }
   claim every method {
     every fish in 0..fish_count { @minds[fish].temperament == (old @minds)[fish].temperament }
@@ -177,6 +177,28 @@ pub fn Society.disturb(edit self, shelter: ShelterId) {
   }
 
   @alarms[shelter] = min(@alarms[shelter] + 1, max_alarm)
+}
+
+// A shelter is gone, and the next one to have its number will be new to every fish.
+pub fn Society.forget(edit self, shelter: ShelterId) {
+  claim every fish in 0..fish_count {
+    every place in 0..shelter_limit {
+      spec mind = @minds[fish]
+      spec before = (old @minds)[fish]
+      mind.memory[place] == (if place == shelter { 0 } else { before.memory[place] })
+        and mind.fondness[place] == (if place == shelter { 0 } else { before.fondness[place] })
+        and mind.is_charmed[place] == (place != shelter and before.is_charmed[place])
+    }
+  }
+
+  claim every place in 0..shelter_limit {
+    @alarms[place] == (if place == shelter { 0 } else { (old @alarms)[place] })
+  }
+
+  @alarms[shelter] = 0
+  for edit mind in @minds {
+    (mind.memory[shelter], mind.fondness[shelter], mind.is_charmed[shelter]) = (0, 0, false)
+  }
 }
 
 // Alarms, memories and fondness fade, and habits deepen.
