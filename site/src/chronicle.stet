@@ -17,7 +17,7 @@ type Stage = bare | worn | budding | reef
 // A milestone is worth telling even while months go by.
 pub data News { text: Text, is_milestone: Bool }
 
-// How many fish rested at each shelter on one day.
+// How many fish rested at each shelter on one day. It leaves out cairns that are gone.
 pub data Morning { day: Int, residents: List<Size> }
 
 pub type Chronicle {
@@ -55,6 +55,15 @@ pub fn Chronicle.observe(edit self, lagoon: Lagoon) -> List<News> {
   }
 
   news
+}
+
+// A cairn has been taken back. There's no more news of it, and the next one starts afresh.
+pub fn Chronicle.forget(edit self, cairn: ShelterId, lagoon: Lagoon) {
+  @stages[cairn] = :bare
+  for edit morning in @mornings { morning.residents[cairn] = 0 }
+  for fish, edit home in @homes {
+    if home == cairn { home = lagoon.society.home_of(fish) }
+  }
 }
 
 fn largest_move(old_homes: [ShelterId], lagoon: Lagoon) -> Text? {

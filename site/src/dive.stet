@@ -83,6 +83,19 @@ pub fn Dive.build_cairn(edit self) -> Text {
   "You've built {cairn.name}. No fish will shelter there until it has seen it."
 }
 
+// Returns a sentence that tells the viewer how it went.
+pub fn Dive.take_back_cairn(edit self) -> Text {
+  cairn = @lagoon.take_back_cairn() catch hindrance {
+    return match hindrance {
+      :no_cairn => "You have no cairn to take back."
+      :inhabited(name, fish) => "You can't take back {name} while it's home to {fish} fish."
+    }
+  }
+
+  @chronicle.forget(cairn.id, @lagoon)
+  "You've taken back {cairn.name}."
+}
+
 // Hanging the torch also switches it on. Returns a sentence that tells the viewer how it went.
 pub fn Dive.hang_or_take_torch(edit self, edit controls: Controls) -> Text {
   if @lagoon.torch_hung_on is some(id) {

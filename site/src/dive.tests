@@ -1,4 +1,5 @@
 // Generated dives, with the rules that no proof reaches checked from outside after every frame.
+import ./life/calendar { day_seconds }
 import ./rules/nutrients { contents }
 
 // A browser's frames, from the fastest that's common to the longest that the page passes on.
@@ -8,7 +9,13 @@ table FrameRate | seconds: F32 {
   slowest       | 0.25
 }
 
-type Deed = hover_in_school(u8) | swim_to(u8, u8) | switch_torch | hang_or_take | build_cairn
+type Deed =
+  | hover_in_school(u8)
+  | swim_to(u8, u8)
+  | switch_torch
+  | hang_or_take
+  | build_cairn
+  | take_back_cairn
 
 // The viewer does something, and then watches 120 frames go by.
 data Spell { deed: Deed, pace: Pace, frames: FrameRate }
@@ -35,6 +42,7 @@ fn watch(edit dive: Dive, spells: [Spell]) -> Int {
       :switch_torch => controls.is_torch_on = not controls.is_torch_on
       :hang_or_take => _ = dive.hang_or_take_torch(edit controls)
       :build_cairn => _ = dive.build_cairn()
+      :take_back_cairn => watcher.check_taking_back(edit dive)
     }
 
     for _ in 0..120 {
@@ -44,10 +52,25 @@ fn watch(edit dive: Dive, spells: [Spell]) -> Int {
       watcher.check_moves(before, dive.lagoon, seconds)
       watcher.check_fondness(before, dive.lagoon)
       check_corals(before, dive.lagoon)
+      _ = dive.chronicle.observe(dive.lagoon)
     }
   }
 
   watcher.moves
+}
+
+// No fish moves, and a sight of the cairn that's gone won't count for the next one.
+fn Watcher.check_taking_back(edit self, edit dive: Dive) {
+  before = copy dive.lagoon
+  last = before.habitat.shelters.size - 1
+  can_go = last >= 5 and not before.society.minds.any(mind => mind.home == last)
+  expect dive.take_back_cairn().starts_with("You've taken back") == can_go
+
+  standing = if can_go { last } else { last + 1 }
+  expect dive.lagoon.habitat.shelters == before.habitat.shelters[..standing]
+  expect dive.lagoon.society.residents == before.society.residents
+  @last_near.retain((key, _) => key.1 < standing)
+  @last_fonder.retain((key, _) => key.1 < standing)
 }
 
 // A fish covers less than this in a second, even in a fright.
@@ -143,6 +166,28 @@ test "the same holds while the torch is hung, carried to another rock and hung a
   var dive = Dive(1)
   expect watch(edit dive, spells) > 10
   expect dive.lagoon.society.minds.any(mind => mind.fondness[4] > 30)
+}
+
+test "the same holds while a cairn is settled, emptied, taken back and built elsewhere" {
+  set_time_limit(3m)
+  var spells = List<Spell>()
+  for (deed, pace) in [
+    (Deed.swim_to(90, 122), Pace.paused),
+    (:build_cairn, :paused),
+    (:hang_or_take, :paused),
+    (:swim_to(100, 30), :months),
+    (:take_back_cairn, :paused),
+    (:hover_in_school(5), :months),
+    (:take_back_cairn, :natural),
+    (:swim_to(175, 88), :natural),
+    (:build_cairn, :months),
+  ] {
+    spells.push(Spell { deed, pace, frames: :slowest })
+  }
+
+  var dive = Dive(1)
+  expect watch(edit dive, spells) > 20
+  expect dive.lagoon.habitat.shelters[5..].map(cairn => cairn.at.x.round()) == [175]
 }
 
 test "while time is paused no store changes, even with a young coral on a cairn" {
@@ -255,4 +300,42 @@ test "the torch can be hung on the last cairn, when no stones are left" {
   }
 
   expect dive.hang_or_take_torch(edit controls) == "Your torch is hanging on Last Cairn."
+}
+
+test "a cairn that's home to fish isn't taken back, and the diver is told why" {
+  var dive = Dive(1)
+  _ = lagoon.hang_torch_at(edit dive.lagoon, vec2(90, 61))
+  dive.lagoon.run(10 * day_seconds)
+  fish = dive.lagoon.society.minds.count(mind => mind.home == 5)
+  expect fish > 1
+  expect dive.take_back_cairn()
+    == "You can't take back Diver's Cairn while it's home to {fish} fish."
+  expect dive.lagoon.torch_hung_on == 5
+}
+
+fn news_of_days(edit dive: Dive, days: Int) -> List<Text> {
+  var told = List<Text>()
+  for _ in 0..days * 4 {
+    dive.lagoon.run(day_seconds / 4)
+    told.append(dive.chronicle.observe(dive.lagoon).map(news => news.text))
+  }
+
+  told
+}
+
+test "a cairn that's taken back on the dawn when its fish leave has no news, and the next starts afresh" {
+  set_time_limit(3m)
+  var dive = Dive(1)
+  _ = lagoon.hang_torch_at(edit dive.lagoon, vec2(90, 61))
+  expect news_of_days(edit dive, 15).has("Diver's Cairn has its first coral.")
+
+  // The chronicle last saw them all at the cairn.
+  lagoon.empty_cairn(edit dive.lagoon, 5)
+  expect dive.lagoon.calendar.phase() == :dawn
+  expect dive.take_back_cairn() == "You've taken back Diver's Cairn."
+  expect dive.chronicle.mornings.all(morning => morning.residents[5] == 0)
+  expect not news_of_days(edit dive, 1).any(text => text.contains("Cairn"))
+
+  _ = lagoon.hang_torch_at(edit dive.lagoon, vec2(90, 61))
+  expect news_of_days(edit dive, 15).has("Diver's Cairn has its first coral.")
 }

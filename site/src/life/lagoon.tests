@@ -719,13 +719,9 @@ test "a cairn stays while it's home to even one fish, by day or night, and so do
   expect nutrients.contents(lagoon.habitat.ledger) == nutrients.contents(before.habitat.ledger)
 }
 
-// The torch draws fish to a cairn for 20 days, and the diver then hovers there until the moment
-// when the last of them has moved out.
-pub fn settle_and_empty_cairn(edit lagoon: Lagoon) {
-  id = hang_torch_at(edit lagoon, vec2(90, 61))
-  lagoon.run(20 * day_seconds)
+// The diver hovers in a cairn's school until the moment when its last fish has moved out.
+pub fn empty_cairn(edit lagoon: Lagoon, id: ShelterId) {
   expect lagoon.society.residents[id] > 20
-
   lagoon.diver = Diver { at: lagoon.schools()[id].center() }
   while lagoon.society.residents[id] > 0 {
     expect lagoon.calendar.day < 40
@@ -736,7 +732,9 @@ pub fn settle_and_empty_cairn(edit lagoon: Lagoon) {
 test "a cairn that the diver has emptied gives its coral to the water, and nothing to the next" {
   set_time_limit(3m)
   var lagoon = Lagoon(each(1, 2))
-  settle_and_empty_cairn(edit lagoon)
+  _ = hang_torch_at(edit lagoon, vec2(90, 61))
+  lagoon.run(20 * day_seconds)
+  empty_cairn(edit lagoon, 5)
   (was, minds) = (copy lagoon.habitat.ledger, copy lagoon.society.minds)
   alarms = copy lagoon.society.alarms
   expect was.corals[5] > 200 and alarms[5] > 20 and minds.any(mind => mind.is_fond_of(5))
