@@ -20,7 +20,14 @@ claim never uses Ledger.new except [play.run_dive]
 
 // Only these move nutrients. Apart from the first, which stocks the lagoon before the first frame,
 // each has a claim about which units it moves and when.
-claim never uses Ledger.pass except [Habitat.new, Habitat.step, Lagoon.bite, Lagoon.digest]
+claim never uses Ledger.pass except [
+  Habitat.new,
+  Habitat.step,
+  Habitat.remove_newest_cairn,
+  Lagoon.bite,
+  Lagoon.digest,
+]
+
 claim never uses Lagoon.bite except [Lagoon.follow_routine]
 
 // In the same way, these alone make a fish notice a shelter, grow fond of one or choose one, or

@@ -279,10 +279,10 @@ test "a cairn appears under the diver, but not beside another shelter" {
   expect colors_near(tab, 90.0, 70.5, 3.0).count(is_stone) >= 15
 }
 
-// Presses H, and returns what the page says to that.
-fn press_h(tab: BrowserTab) -> Text {
+// Presses a key, and returns what the page says to that.
+fn answer_to(tab: BrowserTab, key: Str) -> Text {
   while tab.count(css(".toast")) > 0 { pass_time(tab, 1s) }
-  tab.press("h")
+  tab.press(key)
   pass_time(tab, 500ms)
   tab.texts(css(".toast")).join("").replace(" ×", "")
 }
@@ -294,17 +294,17 @@ test "while time is paused, the torch is hung on a cairn and taken back only fro
   press_at(tab, 90.0, 61.0)
   pass_time(tab, 4s)
   nutrients = figures_in(tab, ".nutrients dd")
-  expect press_h(tab) == "Swim nearer to a shelter to hang your torch."
+  expect answer_to(tab, "h") == "Swim nearer to a shelter to hang your torch."
   expect tab.attribute("Torch", "aria-pressed") == "false" and tab.is_visible("Hang the torch")
 
   tab.press("c")
   pass_time(tab, 500ms)
-  expect press_h(tab) == "Your torch is hanging on Diver's Cairn."
+  expect answer_to(tab, "h") == "Your torch is hanging on Diver's Cairn."
   expect tab.attribute("Torch", "aria-pressed") == "true" and tab.is_visible("Take the torch")
 
   press_at(tab, 160.0, 80.0)
   pass_time(tab, 8s)
-  expect press_h(tab) == "Your torch is on Diver's Cairn. Swim back for it."
+  expect answer_to(tab, "h") == "Your torch is on Diver's Cairn. Swim back for it."
   tab.press("t")
   expect tab.attribute("Torch", "aria-pressed") == "false" and tab.is_visible("Take the torch")
 
@@ -361,8 +361,93 @@ test "no label covers a torch that hangs on a cairn just below Far Rock" {
   }
 
   expect tab.bounding_boxes(css(".labels li")).any(label => label.overlaps(torch))
-  expect press_h(tab) == "Your torch is hanging on Diver's Cairn."
+  expect answer_to(tab, "h") == "Your torch is hanging on Diver's Cairn."
   expect not tab.bounding_boxes(css(".labels li")).any(label => label.overlaps(torch))
+}
+
+fn open_paused_lagoon() -> BrowserTab {
+  tab = open_lagoon()
+  tab.click("Pause")
+  tab
+}
+
+fn swim_to(tab: BrowserTab, x: F64, y: F64) {
+  press_at(tab, x, y)
+  pass_time(tab, 12s)
+}
+
+// Returns what the page says.
+fn build_at(tab: BrowserTab, x: F64, y: F64) -> Text {
+  swim_to(tab, x, y)
+  answer_to(tab, "c")
+}
+
+const first_shelters: List<Text> = [
+  "Old Thicket", "Cathedral", "Rose Garden", "Lone Rock", "Far Rock",
+]
+
+test "in a new lagoon, there's no cairn to take back" {
+  set_time_limit(12m)
+  tab = open_paused_lagoon()
+  expect answer_to(tab, "u") == "You have no cairn to take back."
+  expect tab.texts(css(".labels strong")) == first_shelters
+}
+
+test "a cairn that's taken back leaves the picture and the logbook, and makes way for another" {
+  set_time_limit(12m)
+  tab = open_paused_lagoon()
+  _ = build_at(tab, 90.0, 61.0)
+  expect build_at(tab, 84.0, 58.0) == "That's too near Diver's Cairn. Swim out over open seabed."
+  look(tab)
+  expect colors_near(tab, 90.0, 70.5, 3.0).count(is_stone) >= 15
+
+  expect answer_to(tab, "u") == "You've taken back Diver's Cairn."
+  look(tab)
+  expect not colors_near(tab, 90.0, 70.5, 3.0).any(is_stone)
+  expect tab.texts(css(".labels strong")) == first_shelters
+  tab.click("Logbook")
+  expect tab.texts(css("td:first-child")) == first_shelters
+
+  tab.click("Back to the water")
+  expect answer_to(tab, "c")
+    == "You've built Diver's Cairn. No fish will shelter there until it has seen it."
+}
+
+test "four cairns are taken back newest first, and then four can be built again, but no fifth" {
+  set_time_limit(12m)
+  tab = open_paused_lagoon()
+  names = ["Diver's Cairn", "Lantern Cairn", "Pilgrim Cairn", "Last Cairn"]
+  places = [(90.0, 61.0), (16.0, 44.0), (175.0, 44.0), (38.0, 51.0)]
+  for (x, y) in places { _ = build_at(tab, x, y) }
+  expect tab.is_disabled("Build a cairn")
+  for _, name in reverse names {
+    expect answer_to(tab, "u") == "You've taken back {name}."
+    expect not tab.is_disabled("Build a cairn")
+  }
+
+  expect answer_to(tab, "u") == "You have no cairn to take back."
+  for k, place in places {
+    expect build_at(tab, place.0, place.1).starts_with("You've built {names[k]}.")
+  }
+
+  expect tab.is_disabled("Build a cairn")
+  expect build_at(tab, 190.0, 61.0) == "You have no stones left."
+}
+
+test "the torch comes back with its own cairn, from afar, and its switch stays as it was" {
+  set_time_limit(12m)
+  tab = open_paused_lagoon()
+  _ = build_at(tab, 90.0, 61.0)
+  tab.press("h")
+  _ = build_at(tab, 16.0, 44.0)
+  is_on = each(true, false)
+  if not is_on { tab.press("t") }
+  expect answer_to(tab, "u") == "You've taken back Lantern Cairn."
+  expect answer_to(tab, "h") == "Your torch is on Diver's Cairn. Swim back for it."
+
+  swim_to(tab, 160.0, 80.0)
+  expect answer_to(tab, "u") == "You've taken back Diver's Cairn."
+  expect tab.attribute("Torch", "aria-pressed") == "{is_on}" and tab.is_visible("Hang the torch")
 }
 
 test "the five tools fit across a phone, with the torch held or hung" {
@@ -740,6 +825,17 @@ test "a reload asks first once a cairn has been built, even on day 1" {
   expect tab.count(css(".labels li")) == 6 and tab.has_text(css(".date"), "Day 1 ")
   tab.reload()
   expect tab.browser_messages() == asked
+}
+
+test "on day 1, a reload asks only while a cairn is still standing" {
+  set_time_limit(12m)
+  tab = open_paused_lagoon()
+  _ = build_at(tab, 90.0, 61.0)
+  has_second = each(false, true)
+  if has_second { _ = build_at(tab, 16.0, 44.0) }
+  expect answer_to(tab, "u").starts_with("You've taken back")
+  tab.reload()
+  expect tab.browser_messages() == (if has_second { asked } else { [] })
 }
 
 test "with no cairn, a reload asks from day 7 on and not before, even if a cairn was refused" {

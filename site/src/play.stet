@@ -21,7 +21,7 @@ import ./rules/nutrients { Ledger }
 const report_milliseconds = 200.0
 
 // Something for the diver to do once, on the next frame.
-pub type Order = hang_or_take_torch | build_cairn | switch_tag
+pub type Order = hang_or_take_torch | build_cairn | take_back_cairn | switch_tag
 
 var orders = List<Order>()
 pub var report: Report? = none
@@ -151,6 +151,7 @@ fn carry_out(edit dive: Dive, order: Order) {
   match order {
     :hang_or_take_torch => toasts.show(dive.hang_or_take_torch(edit @controls))
     :build_cairn => toasts.show(dive.build_cairn())
+    :take_back_cairn => toasts.show(dive.take_back_cairn())
     :switch_tag => dive.switch_tag()
   }
 }

@@ -16,6 +16,7 @@ pub type Action =
   | torch
   | hang_or_take_torch
   | build_cairn
+  | take_back_cairn
   | tag
   | close_up
   | open(Book)
@@ -24,6 +25,7 @@ pub const commands: List<Command<Action>> = [
   Command { id: :torch, label: "Switch the torch on or off", keys: "t" },
   Command { id: :hang_or_take_torch, label: "Hang the torch on a shelter, or take it", keys: "h" },
   Command { id: :build_cairn, label: "Pile up a new shelter below you", keys: "c" },
+  Command { id: :take_back_cairn, label: "Take back your newest cairn", keys: "u" },
   Command { id: :tag, label: "Tag the nearest fish, and read its mind", keys: "f" },
   Command { id: :close_up, label: "Look closely, or stand back", keys: "z" },
   Command { id: :open(:logbook), label: "See where the fish have sheltered", keys: "l" },
@@ -40,6 +42,7 @@ pub fn perform(chosen: Action) {
     :torch => play.switch_torch()
     :hang_or_take_torch => play.give(:hang_or_take_torch)
     :build_cairn => play.give(:build_cairn)
+    :take_back_cairn => play.give(:take_back_cairn)
     :open(book) => @open_book = book
     :tag => play.give(:switch_tag)
     :close_up => play.look_closely(not play.controls.is_close)
