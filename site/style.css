@@ -150,9 +150,11 @@ dialog {
   width: min(46rem, 100% - 1rem);
 
   figure { margin: 0 0 0.6rem; }
-  figure svg { display: block; width: 100%; height: 10rem; border-radius: 8px; }
+  /* The gray shows where there's no band, since the fish were at a cairn that's gone. */
+  figure svg { display: block; width: 100%; height: 10rem; border-radius: 8px; background: #6b7885; }
   figcaption { display: flex; justify-content: space-between; font-size: 0.8rem; }
   .swatch { display: inline-block; width: 0.7em; height: 0.7em; margin-right: 0.6em; border-radius: 50%; }
+  .choices { display: flex; flex-wrap: wrap; justify-content: space-between; gap: 0.5rem; outline: none; }
 }
 
 .toasts { --toasts-inset: var(--edge) 20rem auto auto; }
@@ -160,6 +162,9 @@ dialog {
 
 @media (max-width: 1150px) {
   .toasts { --toasts-inset: auto 0.6rem 4rem auto; }
+
+  /* Down there, they would cover the logbook's buttons. */
+  main:has(.logbook) .toasts { --toasts-inset: 0 0.6rem auto auto; }
 }
 
 /* The logbook's columns close up, so that all seven fit. Only a sorted one has room for its arrow. */
@@ -167,6 +172,8 @@ dialog {
   .logbook {
     padding-inline: 0.5rem;
 
+    /* The table reaches into the padding, and any farther would make the logbook scroll sideways. */
+    .data-table { margin-inline: -0.5rem; }
     table { table-layout: auto; width: 100%; min-width: 0; font-size: 0.75rem; }
     th { width: auto; }
     th, td { padding-inline: 0.15rem; font-size: inherit; line-height: 1.1; white-space: normal; }

@@ -391,6 +391,8 @@ test "in a new lagoon, there's no cairn to take back" {
   tab = open_paused_lagoon()
   expect answer_to(tab, "u") == "You have no cairn to take back."
   expect tab.texts(css(".labels strong")) == first_shelters
+  tab.click("Logbook")
+  expect tab.texts(css(".choices button")) == ["Back to the water"]
 }
 
 test "a cairn that's taken back leaves the picture and the logbook, and makes way for another" {
@@ -448,6 +450,64 @@ test "the torch comes back with its own cairn, from afar, and its switch stays a
   swim_to(tab, 160.0, 80.0)
   expect answer_to(tab, "u") == "You've taken back Diver's Cairn."
   expect tab.attribute("Torch", "aria-pressed") == "{is_on}" and tab.is_visible("Hang the torch")
+}
+
+test "on a phone, the logbook's button takes back each cairn by name, and no message covers it" {
+  set_time_limit(12m)
+  tab = open_paused_lagoon()
+  for (x, y) in [(90.0, 61.0), (16.0, 44.0)] { _ = build_at(tab, x, y) }
+  tab.resize(375, 700)
+  tab.click("Logbook")
+  for (name, rows_left) in [("Lantern Cairn", 6), ("Diver's Cairn", 5)] {
+    (button, table) = (tab.bounding_box("Take back {name}"), tab.bounding_box(css(".data-table")))
+    expect button.y >= table.y + table.height and button.x + button.width <= 375.0
+    expect not tab.bounding_boxes(css(".toast")).any(toast => toast.overlaps(button))
+    for part in ["html", ".logbook", ".data-table"] {
+      expect not tab.overflows_horizontally(css(part))
+    }
+
+    tab.click("Take back {name}")
+    pass_time(tab, 500ms)
+    expect tab.is_visible("You've taken back {name}.")
+    expect tab.count(css("td:first-child")) == rows_left
+  }
+
+  expect tab.texts(css(".choices button")) == ["Back to the water"]
+  expect tab.is_focused(css(".choices"))
+}
+
+test "a cairn is taken back once its fish have left, and the chart gives its days to no other" {
+  set_time_limit(12m)
+  tab = open_paused_lagoon()
+  _ = build_at(tab, 90.0, 61.0)
+  for key in ["h", "3"] { tab.press(key) }
+  press_at(tab, 100.0, 15.0)
+  expect becomes_true(60s, () => tab.texts(css(".date")) == ["Day 12 · Night"])
+  tab.click("Pause")
+  tab.click("Logbook")
+  pass_time(tab, 500ms)
+  fish = figures_in(tab, "td:nth-child(2)")[5]
+  tab.click("Take back Diver's Cairn")
+  pass_time(tab, 500ms)
+  expect tab.is_visible("You can't take back Diver's Cairn while it's home to {fish} fish.")
+  gray_note = "Gray is for cairns that you've taken back."
+  expect tab.count(css("polygon")) == 6 and not tab.is_visible(gray_note)
+
+  tab.click("Back to the water")
+  for key in ["t", "3"] { tab.press(key) }
+  press_at(tab, 90.0, 67.0)
+  expect becomes_true(60s, () => tab.texts(css(".labels span"))[5].starts_with("0 fish"))
+  tab.click("Pause")
+  expect answer_to(tab, "u") == "You've taken back Diver's Cairn."
+  _ = build_at(tab, 175.0, 44.0)
+  tab.click("Logbook")
+  expect tab.is_visible(gray_note)
+  expect tab.texts(css("td"))[35..] == ["Diver's Cairn", "0", "12", "0", "0", "0", "0"]
+
+  // The new cairn's band has no height, so its outline goes out and back along one line.
+  outline = tab.attribute(css("polygon:last-child"), "points") else ""
+  points = outline.split(' ').list()
+  expect points.size > 24 and points == points.reversed()
 }
 
 test "the five tools fit across a phone, with the torch held or hung" {

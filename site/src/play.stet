@@ -144,7 +144,7 @@ fn tell_news(edit dive: Dive) {
     }
   }
 
-  if @mornings.last() != dive.chronicle.mornings.last() { @mornings = dive.chronicle.mornings }
+  if @mornings != dive.chronicle.mornings { @mornings = dive.chronicle.mornings }
 }
 
 fn carry_out(edit dive: Dive, order: Order) {

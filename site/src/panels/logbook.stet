@@ -4,6 +4,7 @@ import widgets/dialog
 import ../chronicle { Morning }
 import ../report { Census, Report }
 import ../rules/nutrients { ShelterId, fish_count }
+import ./toolbar
 
 table color_of(shelter: ShelterId) -> Literal {
   0    => "#ff6f9c"
@@ -48,7 +49,13 @@ pub view Logbook(report: Report, mornings: List<Morning>, on.close) {
         }
       }
     </data_table.Table>
-    <button class="primary" autofocus on.click={on.close()}>"Back to the water"</button>
+    // This takes the focus when the last cairn's button goes.
+    <div class="choices" tabindex="-1">
+      <button class="primary" autofocus on.click={on.close()}>"Back to the water"</button>
+      if report.newest_cairn is some(name) {
+        <button on.click={toolbar.perform(:take_back_cairn)}>"Take back {name}"</button>
+      }
+    </div>
   </dialog.Dialog>
 }
 
@@ -72,6 +79,9 @@ view Chart(mornings: List<Morning>, shelters: List<Census>) {
       <span>"Day {last.day}"</span>
     </figcaption>
   </figure>
+  if mornings.any(morning => morning.residents.sum() < fish_count) {
+    <p class="muted">"Gray is for cairns that you've taken back."</p>
+  }
 }
 
 // The outline of one shelter's band, which lies under those of the shelters before it.
