@@ -160,6 +160,11 @@ dialog {
 .toasts { --toasts-inset: var(--edge) 20rem auto auto; }
 .toast { background: #082440; }
 
+/* They keep to the water beside the guide, which is 42rem wide. */
+@media (min-width: 1151px) {
+  main:has(.guide) .toasts { --toasts-inset: var(--edge) 0.6rem auto auto; max-width: calc(50vw - 22.2rem); }
+}
+
 @media (max-width: 1150px) {
   .toasts { --toasts-inset: auto 0.6rem 4rem auto; }
 

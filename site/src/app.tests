@@ -744,6 +744,25 @@ test "the guide and the captions teach the gentle way and the costly one, in two
   expect not tab.overflows_horizontally(css(".guide"))
 }
 
+test "the guide lists U and says when to switch the torch off, and messages keep clear of it" {
+  set_time_limit(12m)
+  tab = open_paused_lagoon()
+  _ = build_at(tab, 90.0, 61.0)
+  tab.resize(1280, 720)
+  for key in ["h", "?"] { tab.press(key) }
+  pass_time(tab, 500ms)
+  expect tab.texts(css(".shortcuts dt"))[3] == "Take back your newest cairn"
+  expect tab.texts(css(".shortcuts dd"))[3] == "U"
+  expect tab.has_text(css(".guide"), "Switch the torch off once the new reef has grown")
+
+  for (width, height) in [(1280, 720), (1152, 720), (1920, 1080)] {
+    tab.resize(width, height)
+    (guide, messages) = (tab.bounding_box(css(".guide")), tab.bounding_boxes(css(".toast")))
+    expect messages.size == 2
+    expect messages.all(box => not box.overlaps(guide) and box.x + box.width <= F64(width))
+  }
+}
+
 // Open water is far bluer than this, even in a shaft of light.
 fn is_turtle(color: TestColor) -> Bool { color.b < color.r + 85 }
 

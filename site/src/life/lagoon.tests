@@ -602,6 +602,19 @@ test "in two months a hung torch grows a reef that ruins no other, and that last
   expect lagoon.habitat.coral(id) >= 2000
 }
 
+// Left on for all that time, the torch wears Rose Garden down to 665 units.
+test "if the torch is switched off once Lone Rock is a reef, there are four reefs after 360 days" {
+  set_time_limit(5m)
+  var lagoon = Lagoon(7)
+  id = hang_torch_at(edit lagoon, over_lone_rock)
+  for _ in 0..360 {
+    lagoon.run(day_seconds)
+    if lagoon.habitat.coral(id) >= 2000 { lagoon.diver.is_torch_on = false }
+  }
+
+  expect lagoon.habitat.ledger.corals[..4].all(coral => coral >= 3500)
+}
+
 test "fish that are driven from Old Thicket go mostly to the rock that has the torch" {
   set_time_limit(3m)
   var lagoon = Lagoon(each(1, 2))

@@ -14,7 +14,8 @@ pub view Guide(on.close) {
     <ol>
       <li>
         <strong>"Choose a place. "</strong>
-        "Two bare rocks are waiting, and you have stones for four cairns of your own."
+        "Two bare rocks are waiting, and you have stones for four cairns of your own. You can take "
+        "back the newest while no fish lives there. Hover in its school to empty it."
       </li>
       <li>
         <strong>"Hang your torch on it. "</strong>
@@ -23,8 +24,9 @@ pub view Guide(on.close) {
       </li>
       <li>
         <strong>"Let months go by. "</strong>
-        "At dawn, a fish that's fond enough moves in. This is the gentle way, and the old reefs "
-        "live on. At {reef_coral.with_commas()} units of coral, yours is a reef too."
+        "At dawn, a fish that's fond enough moves in. This is the gentle way. At "
+        "{reef_coral.with_commas()} units of coral, yours is a reef too. Switch the torch off once "
+        "the new reef has grown, or in time an old one may waste away."
       </li>
     </ol>
     <p>
