@@ -37,6 +37,11 @@ claim never uses Society.charm except [Lagoon.look_about]
 claim never uses Society.choose except [Lagoon.follow_routine]
 claim never uses Society.disturb except [Lagoon.raise_alarms]
 
+// Only the order to take back a cairn removes one, or makes the fish forget it at once.
+claim never uses Lagoon.take_back_cairn except [play.carry_out]
+claim never uses Habitat.remove_newest_cairn except [Lagoon.take_back_cairn]
+claim never uses Society.forget except [Lagoon.take_back_cairn]
+
 view Page() {
   <main
     class="dark"

@@ -64,13 +64,16 @@ spec fn is_as_frames_left(lagoon: Lagoon) -> Bool {
   }
 }
 
-// Whether the lagoon is as `Lagoon.run` last left it, or else as it was at first.
-spec fn is_as_run_left(lagoon: Lagoon, first: Lagoon) -> Bool {
-  if Lagoon.run called {
-    last Lagoon.run(left, _) returned _ and lagoon.agrees_with(left)
-  } else {
-    lagoon.agrees_with(first)
-  }
+// Whether time has run or a cairn has been taken back.
+spec fn has_moved_on() -> Bool { Lagoon.run called or Lagoon.take_back_cairn returned _ }
+
+// Whether the lagoon is as the latest of those left it, or else as it was at first.
+spec fn is_as_last_left(lagoon: Lagoon, first: Lagoon) -> Bool {
+  (has_moved_on() or lagoon.agrees_with(first))
+    and (after Lagoon.run(left, _) returned _ { has_moved_on() or lagoon.agrees_with(left) })
+    and (after Lagoon.take_back_cairn(left) returned _ {
+      has_moved_on() or lagoon.agrees_with(left)
+    })
 }
 
 // The dive outlasts a lost GPU, so months of work aren't lost with it.
@@ -94,16 +97,17 @@ fn run_frames(edit dive: Dive, canvas: HTMLCanvasElement) {
   claim never uses Society.new
   claim never uses Ledger.new
 
-  // And here only `Lagoon.run` does, so no other code gets round the Lagoon's claims.
+  // And here only these two do, so no other code gets round the Lagoon's claims.
   spec first = old dive.lagoon
-  claim before Lagoon.run(running, _) { is_as_run_left(running, first) }
-  claim before Scene.draw(_, _, drawn) { is_as_run_left(drawn.lagoon, first) }
-  claim is_as_run_left(dive.lagoon, first)
+  claim before Lagoon.run(running, _) { is_as_last_left(running, first) }
+  claim before Lagoon.take_back_cairn(taking) { is_as_last_left(taking, first) }
+  claim before Scene.draw(_, _, drawn) { is_as_last_left(drawn.lagoon, first) }
+  claim is_as_last_left(dive.lagoon, first)
 
   (scene, gpu_number) = (Scene(), @gpus_found)
   var last_frame = await Window.next_frame(), last_report = last_frame - report_milliseconds
   loop {
-    invariant is_as_run_left(dive.lagoon, first)
+    invariant is_as_last_left(dive.lagoon, first)
 
     now = await Window.next_frame()
     if @has_gpu != true or @gpus_found != gpu_number { return }
@@ -148,6 +152,8 @@ fn tell_news(edit dive: Dive) {
 }
 
 fn carry_out(edit dive: Dive, order: Order) {
+  claim Lagoon.take_back_cairn.calls.size == (if order == :take_back_cairn { 1 } else { 0 })
+
   match order {
     :hang_or_take_torch => toasts.show(dive.hang_or_take_torch(edit @controls))
     :build_cairn => toasts.show(dive.build_cairn())

@@ -25,6 +25,9 @@ const first_grass = 24
 pub type Habitat { pub ledger: Ledger, pub readonly shelters: List<Shelter> }
   // A shelter's id is its place in the list, so no two share their coral or their fish.
   claim every id, place in @shelters { place.id == id }
+  // The first five always stand, and each cairn is named for its place in the list.
+  claim 5 <= @shelters.size <= 9
+  claim every id in 5..@shelters.size { @shelters[id].name == shelter.cairn_names[id - 5] }
 
 // The first reefs were built as any other is, of units that fish carried in from the meadow.
 pub fn Habitat.new() -> Habitat {
@@ -63,7 +66,11 @@ pub fn Habitat.grass_at(self, at: Vec2) -> Size { @ledger.meadow[seabed.patch_at
 
 pub type Refusal = no_stones | too_near(name: Text)
 
-pub fn Habitat.cairns_left(self) -> Int { shelter_limit - @shelters.size }
+pub fn Habitat.cairns_left(self) -> Int {
+  claim @shelters[5..].size + result == 4
+
+  shelter_limit - @shelters.size
+}
 
 pub fn Habitat.has_cairn(self) -> Bool { @cairns_left() < shelter.cairn_names.size }
 
@@ -81,6 +88,10 @@ pub fn Habitat.shelters_near(self, foot: Vec2) -> List<Shelter> {
 
 // Piles up a new shelter. It's bare rock, and no fish knows of it until one swims by.
 pub fn Habitat.build_cairn(edit self, near: Vec2) -> Shelter {
+  // The stones run out just when four cairns are standing.
+  claim (fails Refusal.no_stones) == ((old @shelters)[5..].size == 4)
+  claim @shelters.size == (old @shelters).size + (if succeeds { 1 } else { 0 })
+
   id = ShelterId.of(@shelters.size) else fail Refusal.no_stones
   if @shelters_near(near).first() is some(place) { fail Refusal.too_near(place.name) }
 
@@ -90,12 +101,28 @@ pub fn Habitat.build_cairn(edit self, near: Vec2) -> Shelter {
   cairn
 }
 
+// Whether each store holds as much in both, apart from the water and this shelter's coral.
+spec fn agree_except(shelter: Int, a: Ledger, b: Ledger) -> Bool {
+  (every patch in 0..patch_count { a.amount(:meadow(patch)) == b.amount(:meadow(patch)) })
+    and (every fish in 0..fish_count { a.amount(:belly(fish)) == b.amount(:belly(fish)) })
+    and (every id in 0..shelter_limit { id == shelter or a.corals[id] == b.corals[id] })
+}
+
 // Its coral crumbles into the water.
 pub fn Habitat.remove_newest_cairn(edit self) {
   require @has_cairn()
+  spec before = old @ledger
+  spec gone = (old @shelters).size - 1
+  claim identical(@shelters[..], (old @shelters)[..gone])
+  claim @ledger.corals[gone] == 0 and @ledger.water == before.water + before.corals[gone]
+  claim agree_except(gone, @ledger, before)
 
   id = @shelters.size - 1
-  while @ledger.pass(:coral(id), :water) {}
+  while @ledger.pass(:coral(id), :water) {
+    invariant @ledger.water + @ledger.corals[id] == before.water + before.corals[id]
+    invariant agree_except(id, @ledger, before)
+  }
+
   @shelters.truncate(id)
 }
 

@@ -53,12 +53,21 @@ pub type Lagoon {
   claim @society.day.number == @calendar.day
   // Each mind and each belly has one body, so no fish sees or eats for another.
   claim @snappers.size == fish_count and (every id, fish in @snappers { fish.id == id })
-  // No fish lives at or remembers a cairn that isn't built yet, and no coral waits there. So each
-  // new cairn is bare, empty and unknown.
+  // No fish lives at or remembers a cairn that isn't standing, and no coral or alarm waits there.
+  // So each new cairn is bare, calm, empty and unknown.
   claim every fish in 0..fish_count { @society.minds[fish].home < @habitat.shelters.size }
   claim every shelter in @habitat.shelters.size..shelter_limit {
     @habitat.ledger.corals[shelter] == 0
+      and @society.alarms[shelter] == 0
       and (every fish in 0..fish_count { @society.minds[fish].memory[shelter] == 0 })
+  }
+  // Nor does the torch hang on one.
+  claim if @torch_hung_on is some(host) { host < @habitat.shelters.size }
+  // In no other way is a shelter removed, moved or renamed.
+  claim every method except [take_back_cairn] {
+    spec before = (old @habitat).shelters
+    @habitat.shelters.size >= before.size
+      and (every id, place in before { identical(@habitat.shelters[id], place) })
   }
   // A store gains only if a unit is passed to it, and loses only if one is passed from it. This
   // refuses a new function in rules/ that would change or rebuild the Ledger in some other way.
@@ -70,7 +79,8 @@ pub type Lagoon {
     }
   }
   // In the same way, a fish moves only by choosing, a memory grows only by noticing, and an alarm
-  // rises only by a disturbance. Only the passing of a day fades those two, or builds loyalty.
+  // rises only by a disturbance. Only the passing of a day builds loyalty, or fades those two at a
+  // shelter that's still standing.
   claim every method {
     every id in 0..fish_count {
       spec mind = @society.minds[id]
@@ -85,7 +95,7 @@ pub type Lagoon {
       every place in 0..shelter_limit {
         spec gain = @society.minds[id].memory[place] - (old @society).minds[id].memory[place]
         (gain <= 0 or Society.notice(fish: id, shelter: place) called)
-          and (gain >= 0 or Society.pass_day called)
+          and (gain >= 0 or Society.pass_day called or place >= @habitat.shelters.size)
       }
     }
   }
@@ -93,16 +103,16 @@ pub type Lagoon {
     every place in 0..shelter_limit {
       spec rise = @society.alarms[place] - (old @society).alarms[place]
       (rise <= 0 or Society.disturb(shelter: place) called)
-        and (rise >= 0 or Society.pass_day called)
+        and (rise >= 0 or Society.pass_day called or place >= @habitat.shelters.size)
     }
   }
-  // A fondness grows only by `charm`, and fades only as a day passes.
+  // A fondness grows only by `charm`, and fades only as a day passes, unless its shelter is gone.
   claim every method {
     every id in 0..fish_count {
       every place in 0..shelter_limit {
         spec gain = @society.minds[id].fondness[place] - (old @society).minds[id].fondness[place]
         (gain <= 0 or Society.charm(fish: id, shelter: place) called)
-          and (gain >= 0 or Society.pass_day called)
+          and (gain >= 0 or Society.pass_day called or place >= @habitat.shelters.size)
       }
     }
   }
@@ -131,6 +141,8 @@ spec fn fondest_tonight(mind: Mind, shelter: ShelterId) -> Int {
 
 pub fn Lagoon.new(seed: Int) -> Lagoon {
   claim Society.new.calls.size == 1 and Ledger.new.calls.size == 1
+  claim every Habitat.new returned stocked { identical(result.habitat.ledger, stocked.ledger) }
+  claim every Society.new returned founded { identical(result.society, founded) }
   claim every mind in result.society.minds { mind.memory.all(days => days == 0) }
   claim every mind in result.society.minds { mind.fondness.all(fondness => fondness == 0) }
 
@@ -190,6 +202,30 @@ pub type Hindrance = no_cairn | inhabited(name: Text, fish: Size)
 // Returns the cairn that's gone. One that's a fish's home has to stay, since a fish moves only by
 // its own choice.
 pub fn Lagoon.take_back_cairn(edit self) -> Shelter {
+  spec before = old self
+  spec newest = before.habitat.shelters.size - 1
+
+  // Only the newest cairn goes, and it does whenever there is one and no fish lives there.
+  claim succeeds == (newest >= 5 and (every mind in before.society.minds { mind.home != newest }))
+  claim if fails { identical(self, old self) }
+  claim if succeeds {
+    identical(result, before.habitat.shelters[newest])
+      and identical(@habitat.shelters[..], before.habitat.shelters[..newest])
+  }
+
+  // No fish loses its home, and no other shelter loses any coral.
+  claim every fish in 0..fish_count { @society.minds[fish].home == before.society.minds[fish].home }
+  claim every id in 0..newest {
+    @habitat.ledger.corals[id] == before.habitat.ledger.corals[id]
+  }
+
+  // The torch comes back just if it hung there, and its switch is left alone.
+  claim if succeeds {
+    @torch_hung_on == (if before.torch_hung_on == result.id { none } else { before.torch_hung_on })
+  }
+
+  claim identical(@diver, before.diver)
+
   cairn = @habitat.newest_cairn() else fail Hindrance.no_cairn
   residents = @society.residents[cairn.id]
   if residents > 0 { fail Hindrance.inhabited(cairn.name, residents) }

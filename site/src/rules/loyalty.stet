@@ -97,6 +97,12 @@ pub unique type Society {
       @minds[fish].fondness[shelter] <= 10 * @minds[fish].memory[shelter]
     }
   }
+  // A fish keeps tonight's fondness until dawn, so forgetting a shelter makes no room for more.
+  claim every fish in 0..fish_count {
+    every shelter in 0..shelter_limit {
+      if @minds[fish].is_charmed[shelter] { @minds[fish].fondness[shelter] >= 30 }
+    }
+  }
   // Each thing has just the causes that are listed here, whatever methods are added.
   claim every method except [choose] {
     every fish in 0..fish_count { @minds[fish].home == (old @minds)[fish].home }
@@ -122,7 +128,10 @@ pub unique type Society {
 pub fn Society.new(take minds: List<Mind>) -> Society {
   require minds.size == fish_count
   require every mind in minds {
-    every shelter in 0..shelter_limit { mind.fondness[shelter] <= 10 * mind.memory[shelter] }
+    every shelter in 0..shelter_limit {
+      mind.fondness[shelter] <= 10 * mind.memory[shelter]
+        and (if mind.is_charmed[shelter] { mind.fondness[shelter] >= 30 })
+    }
   }
 
   claim result.minds == minds and result.alarms.all(alarm => alarm == 0)
