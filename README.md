@@ -37,7 +37,7 @@ A fish that follows the torch eats from the patch under it, however high it swim
 - A coral gains a unit only when one leaves a fish's belly for that very coral. That goes for the first three reefs too, which are carried in before the first frame.
 - From then on, that fish lives there, is resting in the school over that coral, and isn't frightened.
 - A coral stops at 10,500 units, and refuses any more.
-- A new cairn has no coral, no fish lives there, and none remembers it.
+- A new cairn has no coral and no alarm, no fish lives there, and none remembers it.
 
 How far a school reaches is only tested. So is that a resting fish does give up its meal, and how much of it drifts away.
 
@@ -48,9 +48,9 @@ How far a school reaches is only tested. So is that a resting fish does give up 
 - It does move whenever such a shelter leads by more than its loyalty, and then to the best that it remembers. Ties are settled in a fixed order, with the cairns last.
 - Loyalty grows by 3 a day up to 30, and starts again from 0 after a move.
 - Each fish keeps its own body, so none sees or eats for another.
-- Fish start with no memories. When they look about, each notices just the shelters that are within its sight, and nothing else adds to a memory. It forgets one on the seventh dawn after it last saw it.
+- Fish start with no memories. When they look about, each notices just the shelters that are within its sight, and nothing else adds to a memory. It forgets one on the seventh dawn after it last saw it, or when that's taken back.
 - A rating comes from the shelter's present coral, its present alarm, the true number of other fish there and the fish's fondness for it. More coral never lowers it, and more alarm always does. Other things being equal, a fish in a crowd prefers a shelter with room for it, and one with few neighbors on a reef prefers more.
-- An alarm rises only while more than one in 25 of a shelter's fish are frightened at home there, and it falls each day, by no more than about half.
+- An alarm rises only while more than one in 25 of a shelter's fish are frightened at home there, and while the shelter stands it falls each day, by no more than about half.
 
 It's only tested that every fish comes in each dawn and at no other time, that fish keep looking about as they swim, and that a fright does raise the alarm, in a school of any size. So are how far a fish can see, how near it has to be to count as at home, the length of a day, and the rating's exact weights.
 
@@ -58,7 +58,7 @@ It's only tested that every fish comes in each dawn and at no other time, that f
 
 - It starts at 0, and grows only when the fish sees the shelter while following the shining torch. If the torch is hanging, that has to be the shelter that it hangs on.
 - The first such sight of each shelter in a night adds 30, up to 70, even for its home. Later ones add nothing.
-- It falls by 10 each dawn, down to 0, before any fish chooses. Nothing else lowers it, so moving doesn't.
+- It falls by 10 each dawn, down to 0, before any fish chooses. Nothing else lowers it while the shelter stands, so moving doesn't.
 - A fish has no fondness for a shelter that it has forgotten.
 
 Which fish follow the torch, and for how long, is only tested.
@@ -69,13 +69,15 @@ A hung torch draws hunters from 30 units, and frightens none. Each circles it fo
 
 The torch is drawn in front of its coral and its school. A label slides up to clear the toolbar, but stops below where its own torch would hang, so in a very low window the toolbar can still cut into it. It steps aside for a torch on another shelter.
 
-**Only the newest standing cairn is ever taken back, and never one of the first five shelters.** It can be taken at any hour and pace, from anywhere, unless it's home to a fish, even one that's out hunting.
+**Only the newest standing cairn is ever taken back, and never one of the first five shelters.** These are proved:
 
+- It's taken back whenever the order is carried out, at any hour and from anywhere, unless it's home to a fish, even one that's out hunting. No fish changes its home, and nothing else removes or moves a shelter.
 - The cairns that are standing and those that can still be built always make four. The next one takes the name of the one that was taken back.
 - When nothing is taken back, nothing in the lagoon changes.
-- The cairn's coral goes into the water. Every fish forgets the cairn at once, along with any fondness for it, and its alarm is gone. So the next cairn inherits only the name.
-- A torch that hangs on it returns to the diver's hand, with its switch as it was. A barracuda that was to visit it swims off.
-- The logbook's chart keeps the days that fish spent there, in gray. The news says no more about it.
+- The cairn's coral goes into the water, and no other coral changes. Every fish forgets the cairn at once, along with any fondness for it, and its alarm is gone. So the next cairn inherits only the name.
+- A torch that hangs on it returns to the diver's hand, with its switch as it was.
+
+It's only tested that the key and the logbook's button give that order, what the page then says and shows, and that the grass grows back. So is that a barracuda that was to visit the cairn swims off, that the news says no more about it, and that the logbook's chart keeps the days that fish spent there, in gray.
 
 **The tag card shows a fish's next choice.** Each rating has today's coral and company, and the alarm and the fondness as they will be when the fish next chooses. During dawn, for a fish that's still out, those are the present ones. A fondness above 0 is also shown by itself, as "fond +20". A shelter that it will have forgotten by then comes last, with no rating, but its home always has one. Of two shelters that lead by as much, a fish takes the one that its card lists first.
 
@@ -89,15 +91,15 @@ Reading a card or the logbook changes nothing, since the compiler lets their cod
 
 ### Where the proofs stop
 
-The ledger of nutrients and the fish's minds can be changed only by code in site/src/rules. Other code can't replace them either: the compiler refuses to copy them, and it's proved that a dive makes just one of each. The claims at the top of app.stet list the few functions that may move a unit, raise an alarm, or make a fish notice, grow fond or choose. Each of those has a claim about when it does, apart from the one that stocks the lagoon at the start.
+The ledger of nutrients and the fish's minds can be changed only by code in site/src/rules. Other code can't replace them either: the compiler refuses to copy them, and it's proved that a dive makes just one of each. The claims at the top of app.stet list the few functions that may move a unit, raise an alarm, or make a fish notice, grow fond, choose or forget a cairn. Each of those has a claim about when it does, apart from the one that stocks the lagoon at the start.
 
-It's also proved that once the lagoon is stocked, nothing on the page but `Lagoon.run` changes a store, a home, a loyalty, a memory, a fondness or an alarm. So no code outside the Lagoon's methods can feed a coral of any size, whether time is running or paused. Those claims are in play.stet. And none of the Lagoon's methods makes such a change without calling the rule for that very change.
+It's also proved that once the lagoon is stocked, nothing on the page but `Lagoon.run` and `Lagoon.take_back_cairn` changes a store, a home, a loyalty, a memory, a fondness or an alarm. So no code outside the Lagoon's methods can feed a coral of any size, whether time is running or paused. Those claims are in play.stet. And none of the Lagoon's methods makes such a change without calling the rule for that very change.
 
 That leaves two places where a new function in rules/ could get round the rules, though it would have to keep the totals right. One is the first stocking, where a test checks the size of each reef. The other is a Lagoon method that adds to a change that a rule was making anyway. It's proved that `digest`, which makes each gift, gives a fish's coral no more than that fish loses. For the methods that call it, that's only tested: in generated dives, no coral gains more in a frame than its own fish can have lost.
 
 The proofs take each fish's position as they find it. They don't cover swimming, the rates of growth, the panels or the picture.
 
-Tests run the daily round, and generated dives at every pace and at three frame rates. They show that left alone for two months the lagoon keeps its three reefs and grows no other, while a diver can grow one in that time. Those two try two seeds each, and with others the barracuda can start a small colony by itself. With the same two seeds, a torch that's left hanging for two months grows a reef at each of three places, ruins none, and the new reef lasts two more months without it. A cairn in the far left corner has the least to spare, with about 2,300 units. Other tests keep the diver in the picture in windows of any shape from 0.3 to 5 times as wide as they're high. The page's tests look in the picture for each kind of thing in it, and read back the labels, the figures, the news and the logbook. They also leave the page in three ways, to see when it asks first. A script compares screenshots, to show that no label shows through the tag card. The page has only been run on Chromium's software GPU, so its frame rate on a real one hasn't been measured.
+Tests run the daily round, and generated dives at every pace and at three frame rates. They show that left alone for two months the lagoon keeps its three reefs and grows no other, while a diver can grow one in that time. Those two try two seeds each, and with others the barracuda can start a small colony by itself. With the same two seeds, a torch that's left hanging for two months grows a reef at each of three places, ruins none, and the new reef lasts two more months without it. A cairn in the far left corner has the least to spare, with about 2,300 units. A torch that's left on for a year can wear an old reef away, so the guide advises switching it off, which is tested on Lone Rock with one seed. Other tests keep the diver in the picture in windows of any shape from 0.3 to 5 times as wide as they're high. The page's tests look in the picture for each kind of thing in it, and read back the labels, the figures, the news and the logbook. They also leave the page in three ways, to see when it asks first. A script compares screenshots, to show that no label shows through the tag card. The page has only been run on Chromium's software GPU, so its frame rate on a real one hasn't been measured.
 
 ## The code
 
@@ -107,5 +109,7 @@ It's all in site/src.
 - **life/** moves the fish, the diver and the barracuda, and grows the meadow. Start with lagoon.stet, which also has the claims about when each rule is applied.
 - **art/** draws it, starting from scene.stet. There are no images, since each shape is cut out of a quad by its shader.
 - **panels/** has what's laid over the picture. play.stet runs the frames, keyboard.stet reads the keys, and dive.stet joins the controls to the lagoon.
+
+In a window over 1,150 pixels wide, messages move aside for the guide. A narrower one has no room beside it, so they lie over its foot for their few seconds.
 
 The page uses Stet's look, icons, data table, dialogs, toasts, tooltips and shortcuts. It leaves out extra/zoomable, which pans a picture by dragging, because here a drag steers the diver and the camera follows. Stet has no part for charts, so the logbook's is plain SVG.
