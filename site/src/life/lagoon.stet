@@ -213,10 +213,14 @@ pub fn Lagoon.take_back_cairn(edit self) -> Shelter {
       and identical(@habitat.shelters[..], before.habitat.shelters[..newest])
   }
 
-  // No fish loses its home, and no other shelter loses any coral.
+  // No fish loses its home, no other shelter loses any coral, and the cairn's goes to the water.
   claim every fish in 0..fish_count { @society.minds[fish].home == before.society.minds[fish].home }
   claim every id in 0..newest {
     @habitat.ledger.corals[id] == before.habitat.ledger.corals[id]
+  }
+
+  claim if succeeds {
+    @habitat.ledger.water == before.habitat.ledger.water + before.habitat.ledger.corals[newest]
   }
 
   // The torch comes back just if it hung there, and its switch is left alone.

@@ -765,6 +765,24 @@ test "a cairn that the diver has emptied gives its coral to the water, and nothi
   }
 }
 
+test "even the largest coral goes into the water whole, when the last cairn is taken back" {
+  var lagoon = Lagoon(1)
+  for at in [vec2(90, 61), vec2(16, 44), vec2(175, 44), vec2(38, 51)] {
+    _ = build_at(edit lagoon, at.x, at.y)
+  }
+
+  edit ledger = lagoon.habitat.ledger
+  while ledger.pass(:coral(0), :water) {}
+  for _ in 0..10_500 {
+    _ = ledger.pass(:water, :meadow(0))
+    expect ledger.pass(:meadow(0), :belly(0)) and ledger.pass(:belly(0), :coral(8))
+  }
+
+  water = copy ledger.water
+  expect lagoon.take_back_cairn().name == "Last Cairn"
+  expect lagoon.habitat.ledger.water == water + 10_500 and lagoon.habitat.coral(8) == 0
+}
+
 test "fish that circled a cairn's torch can grow fond of the next cairn in the same night" {
   var lagoon = Lagoon(1)
   _ = hang_torch_at(edit lagoon, vec2(90, 61))
