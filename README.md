@@ -24,6 +24,8 @@ Nothing is saved, so a reload starts a new lagoon. While a cairn is standing, an
 
 ## The rules
 
+Each rule says what's proved of it and what's only tested. The gaps that several share are under "Where the proofs stop".
+
 **Nutrients move between meadow, fish, water and coral in whole units, without loss.** These are proved:
 
 - The four always add up to 35,000 units. Each move takes exactly one unit from one store, adds it to one other, and changes nothing else.
@@ -35,7 +37,7 @@ A fish that follows the torch eats from the patch under it, however high it swim
 **Coral grows only from nutrients delivered to it.** These are proved:
 
 - A coral gains a unit only when one leaves a fish's belly for that very coral. That goes for the first three reefs too, which are carried in before the first frame.
-- From then on, that fish lives there, is resting in the school over that coral, and isn't frightened.
+- After the first frame, a fish feeds only its own home's coral, and only while it's resting in the school there and isn't frightened.
 - A coral stops at 10,500 units, and refuses any more.
 - A new cairn has no coral and no alarm, no fish lives there, and none remembers it.
 
@@ -43,22 +45,22 @@ How far a school reaches is only tested. So is that a resting fish does give up 
 
 **A fish changes shelters only for one that it has seen and currently rates higher.** These are proved:
 
-- A fish chooses once each time that it comes in, and at no other time. No other fish moves with it.
+- A fish chooses once each time that it comes in from hunting, and at no other time. No other fish moves with it.
 - It moves only to a shelter that it remembers, and rates above its home at that moment.
-- It does move whenever such a shelter leads by more than its loyalty, and then to the best that it remembers. Ties are settled in a fixed order, with the cairns last.
+- When it chooses, it does move if such a shelter leads by more than its loyalty, and then to the best that it remembers. Ties are settled in a fixed order, with the cairns last.
 - Loyalty grows by 3 a day up to 30, and starts again from 0 after a move.
-- Each fish keeps its own body, so none sees or eats for another.
-- Fish start with no memories. When they look about, each notices just the shelters that are within its sight, and nothing else adds to a memory. It forgets one on the seventh dawn after it last saw it, or when that's taken back.
-- A rating comes from the shelter's present coral, its present alarm, the true number of other fish there and the fish's fondness for it. More coral never lowers it, and more alarm always does. Other things being equal, a fish in a crowd prefers a shelter with room for it, and one with few neighbors on a reef prefers more.
-- An alarm rises only while more than one in 25 of a shelter's fish are frightened at home there, and while the shelter stands it falls each day, by no more than about half.
+- No fish sees or eats for another.
+- Fish start with no memories. When they look about, each notices just the shelters that are within its sight, and nothing else adds to a memory. A fish forgets a shelter on the seventh dawn after it last saw it, or at once if the shelter is taken back.
+- A rating comes from the shelter's present coral, its present alarm, the true number of other fish there and the fish's fondness for it. More coral never lowers it, and more alarm always does. Other things being equal, a fish prefers a shelter with room for it to one without, and on a reef it prefers more neighbors, up to 20.
+- A shelter's alarm rises only while more than one in 25 of its fish are frightened at home there. It falls each day, by no more than about half.
 
-It's only tested that every fish comes in each dawn and at no other time, that fish keep looking about as they swim, and that a fright does raise the alarm, in a school of any size. So are how far a fish can see, how near it has to be to count as at home, the length of a day, and the rating's exact weights.
+It's only tested that every fish comes in each dawn and at no other time, that fish keep looking about as they swim, and that a fright does raise the alarm, in a school of any size. So are how far a fish can see, how near it has to be to count as at home, how much room a coral makes, and the rating's exact weights.
 
 **Fish grow fond of a shelter that they see by torchlight.** Each fish has a fondness for each shelter, from 0 to 70, which is added to its rating. These are proved:
 
 - It starts at 0, and grows only when the fish sees the shelter while following the shining torch. If the torch is hanging, that has to be the shelter that it hangs on.
 - The first such sight of each shelter in a night adds 30, up to 70, even for its home. Later ones add nothing.
-- It falls by 10 each dawn, down to 0, before any fish chooses. Nothing else lowers it while the shelter stands, so moving doesn't.
+- It falls by 10 each dawn, down to 0. Nothing else lowers it while the shelter stands, not even a move.
 - A fish has no fondness for a shelter that it has forgotten.
 
 Which fish follow the torch, and for how long, is only tested.
@@ -71,33 +73,52 @@ The torch is drawn in front of its coral and its school. A label slides up to cl
 
 **Only the newest standing cairn is ever taken back, and never one of the first five shelters.** These are proved:
 
-- It's taken back whenever the order is carried out, at any hour and from anywhere, unless it's home to a fish, even one that's out hunting. No fish changes its home, and nothing else removes or moves a shelter.
-- The cairns that are standing and those that can still be built always make four. The next one takes the name of the one that was taken back.
-- When nothing is taken back, nothing in the lagoon changes.
+- It can be taken back at any hour and from anywhere, unless it's home to a fish, even one that's out hunting. No fish changes its home.
+- The cairns that are standing and those that there are still stones for always make four. The next one takes the name of the one that was taken back.
+- When nothing is taken back, nothing in the lagoon changes. That's proved of the refusal itself, but not of the page's code around it.
 - The cairn's coral goes into the water, and no other coral changes. Every fish forgets the cairn at once, along with any fondness for it, and its alarm is gone. So the next cairn inherits only the name.
-- A torch that hangs on it returns to the diver's hand, with its switch as it was.
+- A torch that hangs on it returns to the diver's hand.
 
-It's only tested that the key and the logbook's button give that order, what the page then says and shows, and that the grass grows back. So is that a barracuda that was to visit the cairn swims off, that the news says no more about it, and that the logbook's chart keeps the days that fish spent there, in gray.
+These are only tested:
+
+- U and the logbook's button ask for a cairn back, and do nothing more. So the torch's switch stays as it was, and a refusal leaves the torch and the shelters where they are.
+- The page says how it went, and the button names the cairn that will go. REVIEWS.md has a case where it doesn't.
+- A cairn can be built on open seabed, whether its stones are new or were taken back.
+- The grass grows back, a barracuda that was to visit the cairn swims off, and the news says no more about it. The logbook's chart keeps the days that fish spent there, in gray.
 
 **The tag card shows a fish's next choice.** Each rating has today's coral and company, and the alarm and the fondness as they will be when the fish next chooses. During dawn, for a fish that's still out, those are the present ones. A fondness above 0 is also shown by itself, as "fond +20". A shelter that it will have forgotten by then comes last, with no rating, but its home always has one. Of two shelters that lead by as much, a fish takes the one that its card lists first.
 
 The card doesn't guess what the other fish will do. They choose one at a time, so those that come in earlier can take the room or change the company. With a diver in Old Thicket for a month, about half of the moves that cards forecast late at night take place. Nor does the card foresee what the fish has yet to see, a visit to the torch that it has yet to make, a new disturbance, or coral that grows or wears away.
 
-It's proved that if nothing changes but the day, a fish weighs just the ratings and the loyalty that were foreseen for it, and goes where those said. It's only tested that the card looks ahead to the right dawn, and that it lists and words that forecast rightly.
+It's proved that if nothing changes but the day, the forecast comes true: the fish has those ratings and that loyalty, and goes where they said. It's only tested that the card looks ahead to the right dawn, and that it lists and words that forecast rightly.
 
 **In the logbook, a shelter is known to each fish that lives there or remembers it.** It's proved that each of those counts once, so a shelter is never known to fewer fish than live there. "Fond" is proved to count just the fish that now have any fondness for it. That the table shows these counts is only tested.
 
-Reading a card or the logbook changes nothing, since the compiler lets their code only read the lagoon.
+Reading a card or the logbook changes nothing, since the code that works out their figures can only read the lagoon.
 
 ### Where the proofs stop
 
-The ledger of nutrients and the fish's minds can be changed only by code in site/src/rules. Other code can't replace them either: the compiler refuses to copy them, and it's proved that a dive makes just one of each. The claims at the top of app.stet list the few functions that may move a unit, raise an alarm, or make a fish notice, grow fond, choose or forget a cairn. Each of those has a claim about when it does, apart from the one that stocks the lagoon at the start.
+No proof covers these:
 
-It's also proved that once the lagoon is stocked, nothing on the page but `Lagoon.run` and `Lagoon.take_back_cairn` changes a store, a home, a loyalty, a memory, a fondness or an alarm. So no code outside the Lagoon's methods can feed a coral of any size, whether time is running or paused. Those claims are in play.stet. And none of the Lagoon's methods makes such a change without calling the rule for that very change.
+- **The clock.** The proofs count days, and not hours. That a day turns at dawn, before any fish chooses, is only tested, and so is its length.
+- **Swimming and fright.** The proofs take each fish's position, and whether it's frightened, as they find them.
+- **The controls, the panels and the picture.** That includes passing the torch's switch on to the lagoon.
+- **The rates of growth.**
 
-That leaves two places where a new function in rules/ could get round the rules, though it would have to keep the totals right. One is the first stocking, where a test checks the size of each reef. The other is a Lagoon method that adds to a change that a rule was making anyway. It's proved that `digest`, which makes each gift, gives a fish's coral no more than that fish loses. For the methods that call it, that's only tested: in generated dives, no coral gains more in a frame than its own fish can have lost.
+Nutrients and the fish's minds (their homes, loyalty, memories and fondness) are guarded across the whole page, and so are the alarms:
 
-The proofs take each fish's position as they find it. They don't cover swimming, the rates of growth, the panels or the picture.
+- Only code in site/src/rules can change them, and no other code can swap them for a copy or a fresh set.
+- Once the lagoon is stocked, they change only as time runs (`Lagoon.run`) or a cairn is taken back (`Lagoon.take_back_cairn`). Those claims are in play.stet.
+- No method of the Lagoon changes one without calling the rule for that very change. The top of app.stet lists the few functions that may call each rule. Each has a claim about when it does, apart from the one that stocks the lagoon.
+
+The shelters are guarded less. It's proved that none of the Lagoon's methods moves, renames or removes one, apart from taking back a cairn. But a plain function that's added to lagoon.stet could.
+
+New code could also feed a coral against the rules in two places, though it would have to keep the totals right:
+
+- The first stocking. A test checks the size of each reef.
+- A Lagoon method that adds to a gift that a fish was making anyway. Each gift is proved to be no more than that fish loses, but a whole frame's total is only tested, in generated dives.
+
+### What the tests try
 
 Tests run the daily round, and generated dives at every pace and at three frame rates. They show that left alone for two months the lagoon keeps its three reefs and grows no other, while a diver can grow one in that time. Those two try two seeds each, and with others the barracuda can start a small colony by itself. With the same two seeds, a torch that's left hanging for two months grows a reef at each of three places, ruins none, and the new reef lasts two more months without it. A cairn in the far left corner has the least to spare, with about 2,300 units. A torch that's left on for a year can wear an old reef away, so the guide advises switching it off, which is tested on Lone Rock with one seed. Other tests keep the diver in the picture in windows of any shape from 0.3 to 5 times as wide as they're high. The page's tests look in the picture for each kind of thing in it, and read back the labels, the figures, the news and the logbook. They also leave the page in three ways, to see when it asks first. A script compares screenshots, to show that no label shows through the tag card. The page has only been run on Chromium's software GPU, so its frame rate on a real one hasn't been measured.
 
