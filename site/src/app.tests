@@ -386,6 +386,14 @@ const first_shelters: List<Text> = [
   "Old Thicket", "Cathedral", "Rose Garden", "Lone Rock", "Far Rock",
 ]
 
+test "a diver who's sent to Far Rock by a press on it hangs the torch there, and takes it back" {
+  set_time_limit(12m)
+  tab = open_paused_lagoon()
+  swim_to(tab, 62.0, 53.0)
+  expect answer_to(tab, "h") == "Your torch is hanging on Far Rock."
+  expect answer_to(tab, "h") == "You have your torch again."
+}
+
 test "in a new lagoon, there's no cairn to take back" {
   set_time_limit(12m)
   tab = open_paused_lagoon()

@@ -302,6 +302,58 @@ test "the torch can be hung on the last cairn, when no stones are left" {
   expect dive.hang_or_take_torch(edit controls) == "Your torch is hanging on Last Cairn."
 }
 
+// Returns what the dive says to H.
+fn use_torch_at(edit dive: Dive, x: F32, y: F32) -> Text {
+  var controls = Controls { pace: :paused }
+  place_diver(edit dive, x, y)
+  dive.hang_or_take_torch(edit controls)
+}
+
+fn dive_with_cairn(x: F32, y: F32) -> Dive {
+  var dive = Dive(1)
+  place_diver(edit dive, x, y)
+  expect dive.build_cairn().starts_with("You've built Diver's Cairn.")
+  dive
+}
+
+test "the torch is hung on Far Rock from on it or above it, and not from just off it" {
+  for (x, y, answer) in [
+    (62, 53, "Your torch is hanging on Far Rock."),
+    (62, 60, "Your torch is hanging on Far Rock."),
+    (62, 61, "Your torch is hanging on Far Rock."),
+    (69, 53, "Your torch is hanging on Far Rock."),
+    (70, 53, "Your torch is hanging on Far Rock."),
+    (62, 42, "Your torch is hanging on Far Rock."),
+    (71, 53, "Swim nearer to a shelter to hang your torch."),
+    (62, 62, "Your torch is hanging on Old Thicket."),
+  ] {
+    var dive = Dive(1)
+    expect use_torch_at(edit dive, F32(x), F32(y)) == answer
+  }
+}
+
+test "the torch is taken back from on Far Rock, and not from just off it" {
+  var dive = Dive(1)
+  _ = use_torch_at(edit dive, 62, 42)
+  expect use_torch_at(edit dive, 71, 53) == "Your torch is on Far Rock. Swim back for it."
+  expect use_torch_at(edit dive, 62, 53) == "You have your torch again."
+}
+
+test "the torch is hung on a cairn and taken back from on it" {
+  (x, built_from, on_it) = each((38, 51, 62), (16, 44, 58), (175, 44, 58))
+  var dive = dive_with_cairn(F32(x), F32(built_from))
+  expect use_torch_at(edit dive, F32(x), F32(on_it)) == "Your torch is hanging on Diver's Cairn."
+  expect use_torch_at(edit dive, F32(x), F32(on_it)) == "You have your torch again."
+}
+
+test "on two rocks, the torch is hung on the nearer or else the older, and is taken from either" {
+  (y, name) = each((53, "Far Rock"), (58, "Far Rock"), (58.5, "Far Rock"), (60, "Diver's Cairn"))
+  var dive = dive_with_cairn(62, 53)
+  expect dive.lagoon.habitat.shelters[5].at == vec2(62, 64)
+  expect use_torch_at(edit dive, 62, F32(y)) == "Your torch is hanging on {name}."
+  expect use_torch_at(edit dive, 62, 60) == "You have your torch again."
+}
+
 test "a cairn that's home to fish isn't taken back, and the diver is told why" {
   var dive = Dive(1)
   _ = lagoon.hang_torch_at(edit dive.lagoon, vec2(90, 61))
