@@ -354,6 +354,26 @@ test "on two rocks, the torch is hung on the nearer or else the older, and is ta
   expect use_torch_at(edit dive, 62, 60) == "You have your torch again."
 }
 
+test "wherever the cairns stand, a diver on a rock is told that the torch hangs on the nearest" (
+  sites: [(u8, u8); 4],
+) {
+  var dive = Dive(1)
+  for (x, y) in sites {
+    place_diver(edit dive, F32(x), F32(y) / 2)
+    _ = dive.build_cairn()
+  }
+
+  rocks = copy dive.lagoon.habitat.shelters
+  for rock in rocks {
+    for offset in [vec2(0, 0), vec2(7.9, 0), vec2(-7.9, 0), vec2(0, 7.9), vec2(0, -7.9)] {
+      at = rock.at + offset
+      nearest = rocks.sorted_by(other => (other.at - at).length())[0]
+      expect use_torch_at(edit dive, at.x, at.y) == "Your torch is hanging on {nearest.name}."
+      expect use_torch_at(edit dive, at.x, at.y) == "You have your torch again."
+    }
+  }
+}
+
 test "a cairn that's home to fish isn't taken back, and the diver is told why" {
   var dive = Dive(1)
   _ = lagoon.hang_torch_at(edit dive.lagoon, vec2(90, 61))

@@ -243,9 +243,24 @@ pub fn Lagoon.take_back_cairn(edit self) -> Shelter {
   cairn
 }
 
+// How far the diver is from the middle of this rock's foot, in a straight line in the picture.
+spec fn Lagoon.gap_to(self, place: Shelter) -> F32 { (@diver.at - place.at).length() }
+
 // Returns the shelter that it now hangs on, or none if the diver isn't near one.
 pub fn Lagoon.hang_torch(edit self) -> Shelter? {
   require @torch_hung_on is none
+  claim @torch_hung_on == result?.id
+
+  // A diver who's on a rock is never refused, and the torch goes to no rock that's farther away,
+  // nor to a newer one that's as near.
+  claim every place in @habitat.shelters {
+    if @gap_to(place) <= 8 {
+      result is some(host)
+        and identical(host, @habitat.shelters[host.id])
+        and @gap_to(host) <= @gap_to(place)
+        and (@gap_to(host) < @gap_to(place) or host.id <= place.id)
+    }
+  }
 
   foot = @diver.foot()
   nearest = try @habitat.shelters_near(foot).min_by(place => seabed.distance(foot, place.at))
@@ -255,6 +270,11 @@ pub fn Lagoon.hang_torch(edit self) -> Shelter? {
 
 // Returns whether the diver was near enough to the shelter that it hung on.
 pub fn Lagoon.take_torch(edit self) -> Bool {
+  claim @torch_hung_on == (if result { none } else { old @torch_hung_on })
+
+  // It can always be taken from a rock that the diver is on.
+  claim if old @torch_hung_on is some(id) and @gap_to(@habitat.shelters[id]) <= 8 { result }
+
   is_near = @habitat.shelters_near(@diver.foot()).any(place => place.id == @torch_hung_on)
   if is_near { @torch_hung_on = none }
   is_near
