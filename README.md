@@ -65,9 +65,14 @@ It's only tested that every fish comes in each dawn and at no other time, that f
 
 Which fish follow the torch, and for how long, is only tested.
 
-**The torch is either in the diver's hand or hanging on one shelter.** It's hung on the nearest of the shelters that would get a cairn refused, going by the middle of each rock, and that switches it on. It can be taken back from as near to its shelter, even if another is nearer. The switch works wherever it is, and taking it back leaves the switch alone.
+**The torch is either in the diver's hand or hanging on one shelter.** The diver is on a rock within 8 units of the middle of its foot, in a straight line in the picture. These are proved:
 
-A hung torch draws hunters from 30 units, and frightens none. Each circles it for about three seconds, and then ignores it until the next night, even if it's hung somewhere else. They still follow it if it's taken down. A fish that the diver keeps from the light gives up within 15 seconds. It's proved that hanging or taking the torch changes no store and no fish's mind, and the rest of these two paragraphs is only tested.
+- A diver who's on a rock can always hang the torch. It goes on that rock, or of two on the nearer, or on the older if they tie.
+- The torch can always be taken from a rock that the diver is on.
+
+Anywhere else, it's hung on the nearest of the shelters that would get a cairn refused, going by the middle of each rock. It can also be taken back from as near to its shelter, even if another is nearer. Hanging it switches it on. The switch works wherever it is, and taking it back leaves the switch alone.
+
+A hung torch draws hunters from 30 units, and frightens none. Each circles it for about three seconds, and then ignores it until the next night, even if it's hung somewhere else. They still follow it if it's taken down. A fish that the diver keeps from the light gives up within 15 seconds. It's proved that hanging or taking the torch changes no store and no fish's mind, and the rest of these two paragraphs is only tested, as is what the page says to H.
 
 The torch is drawn in front of its coral and its school. A label slides up to clear the toolbar, but stops below where its own torch would hang, so in a very low window the toolbar can still cut into it. It steps aside for a torch on another shelter.
 

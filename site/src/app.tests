@@ -348,10 +348,11 @@ test "no label covers a torch that hangs on a cairn just below Far Rock" {
   set_time_limit(12m)
   tab = open_lagoon()
   tab.click("Pause")
-  press_at(tab, each(60.0, 64.0), 53.0)
+  x = each(60.0, 64.0)
+  press_at(tab, x, 53.0)
   pass_time(tab, 7s)
   tab.press("c")
-  pass_time(tab, 500ms)
+  swim_to(tab, x, 64.0)
   cairn = tab.bounding_box(css(".labels li", showing: "Diver's Cairn"))
   torch = BoundingBox {
     x: cairn.x + cairn.width / 2.0 - 2.5 * zoom,

@@ -265,16 +265,18 @@ test "the torch is hung and taken only beside its shelter, and no store or mind 
   expect dive.lagoon.society.minds == before.society.minds
 }
 
-test "the torch can be hung from just the places where a cairn would be refused" {
+test "the torch can be hung from on a rock or where a cairn would be refused, and nowhere else" {
   var dive = Dive(1), controls = Controls {}
   for x in 5..=195 by 5 {
     for y in 9..=105 by 4 {
       place_diver(edit dive, F32(x), F32(y))
       var builder = copy dive
       is_refused = builder.build_cairn().starts_with("That's too near")
+      is_on_rock =
+        dive.lagoon.habitat.shelters.any(rock => (rock.at - dive.lagoon.diver.at).length() <= 8)
       expect dive.hang_or_take_torch(edit controls).starts_with("Your torch is hanging")
-        == is_refused
-      if is_refused { expect dive.lagoon.take_torch() }
+        == (is_on_rock or is_refused)
+      if is_on_rock or is_refused { expect dive.lagoon.take_torch() }
     }
   }
 }

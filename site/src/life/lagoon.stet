@@ -262,10 +262,21 @@ pub fn Lagoon.hang_torch(edit self) -> Shelter? {
     }
   }
 
+  chosen = @rock_with_diver() else try @shelter_below_diver()
+  @torch_hung_on = chosen.id
+  chosen
+}
+
+// The nearest of the rocks that the diver is on, or the oldest if several are as near.
+fn Lagoon.rock_with_diver(self) -> Shelter? {
+  @habitat.shelters.filter(place => place.is_touched_from(@diver.at))
+    .min_by(place => place.distance_from(@diver.at))
+}
+
+// The nearest of the shelters that are beside the seabed under the diver.
+fn Lagoon.shelter_below_diver(self) -> Shelter? {
   foot = @diver.foot()
-  nearest = try @habitat.shelters_near(foot).min_by(place => seabed.distance(foot, place.at))
-  @torch_hung_on = nearest.id
-  nearest
+  @habitat.shelters_near(foot).min_by(place => seabed.distance(foot, place.at))
 }
 
 // Returns whether the diver was near enough to the shelter that it hung on.
@@ -275,7 +286,9 @@ pub fn Lagoon.take_torch(edit self) -> Bool {
   // It can always be taken from a rock that the diver is on.
   claim if old @torch_hung_on is some(id) and @gap_to(@habitat.shelters[id]) <= 8 { result }
 
-  is_near = @habitat.shelters_near(@diver.foot()).any(place => place.id == @torch_hung_on)
+  host = @habitat.shelters[@torch_hung_on else return false]
+  is_near = host.is_touched_from(@diver.at)
+    or @habitat.shelters_near(@diver.foot()).any(place => place.id == host.id)
   if is_near { @torch_hung_on = none }
   is_near
 }
