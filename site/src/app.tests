@@ -463,8 +463,7 @@ test "the torch comes back with its own cairn, from afar, and its switch stays a
 
 test "on a phone, the logbook's button takes back each cairn by name, and no message covers it" {
   set_time_limit(12m)
-  tab = open_paused_lagoon()
-  for (x, y) in [(90.0, 61.0), (16.0, 44.0)] { _ = build_at(tab, x, y) }
+  tab = open_with_two_cairns()
   tab.resize(375, 700)
   tab.click("Logbook")
   for (name, rows_left) in [("Lantern Cairn", 6), ("Diver's Cairn", 5)] {
@@ -483,6 +482,99 @@ test "on a phone, the logbook's button takes back each cairn by name, and no mes
 
   expect tab.texts(css(".choices button")) == ["Back to the water"]
   expect tab.is_focused(css(".choices"))
+}
+
+const take_back = ".choices button:last-child"
+
+// The diver is left where C builds Lantern Cairn again.
+fn open_with_two_cairns() -> BrowserTab {
+  tab = open_paused_lagoon()
+  for (x, y) in [(90.0, 61.0), (16.0, 44.0)] { _ = build_at(tab, x, y) }
+  tab
+}
+
+fn let_messages_go(tab: BrowserTab) {
+  tab.set_frame_rate(4)
+  while tab.count(css(".toast")) > 0 { pass_time(tab, 1s) }
+}
+
+// The newest comes first.
+fn messages(tab: BrowserTab) -> List<Text> {
+  tab.texts(css(".toast")).map(text => text.replace(" ×", ""))
+}
+
+test "a double click takes back one cairn whenever it comes, and a later press takes the next" {
+  set_time_limit(12m)
+  (width, height, gap) = each((1280, 720, 100ms), (667, 375, 300ms))
+  tab = open_with_two_cairns()
+  tab.resize(width, height)
+
+  // The button's name is brought up to date five times a second.
+  for delay in [300ms, 370ms, 440ms] {
+    let_messages_go(tab)
+    tab.set_frame_rate(60)
+    tab.press("l")
+    pass_time(tab, delay)
+    tab.click("Take back Lantern Cairn")
+    pass_time(tab, gap)
+    tab.click(css(take_back))
+    pass_time(tab, 1s)
+    expect messages(tab) == ["You've taken back Lantern Cairn."]
+    expect tab.count(css("td:first-child")) == 6
+    if delay < 440ms {
+      for key in ["escape", "c"] { tab.press(key) }
+    }
+
+    pass_time(tab, 50ms)
+  }
+
+  tab.click("Take back Diver's Cairn")
+  pass_time(tab, 250ms)
+  expect tab.is_visible("You've taken back Diver's Cairn.")
+  expect tab.texts(css("td:first-child")) == first_shelters
+}
+
+test "two quick presses of U take back two cairns" {
+  set_time_limit(12m)
+  tab = open_with_two_cairns()
+  let_messages_go(tab)
+  tab.set_frame_rate(60)
+  tab.press("u")
+  pass_time(tab, 100ms)
+  tab.press("u")
+  pass_time(tab, 500ms)
+  expect messages(tab) == ["You've taken back Diver's Cairn.", "You've taken back Lantern Cairn."]
+  expect tab.texts(css(".labels strong")) == first_shelters
+}
+
+test "the logbook's button takes nothing if the cairn that it named has gone in the meantime" {
+  set_time_limit(12m)
+  tab = open_with_two_cairns()
+  let_messages_go(tab)
+
+  // No frame comes between these.
+  for key in ["u", "l"] { tab.press(key) }
+  tab.click("Take back Lantern Cairn")
+  pass_time(tab, 1s)
+  expect messages(tab) == ["You've taken back Lantern Cairn."]
+  expect tab.count(css("td:first-child")) == 6
+}
+
+test "a second press that's held while the button changes its name takes nothing" {
+  set_time_limit(12m)
+  tab = open_with_two_cairns()
+  tab.resize(667, 375)
+  let_messages_go(tab)
+  tab.press("l")
+  is_by_key = each(false, true)
+  tab.click("Take back Lantern Cairn")
+  if is_by_key { tab.key_down("space") } else { tab.pointer_down() }
+  pass_time(tab, 1s)
+  expect tab.is_visible("Take back Diver's Cairn")
+  if is_by_key { tab.key_up("space") } else { tab.pointer_up() }
+  pass_time(tab, 500ms)
+  expect messages(tab) == ["You've taken back Lantern Cairn."]
+  expect tab.count(css("td:first-child")) == 6
 }
 
 test "a cairn is taken back once its fish have left, and the chart gives its days to no other" {

@@ -269,7 +269,8 @@ pub fn Lagoon.hang_torch(edit self) -> Shelter? {
 
 // The nearest of the rocks that the diver is on, or the oldest if several are as near.
 fn Lagoon.rock_with_diver(self) -> Shelter? {
-  @habitat.shelters.filter(place => place.is_touched_from(@diver.at))
+  @habitat.shelters
+    .filter(place => place.is_touched_from(@diver.at))
     .min_by(place => place.distance_from(@diver.at))
 }
 
