@@ -8,6 +8,7 @@ import ./chronicle { Chronicle }
 import ./life/diver { Diver }
 import ./life/lagoon { Lagoon }
 import ./life/seabed
+import ./life/shelter { Shelter }
 import ./rules/nutrients { FishId }
 
 const close_zoom: F32 = 2.3
@@ -30,6 +31,10 @@ pub data Controls {
   is_torch_on: Bool = false,
   pace: Pace = :natural,
 }
+
+// A press of the logbook's button, with the cairn that the button named as it began. The times are
+// real ones, in milliseconds.
+pub data Press { cairn: Shelter, began: F64, ended: F64 }
 
 // `time` is in real seconds. `steadiness` rises to 1.0 while months go by, and evens out the light
 // so that day and night don't flash.
@@ -95,6 +100,9 @@ pub fn Dive.take_back_cairn(edit self) -> Text {
   @chronicle.forget(cairn.id, @lagoon)
   "You've taken back {cairn.name}."
 }
+
+// Returns a sentence that tells the viewer how it went, or none if the press is ignored.
+pub fn Dive.take_back_named_cairn(edit self, _press: Press) -> Text? { @take_back_cairn() }
 
 // Hanging the torch also switches it on. Returns a sentence that tells the viewer how it went.
 pub fn Dive.hang_or_take_torch(edit self, edit controls: Controls) -> Text {

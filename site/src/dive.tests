@@ -413,3 +413,48 @@ test "a cairn that's taken back on the dawn when its fish leave has no news, and
   _ = lagoon.hang_torch_at(edit dive.lagoon, vec2(90, 61))
   expect news_of_days(edit dive, 15).has("Diver's Cairn has its first coral.")
 }
+
+// The button's name is brought up to date only by `report`, so it can be far behind.
+type Touch = build(Site) | key_u | report | button(after: Pause, held: Pause)
+type Site = Int where 0 <= it <= 3
+
+table Pause | milliseconds: F64 {
+  instant   | 0
+  short     | 250
+  nearly    | 499
+  half      | 500
+}
+
+test "the button takes just the cairn that it names, and not within half a second of its last" (
+  touches: List<Touch>,
+) {
+  var dive = Dive(1), named: Shelter? = none, now = 0.0, quiet_until = 0.0
+  for touch in [Touch.build(0), :build(1), :build(2), :report] + touches {
+    before = copy dive.lagoon.habitat.shelters
+    match touch {
+      :build(site) => {
+        at = [vec2(90, 61), vec2(16, 44), vec2(175, 44), vec2(38, 51)][site]
+        place_diver(edit dive, at.x, at.y)
+        _ = dive.build_cairn()
+      }
+      :key_u => {
+        _ = dive.take_back_cairn()
+        expect dive.lagoon.habitat.shelters == before[..max(before.size - 1, 5)]
+      }
+      :report => named = dive.lagoon.habitat.newest_cairn()
+      :button(after, held) => {
+        cairn = named else continue
+        began = now + after.milliseconds
+        now = began + held.milliseconds
+        answer = dive.take_back_named_cairn(Press { cairn, began, ended: now })
+        if began >= quiet_until and before.last() == cairn {
+          expect answer == "You've taken back {cairn.name}."
+          expect dive.lagoon.habitat.shelters == before[..before.size - 1]
+          quiet_until = now + 500.0
+        } else {
+          expect answer is none and dive.lagoon.habitat.shelters == before
+        }
+      }
+    }
+  }
+}

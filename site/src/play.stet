@@ -8,7 +8,7 @@ import widgets/shortcuts { Command }
 import widgets/toasts
 import ./art/scene { Scene }
 import ./chronicle { Morning }
-import ./dive { Controls, Dive, Pace }
+import ./dive { Controls, Dive, Pace, Press }
 import ./dossier { Dossier }
 import ./keyboard { Keyboard }
 import ./life/habitat { Habitat }
@@ -21,7 +21,12 @@ import ./rules/nutrients { Ledger }
 const report_milliseconds = 200.0
 
 // Something for the diver to do once, on the next frame.
-pub type Order = hang_or_take_torch | build_cairn | take_back_cairn | switch_tag
+pub type Order =
+  | hang_or_take_torch
+  | build_cairn
+  | take_back_cairn
+  | take_back_named_cairn(Press)
+  | switch_tag
 
 var orders = List<Order>()
 pub var report: Report? = none
@@ -152,12 +157,25 @@ fn tell_news(edit dive: Dive) {
 }
 
 fn carry_out(edit dive: Dive, order: Order) {
-  claim Lagoon.take_back_cairn.calls.size == (if order == :take_back_cairn { 1 } else { 0 })
+  // U always asks for one cairn back, the logbook's button for at most one, and nothing else does.
+  claim match order {
+    :take_back_cairn => Lagoon.take_back_cairn.calls.size == 1
+    :take_back_named_cairn(_) => Lagoon.take_back_cairn.calls.size <= 1
+    else => Lagoon.take_back_cairn.calls.size == 0
+  }
+
+  // However late a press is carried out, the only cairn that can go is the one that it named.
+  claim if order is :take_back_named_cairn(press) {
+    every Lagoon.take_back_cairn returned gone { gone == press.cairn }
+  }
 
   match order {
     :hang_or_take_torch => toasts.show(dive.hang_or_take_torch(edit @controls))
     :build_cairn => toasts.show(dive.build_cairn())
     :take_back_cairn => toasts.show(dive.take_back_cairn())
+    :take_back_named_cairn(press) => if dive.take_back_named_cairn(press) is some(answer) {
+      toasts.show(answer)
+    }
     :switch_tag => dive.switch_tag()
   }
 }

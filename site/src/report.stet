@@ -42,7 +42,7 @@ pub data Report {
   units: [Int; 4],
   shelters: List<Census>,
   cairns_left: Int,
-  newest_cairn: Text?,
+  newest_cairn: Shelter?,
   is_torch_hung: Bool,
 }
 
@@ -54,7 +54,7 @@ pub fn Report.of(lagoon: Lagoon) -> Report {
     units: [ledger.meadow.sum(), ledger.bellies.sum(), ledger.corals.sum(), ledger.water],
     shelters: lagoon.habitat.shelters.map(place => census_of(lagoon, place)),
     cairns_left: lagoon.habitat.cairns_left(),
-    newest_cairn: lagoon.habitat.newest_cairn()?.name,
+    newest_cairn: lagoon.habitat.newest_cairn(),
     is_torch_hung: lagoon.torch_hung_on is not none,
   }
 }

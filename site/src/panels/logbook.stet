@@ -2,9 +2,10 @@
 import extra/data_table { column }
 import widgets/dialog
 import ../chronicle { Morning }
+import ../dive { Press }
+import ../play
 import ../report { Census, Report }
 import ../rules/nutrients { ShelterId, fish_count }
-import ./toolbar
 
 table color_of(shelter: ShelterId) -> Literal {
   0    => "#ff6f9c"
@@ -52,8 +53,12 @@ pub view Logbook(report: Report, mornings: List<Morning>, on.close) {
     // This takes the focus when the last cairn's button goes.
     <div class="choices" tabindex="-1">
       <button class="primary" autofocus on.click={on.close()}>"Back to the water"</button>
-      if report.newest_cairn is some(name) {
-        <button on.click={toolbar.perform(:take_back_cairn)}>"Take back {name}"</button>
+      if report.newest_cairn is some(cairn) {
+        <button
+          on.click={play.give(:take_back_named_cairn(Press { cairn, began: event.time_stamp, ended: event.time_stamp }))}
+        >
+          "Take back {cairn.name}"
+        </button>
       }
     </div>
   </dialog.Dialog>
