@@ -83,11 +83,13 @@ The torch is drawn in front of its coral and its school. A label slides up to cl
 - When nothing is taken back, nothing in the lagoon changes. That's proved of the refusal itself, but not of the page's code around it.
 - The cairn's coral goes into the water, and no other coral changes. Every fish forgets the cairn at once, along with any fondness for it, and its alarm is gone. So the next cairn inherits only the name.
 - A torch that hangs on it returns to the diver's hand.
+- A press of the logbook's button carries a cairn with it, and can take back no other, however late it's carried out.
 
 These are only tested:
 
 - U and the logbook's button ask for a cairn back, and do nothing more. So the torch's switch stays as it was, and a refusal leaves the torch and the shelters where they are.
-- The page says how it went, and the button names the cairn that will go. REVIEWS.md has a case where it doesn't.
+- The cairn that a press carries is the one that the button named as it went down. If that's no longer the newest, the press does nothing and says nothing. Nor does one that begins within half a real second of a press that took a cairn, so a double click takes only one. U takes one for each press, however quick.
+- Otherwise, the page says how it went.
 - A cairn can be built on open seabed, whether its stones are new or were taken back.
 - The grass grows back, a barracuda that was to visit the cairn swims off, and the news says no more about it. The logbook's chart keeps the days that fish spent there, in gray.
 

@@ -534,6 +534,24 @@ test "a double click takes back one cairn whenever it comes, and a later press t
   expect tab.texts(css("td:first-child")) == first_shelters
 }
 
+test "the half second after a press is a real one, even while months go by" {
+  set_time_limit(12m)
+  tab = open_with_two_cairns()
+  let_messages_go(tab)
+  tab.set_frame_rate(20)
+  for key in ["3", "l"] { tab.press(key) }
+  tab.click("Take back Lantern Cairn")
+  pass_time(tab, 480ms)
+  tab.click("Take back Diver's Cairn")
+  pass_time(tab, 300ms)
+  expect messages(tab) == ["You've taken back Lantern Cairn."]
+
+  // The press that was ignored didn't start another half second.
+  tab.press("enter")
+  pass_time(tab, 300ms)
+  expect tab.texts(css("td:first-child")) == first_shelters
+}
+
 test "two quick presses of U take back two cairns" {
   set_time_limit(12m)
   tab = open_with_two_cairns()

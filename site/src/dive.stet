@@ -13,6 +13,9 @@ import ./rules/nutrients { FishId }
 
 const close_zoom: F32 = 2.3
 
+// A press that comes this soon after one that took a cairn is the rest of a double click.
+const double_click_milliseconds = 500.0
+
 // `rate` is how many of the lagoon's seconds pass in a real one. The diver always swims in real
 // time.
 pub table Pace | label: Str | rate: F32 {
@@ -37,7 +40,7 @@ pub data Controls {
 pub data Press { cairn: Shelter, began: F64, ended: F64 }
 
 // `time` is in real seconds. `steadiness` rises to 1.0 while months go by, and evens out the light
-// so that day and night don't flash.
+// so that day and night don't flash. `last_taking` is the latest press that took a cairn.
 pub data Dive {
   lagoon: Lagoon,
   camera: Camera,
@@ -46,6 +49,7 @@ pub data Dive {
   time: F32 = 0,
   steadiness: F32 = 0,
   tagged: FishId? = none,
+  last_taking: Press? = none,
 }
 
 pub fn Dive.new(seed: Int) -> Dive {
@@ -102,7 +106,18 @@ pub fn Dive.take_back_cairn(edit self) -> Text {
 }
 
 // Returns a sentence that tells the viewer how it went, or none if the press is ignored.
-pub fn Dive.take_back_named_cairn(edit self, _press: Press) -> Text? { @take_back_cairn() }
+pub fn Dive.take_back_named_cairn(edit self, press: Press) -> Text? {
+  if @last_taking is some(last) and press.began - last.ended < double_click_milliseconds {
+    return none
+  }
+
+  // The button's name can lag behind the lagoon, and a press waits for the next frame.
+  if @lagoon.habitat.newest_cairn() != press.cairn { return none }
+
+  answer = @take_back_cairn()
+  if @lagoon.habitat.newest_cairn() != press.cairn { @last_taking = press }
+  answer
+}
 
 // Hanging the torch also switches it on. Returns a sentence that tells the viewer how it went.
 pub fn Dive.hang_or_take_torch(edit self, edit controls: Controls) -> Text {

@@ -414,6 +414,17 @@ test "a cairn that's taken back on the dawn when its fish leave has no news, and
   expect news_of_days(edit dive, 15).has("Diver's Cairn has its first coral.")
 }
 
+test "a press that's refused because fish live at the cairn doesn't silence the next" {
+  var dive = Dive(1)
+  _ = lagoon.hang_torch_at(edit dive.lagoon, vec2(90, 61))
+  dive.lagoon.run(10 * day_seconds)
+  (cairn, fish) = (dive.lagoon.habitat.shelters[5], dive.lagoon.society.residents[5])
+  for time in [0.0, 100.0] {
+    expect dive.take_back_named_cairn(Press { cairn, began: time, ended: time })
+      == "You can't take back Diver's Cairn while it's home to {fish} fish."
+  }
+}
+
 // The button's name is brought up to date only by `report`, so it can be far behind.
 type Touch = build(Site) | key_u | report | button(after: Pause, held: Pause)
 type Site = Int where 0 <= it <= 3

@@ -3,6 +3,7 @@ import extra/data_table { column }
 import widgets/dialog
 import ../chronicle { Morning }
 import ../dive { Press }
+import ../life/shelter { Shelter }
 import ../play
 import ../report { Census, Report }
 import ../rules/nutrients { ShelterId, fish_count }
@@ -53,15 +54,26 @@ pub view Logbook(report: Report, mornings: List<Morning>, on.close) {
     // This takes the focus when the last cairn's button goes.
     <div class="choices" tabindex="-1">
       <button class="primary" autofocus on.click={on.close()}>"Back to the water"</button>
-      if report.newest_cairn is some(cairn) {
-        <button
-          on.click={play.give(:take_back_named_cairn(Press { cairn, began: event.time_stamp, ended: event.time_stamp }))}
-        >
-          "Take back {cairn.name}"
-        </button>
-      }
+      if report.newest_cairn is some(cairn) { <TakeBack cairn={cairn}/> }
     </div>
   </dialog.Dialog>
+}
+
+// A click comes only as the button is let go, and by then it may name another cairn. So this notes
+// what it named when it went down.
+view TakeBack(cairn: Shelter) {
+  var held: (Shelter, F64)? = none
+
+  <button
+    on.pointerdown={@held = (cairn, event.time_stamp)}
+    on.keydown={if not event.repeat { @held = (cairn, event.time_stamp) }}
+    on.click={
+      (named, began) = @held.take() else (cairn, event.time_stamp)
+      play.give(:take_back_named_cairn(Press { cairn: named, began, ended: event.time_stamp }))
+    }
+  >
+    "Take back {cairn.name}"
+  </button>
 }
 
 view Chart(mornings: List<Morning>, shelters: List<Census>) {
