@@ -882,6 +882,19 @@ test "the guide lists U and says when to switch the torch off, and messages keep
   }
 }
 
+// What the guide says from the taking back of a cairn to the end of that step.
+fn advice_on_emptying() -> Text {
+  tab = open_lagoon()
+  tab.press("?")
+  tab.texts(css(".guide li"))[0].cut_text("take back").1 else panic("the guide mentions it")
+}
+
+test "the guide says to empty a cairn by switching the torch off and then hovering in its school" {
+  set_time_limit(12m)
+  expect advice_on_emptying().cut_text("switch the torch off").1 is some(rest)
+    and rest.contains("hover in its school")
+}
+
 // Open water is far bluer than this, even in a shaft of light.
 fn is_turtle(color: TestColor) -> Bool { color.b < color.r + 85 }
 
