@@ -1,6 +1,9 @@
 import test_tabs {
   BoundingBox, BrowserTab, TestColor, becomes_true, css, open_blank_tab, open_tab, wait,
 }
+import shading { vec2 }
+import ./life/calendar { day_seconds }
+import ./life/diver { Diver }
 
 with test_tabs
 
@@ -893,6 +896,23 @@ test "the guide says to empty a cairn by switching the torch off and then hoveri
   set_time_limit(12m)
   expect advice_on_emptying().cut_text("switch the torch off").1 is some(rest)
     and rest.contains("hover in its school")
+}
+
+test "a viewer who does just what the guide says empties a long-lit cairn within two weeks" {
+  set_time_limit(12m)
+  is_torch_on = not advice_on_emptying().contains("torch off")
+  for (seed, at) in [(7, vec2(90, 61)), (3, vec2(90, 61)), (1, vec2(16, 44)), (2, vec2(175, 44))] {
+    var world = Lagoon(seed)
+    id = lagoon.hang_torch_at(edit world, at)
+    world.run(90 * day_seconds)
+    expect world.society.residents[id] > 20
+
+    world.diver = Diver { at: world.schools()[id].center(), is_torch_on }
+    while world.society.residents[id] > 0 {
+      expect world.calendar.day <= 91 + 14
+      world.run(10)
+    }
+  }
 }
 
 // Open water is far bluer than this, even in a shaft of light.
