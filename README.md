@@ -8,7 +8,7 @@ You are a diver, and over a month or two you can grow a new reef.
 - **Swim** by pressing or dragging on the water, or with the arrow keys. A school parts around you, and if you stay, its fish start to look for a calmer home. That's quicker, and it ruins their reef.
 - **Carry the lit torch** at night. Hunters follow it, and grow fond of each shelter that you lead them past.
 - **Build a cairn,** as a new place to shelter. You have stones for four.
-- **Take back the newest cairn** with U, or from the logbook, if no fish lives there.
+- **Take back the newest cairn** with U, or from the logbook, if no fish lives there. No fish is ever turned out, so to empty a cairn, switch the torch off and hover in its school for some days.
 - **Tag a fish** to see how it will rate each shelter at dawn, and whether it will move.
 - **Set the pace,** from a day in 80 seconds to a month in 100. The logbook charts where the fish have sheltered, and the guide lists the keys.
 
@@ -17,10 +17,6 @@ Nothing is saved, so a reload starts a new lagoon. While a cairn is standing, an
     stet run     # serves it at http://127.0.0.1:8080
     stet test    # takes a few minutes, since the page's tests draw in software; --scripts adds site/test
     stet prove
-
-## An open question
-
-**Should a cairn be taken back while fish live there?** The ticket for U says that it works however long ago the cairn was built. But SPEC.md lets a fish change shelters only for one that it has seen and rates higher, and a fish that's turned out may know of none. The spec's rule is kept, so U refuses: "You can't take back Lantern Cairn while it's home to 12 fish." To empty a cairn, switch the torch off and hover in its school for some days. Turning fish out would need an exception in SPEC.md.
 
 ## The rules
 
@@ -127,7 +123,7 @@ New code could also feed a coral against the rules in two places, though it woul
 
 ### What the tests try
 
-Tests run the daily round, and generated dives at every pace and at three frame rates. They show that left alone for two months the lagoon keeps its three reefs and grows no other, while a diver can grow one in that time. Those two try two seeds each, and with others the barracuda can start a small colony by itself. With the same two seeds, a torch that's left hanging for two months grows a reef at each of three places, ruins none, and the new reef lasts two more months without it. A cairn in the far left corner has the least to spare, with about 2,300 units. A torch that's left on for a year can wear an old reef away, so the guide advises switching it off, which is tested on Lone Rock with one seed. Other tests keep the diver in the picture in windows of any shape from 0.3 to 5 times as wide as they're high. The page's tests look in the picture for each kind of thing in it, and read back the labels, the figures, the news and the logbook. They also leave the page in three ways, to see when it asks first. A script compares screenshots, to show that no label shows through the tag card. The page has only been run on Chromium's software GPU, so its frame rate on a real one hasn't been measured.
+Tests run the daily round, and generated dives at every pace and at three frame rates. They show that left alone for two months the lagoon keeps its three reefs and grows no other, while a diver can grow one in that time. Those two try two seeds each, and with others the barracuda can start a small colony by itself. With the same two seeds, a torch that's left hanging for two months grows a reef at each of three places, ruins none, and the new reef lasts two more months without it. A cairn in the far left corner has the least to spare, with about 2,300 units. A torch that's left on for a year can wear an old reef away, so the guide advises switching it off, which is tested on Lone Rock with one seed. Its way to empty a cairn is tested on four that have been lit for 90 days, and takes under two weeks on each. Other tests keep the diver in the picture in windows of any shape from 0.3 to 5 times as wide as they're high. The page's tests look in the picture for each kind of thing in it, and read back the labels, the figures, the news and the logbook. They also leave the page in three ways, to see when it asks first. A script compares screenshots, to show that no label shows through the tag card. The page has only been run on Chromium's software GPU, so its frame rate on a real one hasn't been measured.
 
 ## The code
 

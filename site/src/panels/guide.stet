@@ -15,7 +15,8 @@ pub view Guide(on.close) {
       <li>
         <strong>"Choose a place. "</strong>
         "Two bare rocks are waiting, and you have stones for four cairns of your own. You can take "
-        "back the newest while no fish lives there. Hover in its school to empty it."
+        "back the newest while no fish lives there. To empty it, switch the torch off first, and "
+        "then hover in its school."
       </li>
       <li>
         <strong>"Hang your torch on it. "</strong>
