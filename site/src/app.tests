@@ -369,8 +369,10 @@ test "no label covers a torch that hangs on a cairn just below Far Rock" {
   expect not tab.bounding_boxes(css(".labels li")).any(label => label.overlaps(torch))
 }
 
-fn open_paused_lagoon() -> BrowserTab {
-  tab = open_lagoon()
+fn open_paused_lagoon(has_touch_screen: Bool = false) -> BrowserTab {
+  tab = open_blank_tab()
+  if has_touch_screen { tab.add_touch_screen() }
+  visit_lagoon(tab)
   tab.click("Pause")
   tab
 }
@@ -971,10 +973,7 @@ test "the torch stays on while its key is held down" {
 
 // Time is paused and the view is close, so only the diver's swimming moves the labels.
 fn open_touch_screen() -> BrowserTab {
-  tab = open_blank_tab()
-  tab.add_touch_screen()
-  visit_lagoon(tab)
-  tab.click("Pause")
+  tab = open_paused_lagoon(has_touch_screen: true)
   tab.click("Close up")
   pass_time(tab, 3s)
   tab
@@ -1011,6 +1010,30 @@ test "whichever of two fingers is lifted, the other steers until it's lifted too
     pass_time(tab, 5s)
     expect watch_swim(tab).abs() < 5.0
   }
+}
+
+test "on a touch screen, the toolbar is clear of every label and of a torch on Lone Rock" {
+  set_time_limit(12m)
+  tab = open_paused_lagoon(has_touch_screen: true)
+  for (width, height) in [(844, 390), (667, 375), (932, 430), (1024, 768)] {
+    tab.resize(width, height)
+    pass_time(tab, 250ms)
+    tools = tab.bounding_box(css(".tools"))
+    expect not tab.bounding_boxes(css(".labels li")).any(label => label.overlaps(tools))
+    expect tab.bounding_boxes(css(".tools button")).count(button => button.height >= 44.0) == 5
+  }
+
+  tab.resize(800, 450)
+  pass_time(tab, 250ms)
+  swim_to(tab, 104.0, 84.0)
+  expect answer_to(tab, "h") == "Your torch is hanging on Lone Rock."
+  tab.resize(844, 390)
+  pass_time(tab, 3s)
+
+  // The window shows the lagoon's whole width, down to its foot.
+  torch_bottom = 390.0 - (112.5 - 90.0) * 844.0 / 200.0
+  label = tab.bounding_box(css(".labels li", showing: "Lone Rock"))
+  expect torch_bottom < label.y and label.y + label.height < tab.bounding_box(css(".tools")).y
 }
 
 test "the tag card is clear of the toolbar on a phone that's turned sideways" {
