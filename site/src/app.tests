@@ -1036,6 +1036,45 @@ test "on a touch screen, the toolbar is clear of every label and of a torch on L
   expect torch_bottom < label.y and label.y + label.height < tab.bounding_box(css(".tools")).y
 }
 
+data Layout { tools: BoundingBox, labels: List<BoundingBox> }
+
+// The windows run from too low for any label to clear the toolbar, to high enough for them all.
+fn layouts(has_touch_screen: Bool) -> List<Layout> {
+  tab = open_paused_lagoon(has_touch_screen: has_touch_screen)
+  var found = List<Layout>()
+  for width in [320, 568, 640, 641, 740, 844, 1024] {
+    for height in [260, 290, 320, 335, 350, 365, 380, 410, 450, 768] {
+      tab.resize(width, height)
+      pass_time(tab, 250ms)
+      buttons = tab.bounding_boxes(css(".tools button"))
+      expect buttons.all(box => box.y + box.height <= F64(height))
+      if has_touch_screen { expect buttons.all(box => box.height >= 44.0) }
+      found.push(Layout {
+        tools: tab.bounding_box(css(".tools")),
+        labels: tab.bounding_boxes(css(".labels li")),
+      })
+    }
+  }
+
+  tab.close()
+  found
+}
+
+test "each label that clears the toolbar with a mouse does with a finger, in any window" {
+  set_time_limit(12m)
+  with_mouse = layouts(false)
+  for k, finger in layouts(true) {
+    mouse = with_mouse[k]
+    for id, label in finger.labels {
+      expect mouse.labels[id].overlaps(mouse.tools) or not label.overlaps(finger.tools)
+    }
+
+    // A label can be anywhere else too, so the toolbar mustn't reach any higher or wider.
+    expect finger.tools.y >= mouse.tools.y
+    expect finger.tools.x >= mouse.tools.x and finger.tools.width <= mouse.tools.width
+  }
+}
+
 test "the tag card is clear of the toolbar on a phone that's turned sideways" {
   set_time_limit(12m)
   tab = open_lagoon()
