@@ -70,7 +70,7 @@ Anywhere else, it's hung on the nearest of the shelters that would get a cairn r
 
 A hung torch draws hunters from 30 units, and frightens none. Each circles it for about three seconds, and then ignores it until the next night, even if it's hung somewhere else. They still follow it if it's taken down. A fish that the diver keeps from the light gives up within 15 seconds. It's proved that hanging or taking the torch changes no store and no fish's mind, and the rest of these two paragraphs is only tested, as is what the page says to H.
 
-The torch is drawn in front of its coral and its school. A label slides up to clear the toolbar, but stops below where its own torch would hang, so in a very low window the toolbar can still cut into it. It steps aside for a torch on another shelter.
+The torch is drawn in front of its coral and its school. A label slides up to clear the toolbar, but stops below where its own torch would hang, so in a very low window the toolbar can still cut into it. On a touch screen the toolbar's buttons are 44 pixels high, and it makes room for them downward, so it reaches no higher or wider than with a mouse. It steps aside for a torch on another shelter.
 
 **Only the newest standing cairn is ever taken back, and never one of the first five shelters.** These are proved:
 

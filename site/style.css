@@ -127,6 +127,13 @@ canvas {
 
 .tools { position: fixed; inset: auto 0 0.6rem; margin: auto; }
 
+/* A finger's buttons are 12px higher. The labels have no more room to rise in a low window, so the
+   toolbar gives up its own padding and margin, and reaches no higher or wider than for a mouse. */
+@media (pointer: coarse) {
+  .tools { bottom: 0.35rem; padding: 0; border-radius: var(--radius); }
+  .tools button { font-size: var(--font-size); }
+}
+
 dialog {
   width: min(42rem, 100% - 1rem);
   max-width: none;

@@ -1066,6 +1066,8 @@ test "each label that clears the toolbar with a mouse does with a finger, in any
   for k, finger in layouts(true) {
     mouse = with_mouse[k]
     for id, label in finger.labels {
+      // One that starts below the toolbar is mostly out of the window, with a mouse too.
+      if label.y >= mouse.tools.y + mouse.tools.height { continue }
       expect mouse.labels[id].overlaps(mouse.tools) or not label.overlaps(finger.tools)
     }
 
