@@ -756,6 +756,60 @@ test "the logbook counts the fish that are fond of a cairn, and fits a phone wit
   }
 }
 
+// Whether all of this is in the part of the open dialog that shows.
+fn is_in_view(tab: BrowserTab, target: Str) -> Bool {
+  (box, frame) = (tab.bounding_box(target), tab.bounding_box(css("dialog")))
+  frame.y <= box.y and box.y + box.height <= frame.y + frame.height
+}
+
+// The logbook is at its longest, with a chart and nine shelters.
+fn open_full_lagoon(has_touch_screen: Bool) -> BrowserTab {
+  tab = open_paused_lagoon(has_touch_screen: has_touch_screen)
+  tab.press("3")
+  pass_time(tab, 10s)
+  tab.press("0")
+  for (x, y) in [(90.0, 61.0), (16.0, 44.0), (175.0, 44.0), (38.0, 51.0)] {
+    _ = build_at(tab, x, y)
+  }
+
+  let_messages_go(tab)
+  tab
+}
+
+fn scroll_to_foot(tab: BrowserTab) {
+  tab.scroll_by(css("dialog"), 0.0, 5000.0)
+  pass_time(tab, 250ms)
+}
+
+test "the logbook opens on its title and chart each time, and its buttons can be reached" {
+  set_time_limit(12m)
+  tab = open_full_lagoon(each(false, true))
+  for (width, height) in [(667, 375), (375, 700), (1280, 720)] {
+    tab.resize(width, height)
+    for is_by_tab_key in [false, true] {
+      tab.click("Logbook")
+      expect is_in_view(tab, css(".logbook h2")) and is_in_view(tab, css(".logbook figure"))
+      for part in ["html", ".logbook", ".data-table"] {
+        expect not tab.overflows_horizontally(css(part))
+      }
+
+      if is_by_tab_key {
+        // Each column's name comes first.
+        for _ in 0..8 { tab.press("tab") }
+        expect tab.is_focused("Back to the water")
+        tab.press("tab")
+        expect tab.is_focused("Take back Last Cairn")
+      } else {
+        scroll_to_foot(tab)
+      }
+
+      expect is_in_view(tab, "Back to the water") and is_in_view(tab, "Take back Last Cairn")
+      tab.press("escape")
+      expect tab.count(css("dialog")) == 0
+    }
+  }
+}
+
 test "tagging rings the nearest fish, and shows what it thinks of its home" {
   set_time_limit(12m)
   tab = open_lagoon()
