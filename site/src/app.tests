@@ -810,6 +810,28 @@ test "the logbook opens on its title and chart each time, and its buttons can be
   }
 }
 
+test "every book opens at its top in any window, wherever it was left" {
+  set_time_limit(12m)
+  tab = open_full_lagoon(each(false, true))
+  books = toolbar.commands.filter(command => command.id is :open(_))
+  expect books.size >= 2
+  for (width, height) in [(320, 200), (320, 568), (667, 300), (844, 390), (1024, 600)] {
+    tab.resize(width, height)
+    for book in books + books {
+      tab.press(book.keys)
+      pass_time(tab, 250ms)
+      title = tab.bounding_box(css("dialog h2"))
+      tab.scroll_by(css("dialog"), 0.0, -5000.0)
+      pass_time(tab, 250ms)
+      expect tab.bounding_box(css("dialog h2")) == title and is_in_view(tab, css("dialog h2"))
+
+      scroll_to_foot(tab)
+      expect is_in_view(tab, "Back to the water")
+      tab.press("escape")
+    }
+  }
+}
+
 test "tagging rings the nearest fish, and shows what it thinks of its home" {
   set_time_limit(12m)
   tab = open_lagoon()
