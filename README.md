@@ -134,6 +134,6 @@ It's all in site/src.
 - **art/** draws it, starting from scene.stet. There are no images, since each shape is cut out of a quad by its shader.
 - **panels/** has what's laid over the picture. play.stet runs the frames, keyboard.stet reads the keys, and dive.stet joins the controls to the lagoon.
 
-In a window over 1,150 pixels wide, messages move aside for the guide. A narrower one has no room beside it, so they lie over its foot for their few seconds.
+The logbook and the guide open at their tops, with the focus on the title. In a window over 1,150 pixels wide, messages move aside for the guide. A narrower one has no room beside it, so they lie over its foot, or over the logbook's top, for their few seconds.
 
 The page uses Stet's look, icons, data table, dialogs, toasts, tooltips and shortcuts. It leaves out extra/zoomable, which pans a picture by dragging, because here a drag steers the diver and the camera follows. Stet has no part for charts, so the logbook's is plain SVG.

@@ -143,12 +143,11 @@ dialog {
   --popover: #082440;
   --row-background: #082440;
 
-  h2 { font-size: 1.5rem; font-weight: 500; }
+  h2 { font-size: 1.5rem; font-weight: 500; outline: none; }
   &::backdrop { background: rgb(0 10 25 / 0.35); backdrop-filter: none; }
 }
 
 .guide {
-  h2 { outline: none; }
   strong { color: #ffd83d; }
   dl.shortcuts { font-size: 0.85rem; }
 }

@@ -794,8 +794,8 @@ test "the logbook opens on its title and chart each time, and its buttons can be
       }
 
       if is_by_tab_key {
-        // Each column's name comes first.
-        for _ in 0..8 { tab.press("tab") }
+        // The table and its seven columns' names come first.
+        for _ in 0..9 { tab.press("tab") }
         expect tab.is_focused("Back to the water")
         tab.press("tab")
         expect tab.is_focused("Take back Last Cairn")

@@ -34,7 +34,8 @@ pub view Logbook(report: Report, mornings: List<Morning>, on.close) {
     data_table.table(report.shelters, shelter => "{shelter.id}", @columns, is_paged: false)
 
   <dialog.Dialog class="logbook" aria-label="Logbook" on.close={on.close()}>
-    <h2>"Logbook"</h2>
+    // A dialog opens scrolled to whatever has the focus.
+    <h2 tabindex="-1" autofocus>"Logbook"</h2>
     if mornings.size < 2 {
       <p class="muted">"A chart of where the fish shelter will begin tomorrow."</p>
     }
@@ -53,7 +54,7 @@ pub view Logbook(report: Report, mornings: List<Morning>, on.close) {
     </data_table.Table>
     // This takes the focus when the last cairn's button goes.
     <div class="choices" tabindex="-1">
-      <button class="primary" autofocus on.click={on.close()}>"Back to the water"</button>
+      <button class="primary" on.click={on.close()}>"Back to the water"</button>
       if report.newest_cairn is some(cairn) { <TakeBack cairn={cairn}/> }
     </div>
   </dialog.Dialog>
