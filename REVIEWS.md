@@ -1,5 +1,7 @@
 # Reviews
 
+The three bugs below have since been fixed, as have the guide's advice on emptying a cairn and the logbook's opening at its foot. The owner has settled that U refuses while a fish lives at the cairn.
+
 ## 2027-01-09, of 73e6bd1
 
 ### Bug
