@@ -70,7 +70,7 @@ Anywhere else, it's hung on the nearest of the shelters that would get a cairn r
 
 A hung torch draws hunters from 30 units, and frightens none. Each circles it for about three seconds, and then ignores it until the next night, even if it's hung somewhere else. They still follow it if it's taken down. A fish that the diver keeps from the light gives up within 15 seconds. It's proved that hanging or taking the torch changes no store and no fish's mind, and the rest of these two paragraphs is only tested, as is what the page says to H.
 
-The torch is drawn in front of its coral and its school. A label slides up to clear the toolbar, but stops below where its own torch would hang, so in a very low window the toolbar can still cut into it. On a touch screen the toolbar's buttons are 44 pixels high, and it makes room for them downward, so it reaches no higher or wider than with a mouse. It steps aside for a torch on another shelter.
+The torch is drawn in front of its coral and its school. A label slides up to clear the toolbar, but stops below where its own torch would hang, so in a very low window the toolbar can still cut into it. It steps aside for a torch on another shelter. On a touch screen the toolbar's buttons are 44 pixels high, and it makes room for them downward, so it reaches no higher or wider than with a mouse.
 
 **Only the newest standing cairn is ever taken back, and never one of the first five shelters.** These are proved:
 
@@ -84,7 +84,7 @@ The torch is drawn in front of its coral and its school. A label slides up to cl
 These are only tested:
 
 - U and the logbook's button ask for a cairn back, and do nothing more. So the torch's switch stays as it was, and a refusal leaves the torch and the shelters where they are.
-- The cairn that a press carries is the one that the button named as it went down. If that's no longer the newest, the press does nothing and says nothing. Nor does one that begins within half a real second of a press that took a cairn, so a double click takes only one. U takes one for each press, however quick.
+- The cairn that a press carries is the one that the button named as it went down. If that's no longer the newest, the press does nothing and says nothing. The same goes for one that begins within half a real second of a press that took a cairn, so a double click takes only one. U takes one for each press, however quick.
 - Otherwise, the page says how it went.
 - A cairn can be built on open seabed, whether its stones are new or were taken back.
 - The grass grows back, a barracuda that was to visit the cairn swims off, and the news says no more about it. The logbook's chart keeps the days that fish spent there, in gray.
@@ -123,7 +123,7 @@ New code could also feed a coral against the rules in two places, though it woul
 
 ### What the tests try
 
-Tests run the daily round, and generated dives at every pace and at three frame rates. They show that left alone for two months the lagoon keeps its three reefs and grows no other, while a diver can grow one in that time. Those two try two seeds each, and with others the barracuda can start a small colony by itself. With the same two seeds, a torch that's left hanging for two months grows a reef at each of three places, ruins none, and the new reef lasts two more months without it. A cairn in the far left corner has the least to spare, with about 2,300 units. A torch that's left on for a year can wear an old reef away, so the guide advises switching it off, which is tested on Lone Rock with one seed. Its way to empty a cairn is tested on four that have been lit for 90 days, and takes under two weeks on each. Other tests keep the diver in the picture in windows of any shape from 0.3 to 5 times as wide as they're high. The page's tests look in the picture for each kind of thing in it, and read back the labels, the figures, the news and the logbook. They also leave the page in three ways, to see when it asks first. With a mouse and with a touch screen, they compare the toolbar's reach in 70 windows, and open the logbook and the guide in low and narrow ones. A script compares screenshots, to show that no label shows through the tag card. The page has only been run on Chromium's software GPU, so its frame rate on a real one hasn't been measured.
+Tests run the daily round, and generated dives at every pace and at three frame rates. They show that left alone for two months the lagoon keeps its three reefs and grows no other, while a diver can grow one in that time. Those two try two seeds each, and with others the barracuda can start a small colony by itself. With the same two seeds, a torch that's left hanging for two months grows a reef at each of three places, ruins none, and the new reef lasts two more months without it. A cairn in the far left corner has the least to spare, with about 2,300 units. A torch that's left on for a year can wear an old reef away, so the guide advises switching it off, which is tested on Lone Rock with one seed. The guide's way to empty a cairn is tested on four that have been lit for 90 days, and takes under two weeks on each. Other tests keep the diver in the picture in windows of any shape from 0.3 to 5 times as wide as they're high. The page's tests look in the picture for each kind of thing in it, and read back the labels, the figures, the news and the logbook. They also leave the page in three ways, to see when it asks first. With a mouse and with a touch screen, they compare the toolbar's reach in 70 windows, and open the logbook and the guide in low and narrow ones. A script compares screenshots, to show that no label shows through the tag card. The page has only been run on Chromium's software GPU, so its frame rate on a real one hasn't been measured.
 
 ## The code
 
