@@ -125,6 +125,13 @@ New code could also feed a coral against the rules in two places, though it woul
 
 Tests run the daily round, and generated dives at every pace and at three frame rates. They show that left alone for two months the lagoon keeps its three reefs and grows no other, while a diver can grow one in that time. Those two try two seeds each, and with others the barracuda can start a small colony by itself. With the same two seeds, a torch that's left hanging for two months grows a reef at each of three places, ruins none, and the new reef lasts two more months without it. A cairn in the far left corner has the least to spare, with about 2,300 units. A torch that's left on for a year can wear an old reef away, so the guide advises switching it off, which is tested on Lone Rock with one seed. The guide's way to empty a cairn is tested on four that have been lit for 90 days, and takes under two weeks on each. Other tests keep the diver in the picture in windows of any shape from 0.3 to 5 times as wide as they're high. The page's tests look in the picture for each kind of thing in it, and read back the labels, the figures, the news and the logbook. They also leave the page in three ways, to see when it asks first. With a mouse and with a touch screen, they compare the toolbar's reach in 70 windows, and open the logbook and the guide in low and narrow ones. A script compares screenshots, to show that no label shows through the tag card. The page has only been run on Chromium's software GPU, so its frame rate on a real one hasn't been measured.
 
+## Limits
+
+- The diver's keys do nothing while the guide or the logbook is open. A press of U while the GPU is lost takes effect when it's back.
+- Shortcuts go by the letter, so T's key does nothing on a Russian layout.
+- A reef in the far left corner can waste away once its torch is off.
+- In small windows, messages can cover the guide, the logbook or the tag card. On an upright phone, the diver starts under the nutrients' panel, and at 320 pixels wide the logbook's button covers the title's end.
+
 ## The code
 
 It's all in site/src.
