@@ -1,9 +1,8 @@
 import test_tabs {
   BoundingBox, BrowserTab, TestColor, becomes_true, css, open_blank_tab, open_tab, wait,
 }
-import shading { vec2 }
 import ./life/calendar { day_seconds }
-import ./life/diver { Diver }
+import ./life/staging { far_left_site, far_right_site, middle_site }
 
 with test_tabs
 
@@ -979,13 +978,19 @@ test "the guide says to empty a cairn by switching the torch off and then hoveri
 test "a viewer who does just what the guide says empties a long-lit cairn within two weeks" {
   set_time_limit(12m)
   is_torch_on = not advice_on_emptying().contains("torch off")
-  for (seed, at) in [(7, vec2(90, 61)), (3, vec2(90, 61)), (1, vec2(16, 44)), (2, vec2(175, 44))] {
+  for (seed, site) in [
+    (7, middle_site),
+    (3, middle_site),
+    (1, far_left_site),
+    (2, far_right_site),
+  ] {
     var world = Lagoon(seed)
-    id = lagoon.hang_torch_at(edit world, at)
+    id = staging.build_lit_cairn_and_leave(edit world, site)
     world.run(90 * day_seconds)
     expect world.society.residents[id] > 20
 
-    world.diver = Diver { at: world.schools()[id].center(), is_torch_on }
+    world.diver.is_torch_on = is_torch_on
+    staging.put_diver(edit world, world.schools()[id].center())
     while world.society.residents[id] > 0 {
       expect world.calendar.day <= 91 + 14
       world.run(10)

@@ -1,11 +1,10 @@
 import ./life/calendar { day_seconds }
-import ./life/diver { Diver }
+import ./life/staging { put_diver }
 
 test "a reef that's haunted for ten weeks loses its fish, and the rocks that take them grow" {
   set_time_limit(3m)
   var lagoon = Lagoon(1), chronicle = Chronicle(lagoon), news = List<News>()
-  center = lagoon.schools()[0].center()
-  lagoon.diver = Diver { at: center, target: center }
+  put_diver(edit lagoon, lagoon.schools()[0].center())
   for _ in 0..69 * 4 {
     lagoon.run(day_seconds / 4)
     news.append(chronicle.observe(lagoon))

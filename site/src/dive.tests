@@ -1,5 +1,9 @@
 // Generated dives, with the rules that no proof reaches checked from outside after every frame.
 import ./life/calendar { day_seconds }
+import ./life/staging {
+  build_at, build_lit_cairn_and_leave, cairn_sites, empty_cairn, far_left_site, far_right_site,
+  left_site, middle_site, open_water, over_far_rock, over_lone_rock, put_diver,
+}
 import ./rules/nutrients { contents }
 
 // A browser's frames, from the fastest that's common to the longest that the page passes on.
@@ -9,9 +13,18 @@ table FrameRate | seconds: F32 {
   slowest       | 0.25
 }
 
+// A point in the lagoon, or a little beyond its right edge or its foot.
+data Spot { x: u8, twice_y: u8 }
+
+fn Spot.of(at: Vec2) -> Spot {
+  Spot { x: u8(at.x.to_int_clamped()), twice_y: u8((at.y * 2).to_int_clamped()) }
+}
+
+fn Spot.place(self) -> Vec2 { vec2(F32(@x), F32(@twice_y) / 2) }
+
 type Deed =
   | hover_in_school(u8)
-  | swim_to(u8, u8)
+  | swim_to(Spot)
   | switch_torch
   | hang_or_take
   | build_cairn
@@ -38,7 +51,7 @@ fn watch(edit dive: Dive, spells: [Spell]) -> Int {
         schools = dive.lagoon.schools()
         dive.lagoon.diver.head_for(schools[Int(k) % schools.size].center())
       }
-      :swim_to(x, y) => dive.lagoon.diver.head_for(vec2(F32(x), F32(y) / 2))
+      :swim_to(spot) => dive.lagoon.diver.head_for(spot.place())
       :switch_torch => controls.is_torch_on = not controls.is_torch_on
       :hang_or_take => _ = dive.hang_or_take_torch(edit controls)
       :build_cairn => _ = dive.build_cairn()
@@ -140,8 +153,8 @@ test "whatever the diver does, fish choose at dawn among shelters they were near
 test "the same holds while a diver drives fish from reef to reef, with all four cairns built" {
   set_time_limit(3m)
   var spells = List<Spell>()
-  for deed in [Deed.swim_to(16, 90), :swim_to(92, 114), :swim_to(178, 90), :swim_to(38, 102)] {
-    spells.push(Spell { deed, pace: :paused, frames: :slowest })
+  for site in cairn_sites {
+    spells.push(Spell { deed: :swim_to(Spot.of(site)), pace: :paused, frames: :slowest })
     spells.push(Spell { deed: :build_cairn, pace: :paused, frames: :smooth })
   }
 
@@ -157,8 +170,8 @@ test "the same holds while a diver drives fish from reef to reef, with all four 
 test "the same holds while the torch is hung, carried to another rock and hung again" {
   set_time_limit(3m)
   var spells = List<Spell>()
-  for deed in [Deed.swim_to(104, 168), :swim_to(62, 84)] {
-    spells.push(Spell { deed, pace: :natural, frames: :slowest })
+  for from in [over_lone_rock, over_far_rock] {
+    spells.push(Spell { deed: :swim_to(Spot.of(from)), pace: :natural, frames: :slowest })
     spells.push(Spell { deed: :hang_or_take, pace: :months, frames: :slowest })
     spells.push(Spell { deed: :hang_or_take, pace: :quick, frames: :uneven })
   }
@@ -172,14 +185,14 @@ test "the same holds while a cairn is settled, emptied, taken back and built els
   set_time_limit(3m)
   var spells = List<Spell>()
   for (deed, pace) in [
-    (Deed.swim_to(90, 122), Pace.paused),
+    (Deed.swim_to(Spot.of(middle_site)), Pace.paused),
     (:build_cairn, :paused),
     (:hang_or_take, :paused),
-    (:swim_to(100, 30), :months),
+    (:swim_to(Spot.of(open_water)), :months),
     (:take_back_cairn, :paused),
     (:hover_in_school(5), :months),
     (:take_back_cairn, :natural),
-    (:swim_to(175, 88), :natural),
+    (:swim_to(Spot.of(far_right_site)), :natural),
     (:build_cairn, :months),
   ] {
     spells.push(Spell { deed, pace, frames: :slowest })
@@ -193,10 +206,8 @@ test "the same holds while a cairn is settled, emptied, taken back and built els
 test "while time is paused no store changes, even with a young coral on a cairn" {
   set_time_limit(3m)
   var dive = Dive(1)
-  dive.lagoon.diver = Diver { at: vec2(16, 44), target: vec2(16, 44) }
-  _ = dive.build_cairn()
-  center = dive.lagoon.schools()[0].center()
-  dive.lagoon.diver = Diver { at: center, target: center }
+  _ = build_at(edit dive.lagoon, far_left_site)
+  put_diver(edit dive.lagoon, dive.lagoon.schools()[0].center())
   while dive.lagoon.habitat.coral(5) < 320 and dive.lagoon.calendar.day <= 5 {
     dive.advance(Controls {}, 0.25)
   }
@@ -234,14 +245,10 @@ test "the diver is always in the picture, with water on every side to press on" 
   }
 }
 
-fn place_diver(edit dive: Dive, x: F32, y: F32) {
-  dive.lagoon.diver = Diver { at: vec2(x, y), target: vec2(x, y) }
-}
-
 test "the torch is hung and taken only beside its shelter, and no store or mind changes" {
   var dive = Dive(1), controls = Controls { pace: :paused }
   before = copy dive.lagoon
-  place_diver(edit dive, 90, 61)
+  put_diver(edit dive.lagoon, middle_site)
   expect dive.hang_or_take_torch(edit controls) == "Swim nearer to a shelter to hang your torch."
   expect not controls.is_torch_on and dive.lagoon.torch_hung_on is none
 
@@ -252,13 +259,13 @@ test "the torch is hung and taken only beside its shelter, and no store or mind 
   // Neither a refusal nor taking it touches the switch.
   is_on = each(true, false)
   controls.is_torch_on = is_on
-  place_diver(edit dive, 160, 80)
+  put_diver(edit dive.lagoon, vec2(160, 80))
   dive.advance(controls, 0.25)
   expect dive.hang_or_take_torch(edit controls)
     == "Your torch is on Diver's Cairn. Swim back for it."
   expect dive.lagoon.torch_hung_on == 5
 
-  place_diver(edit dive, 90, 61)
+  put_diver(edit dive.lagoon, middle_site)
   expect dive.hang_or_take_torch(edit controls) == "You have your torch again."
   expect dive.lagoon.torch_hung_on is none and controls.is_torch_on == is_on
   expect contents(dive.lagoon.habitat.ledger) == contents(before.habitat.ledger)
@@ -269,7 +276,7 @@ test "the torch can be hung from on a rock or where a cairn would be refused, an
   var dive = Dive(1), controls = Controls {}
   for x in 5..=195 by 5 {
     for y in 9..=105 by 4 {
-      place_diver(edit dive, F32(x), F32(y))
+      put_diver(edit dive.lagoon, vec2(F32(x), F32(y)))
       var builder = copy dive
       is_refused = builder.build_cairn().starts_with("That's too near")
       is_on_rock =
@@ -283,37 +290,33 @@ test "the torch can be hung from on a rock or where a cairn would be refused, an
 
 test "of two shelters the torch is hung on the nearer, and it can be taken from beside the other" {
   var dive = Dive(1), controls = Controls {}
-  place_diver(edit dive, 86, 83)
+  put_diver(edit dive.lagoon, vec2(86, 83))
   expect dive.build_cairn().starts_with("That's too near Old Thicket.")
   expect dive.hang_or_take_torch(edit controls) == "Your torch is hanging on Lone Rock."
   expect dive.lagoon.take_torch()
 
-  place_diver(edit dive, 60, 83)
+  put_diver(edit dive.lagoon, vec2(60, 83))
   expect dive.hang_or_take_torch(edit controls) == "Your torch is hanging on Old Thicket."
-  place_diver(edit dive, 86, 83)
+  put_diver(edit dive.lagoon, vec2(86, 83))
   expect dive.hang_or_take_torch(edit controls) == "You have your torch again."
 }
 
 test "the torch can be hung on the last cairn, when no stones are left" {
   var dive = Dive(1), controls = Controls {}
-  for (x, y) in [(16, 44), (92, 57), (175, 44), (38, 51)] {
-    place_diver(edit dive, F32(x), F32(y))
-    _ = dive.build_cairn()
-  }
-
+  for site in cairn_sites { _ = build_at(edit dive.lagoon, site) }
   expect dive.hang_or_take_torch(edit controls) == "Your torch is hanging on Last Cairn."
 }
 
 // Returns what the dive says to H.
-fn use_torch_at(edit dive: Dive, x: F32, y: F32) -> Text {
+fn use_torch_at(edit dive: Dive, at: Vec2) -> Text {
   var controls = Controls { pace: :paused }
-  place_diver(edit dive, x, y)
+  put_diver(edit dive.lagoon, at)
   dive.hang_or_take_torch(edit controls)
 }
 
-fn dive_with_cairn(x: F32, y: F32) -> Dive {
+fn dive_with_cairn(site: Vec2) -> Dive {
   var dive = Dive(1)
-  place_diver(edit dive, x, y)
+  put_diver(edit dive.lagoon, site)
   expect dive.build_cairn().starts_with("You've built Diver's Cairn.")
   dive
 }
@@ -330,30 +333,31 @@ test "the torch is hung on Far Rock from on it or above it, and not from just of
     (62, 62, "Your torch is hanging on Old Thicket."),
   ] {
     var dive = Dive(1)
-    expect use_torch_at(edit dive, F32(x), F32(y)) == answer
+    expect use_torch_at(edit dive, vec2(F32(x), F32(y))) == answer
   }
 }
 
 test "the torch is taken back from on Far Rock, and not from just off it" {
   var dive = Dive(1)
-  _ = use_torch_at(edit dive, 62, 42)
-  expect use_torch_at(edit dive, 71, 53) == "Your torch is on Far Rock. Swim back for it."
-  expect use_torch_at(edit dive, 62, 53) == "You have your torch again."
+  _ = use_torch_at(edit dive, over_far_rock)
+  expect use_torch_at(edit dive, vec2(71, 53)) == "Your torch is on Far Rock. Swim back for it."
+  expect use_torch_at(edit dive, vec2(62, 53)) == "You have your torch again."
 }
 
 test "the torch is hung on a cairn and taken back from on it" {
-  (x, built_from, on_it) = each((38, 51, 62), (16, 44, 58), (175, 44, 58))
-  var dive = dive_with_cairn(F32(x), F32(built_from))
-  expect use_torch_at(edit dive, F32(x), F32(on_it)) == "Your torch is hanging on Diver's Cairn."
-  expect use_torch_at(edit dive, F32(x), F32(on_it)) == "You have your torch again."
+  (site, on_it) =
+    each((left_site, vec2(38, 62)), (far_left_site, vec2(16, 58)), (far_right_site, vec2(175, 58)))
+  var dive = dive_with_cairn(site)
+  expect use_torch_at(edit dive, on_it) == "Your torch is hanging on Diver's Cairn."
+  expect use_torch_at(edit dive, on_it) == "You have your torch again."
 }
 
 test "on two rocks, the torch is hung on the nearer or else the older, and is taken from either" {
   (y, name) = each((53, "Far Rock"), (58, "Far Rock"), (58.5, "Far Rock"), (60, "Diver's Cairn"))
-  var dive = dive_with_cairn(62, 53)
+  var dive = dive_with_cairn(vec2(62, 53))
   expect dive.lagoon.habitat.shelters[5].at == vec2(62, 64)
-  expect use_torch_at(edit dive, 62, F32(y)) == "Your torch is hanging on {name}."
-  expect use_torch_at(edit dive, 62, 60) == "You have your torch again."
+  expect use_torch_at(edit dive, vec2(62, F32(y))) == "Your torch is hanging on {name}."
+  expect use_torch_at(edit dive, vec2(62, 60)) == "You have your torch again."
 }
 
 test "wherever the cairns stand, a diver on a rock is told that the torch hangs on the nearest" (
@@ -361,7 +365,7 @@ test "wherever the cairns stand, a diver on a rock is told that the torch hangs 
 ) {
   var dive = Dive(1)
   for (x, y) in sites {
-    place_diver(edit dive, F32(x), F32(y) / 2)
+    put_diver(edit dive.lagoon, vec2(F32(x), F32(y) / 2))
     _ = dive.build_cairn()
   }
 
@@ -370,15 +374,15 @@ test "wherever the cairns stand, a diver on a rock is told that the torch hangs 
     for offset in [vec2(0, 0), vec2(7.9, 0), vec2(-7.9, 0), vec2(0, 7.9), vec2(0, -7.9)] {
       at = rock.at + offset
       nearest = rocks.sorted_by(other => (other.at - at).length())[0]
-      expect use_torch_at(edit dive, at.x, at.y) == "Your torch is hanging on {nearest.name}."
-      expect use_torch_at(edit dive, at.x, at.y) == "You have your torch again."
+      expect use_torch_at(edit dive, at) == "Your torch is hanging on {nearest.name}."
+      expect use_torch_at(edit dive, at) == "You have your torch again."
     }
   }
 }
 
 test "a cairn that's home to fish isn't taken back, and the diver is told why" {
   var dive = Dive(1)
-  _ = lagoon.hang_torch_at(edit dive.lagoon, vec2(90, 61))
+  _ = build_lit_cairn_and_leave(edit dive.lagoon, middle_site)
   dive.lagoon.run(10 * day_seconds)
   fish = dive.lagoon.society.minds.count(mind => mind.home == 5)
   expect fish > 1
@@ -400,23 +404,23 @@ fn news_of_days(edit dive: Dive, days: Int) -> List<Text> {
 test "a cairn that's taken back on the dawn when its fish leave has no news, and the next starts afresh" {
   set_time_limit(3m)
   var dive = Dive(1)
-  _ = lagoon.hang_torch_at(edit dive.lagoon, vec2(90, 61))
+  _ = build_lit_cairn_and_leave(edit dive.lagoon, middle_site)
   expect news_of_days(edit dive, 15).has("Diver's Cairn has its first coral.")
 
   // The chronicle last saw them all at the cairn.
-  lagoon.empty_cairn(edit dive.lagoon, 5)
+  empty_cairn(edit dive.lagoon, 5)
   expect dive.lagoon.calendar.phase() == :dawn
   expect dive.take_back_cairn() == "You've taken back Diver's Cairn."
   expect dive.chronicle.mornings.all(morning => morning.residents[5] == 0)
   expect not news_of_days(edit dive, 1).any(text => text.contains("Cairn"))
 
-  _ = lagoon.hang_torch_at(edit dive.lagoon, vec2(90, 61))
+  _ = build_lit_cairn_and_leave(edit dive.lagoon, middle_site)
   expect news_of_days(edit dive, 15).has("Diver's Cairn has its first coral.")
 }
 
 test "a press that's refused because fish live at the cairn doesn't silence the next" {
   var dive = Dive(1)
-  _ = lagoon.hang_torch_at(edit dive.lagoon, vec2(90, 61))
+  _ = build_lit_cairn_and_leave(edit dive.lagoon, middle_site)
   dive.lagoon.run(10 * day_seconds)
   (cairn, fish) = (dive.lagoon.habitat.shelters[5], dive.lagoon.society.residents[5])
   for time in [0.0, 100.0] {
@@ -444,8 +448,7 @@ test "the button takes just the cairn that it names, and not within half a secon
     before = copy dive.lagoon.habitat.shelters
     match touch {
       :build(site) => {
-        at = [vec2(90, 61), vec2(16, 44), vec2(175, 44), vec2(38, 51)][site]
-        place_diver(edit dive, at.x, at.y)
+        put_diver(edit dive.lagoon, cairn_sites[site])
         _ = dive.build_cairn()
       }
       :key_u => {

@@ -1,4 +1,5 @@
-import ./life/lagoon { hang_torch_at, let_choose, let_visit, over_lone_rock, run_until, stage }
+import ./life/lagoon { let_choose, let_visit, stage }
+import ./life/staging { hang_torch_and_leave, over_lone_rock, put_diver, run_until }
 import ./rules/loyalty { Mind }
 import ./rules/rating { Temperament }
 
@@ -78,7 +79,7 @@ fn courted() -> Lagoon {
   })
 
   var lagoon = stage(minds, [5600], [], night)
-  _ = hang_torch_at(edit lagoon, over_lone_rock)
+  _ = hang_torch_and_leave(edit lagoon, over_lone_rock)
   lagoon
 }
 
@@ -184,8 +185,8 @@ test "whatever a fish knows, and at any hour, it goes on to do what its card sho
 test "with a diver in Old Thicket, every card is borne out, by day, by night and during the dawn" {
   set_time_limit(3m)
   var lagoon = Lagoon(each(1, 2, 3)), moves = 0
-  if each(false, true) { _ = hang_torch_at(edit lagoon, over_lone_rock) }
-  lagoon.diver.at = lagoon.schools()[0].center()
+  if each(false, true) { _ = hang_torch_and_leave(edit lagoon, over_lone_rock) }
+  put_diver(edit lagoon, lagoon.schools()[0].center())
   for _ in 0..10 {
     for hour in [F32(0.55), 0.99, 0.03, 0.3] {
       run_until(edit lagoon, hour)

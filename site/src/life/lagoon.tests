@@ -1,10 +1,10 @@
 import math
 import shading { Vec2, vec2 }
 import ./calendar { day_seconds }
-
-// Runs on to the next time that the day reaches this hour.
-pub fn run_until(edit lagoon: Lagoon, hour: F32) {
-  lagoon.run(shading.fract(hour - lagoon.calendar.hour) * day_seconds)
+import ./staging {
+  build_at, build_lit_cairn_and_leave, cairn_sites, empty_cairn, far_left_site, far_right_site,
+  hang_torch_and_leave, middle_site, open_water, over_far_rock, over_lone_rock, put_diver,
+  run_until, starting_place,
 }
 
 fn count_at_rest(lagoon: Lagoon) -> Int {
@@ -50,8 +50,6 @@ test "what's eaten by night reaches the coral by day, and only where fish rest" 
   for id in 0..5 { expect (day.corals[id] > night.corals[id]) == (id < 3) }
 }
 
-fn put_diver(edit lagoon: Lagoon, at: Vec2) { lagoon.diver = Diver { at, target: at } }
-
 test "a school parts round the diver, is alarmed, and closes again afterward" {
   var lagoon = Lagoon(1)
   center = lagoon.schools()[0].center()
@@ -62,7 +60,7 @@ test "a school parts round the diver, is alarmed, and closes again afterward" {
   expect lagoon.snappers.all(fish => (fish.at - center).length() > 5)
   expect lagoon.society.alarms[0] >= 4 and lagoon.society.alarms.sum() == lagoon.society.alarms[0]
 
-  put_diver(edit lagoon, vec2(100, 15))
+  put_diver(edit lagoon, open_water)
   lagoon.run(3)
   expect lagoon.snappers.count(fish => (fish.at - center).length() < 5) > 10
 }
@@ -186,7 +184,7 @@ test "a diver who haunts one reef for a month grows new ones, which outlast the 
   var lagoon = Lagoon(each(1, 2))
   put_diver(edit lagoon, lagoon.schools()[0].center())
   lagoon.run(30 * day_seconds)
-  put_diver(edit lagoon, vec2(100, 15))
+  put_diver(edit lagoon, open_water)
   lagoon.run(30 * day_seconds)
   expect lagoon.habitat.coral(0) < 4000
   for id in 3..5 {
@@ -246,8 +244,7 @@ test "each bite and each gift is reported, for the picture to show" {
 test "over two months, a cairn that's shown to unsettled fish grows into a reef" {
   set_time_limit(3m)
   var lagoon = Lagoon(each(1, 2))
-  put_diver(edit lagoon, vec2(178, 48))
-  cairn = lagoon.build_cairn()
+  cairn = build_at(edit lagoon, vec2(178, 48))
   for day in 0..60 {
     put_diver(edit lagoon, lagoon.schools()[2 - day / 15 % 2].center())
     run_until(edit lagoon, 0.7)
@@ -410,10 +407,6 @@ test "a diver who stays among three newcomers at a bare rock disturbs it" {
   expect lagoon.society.alarms[3] > 20
 }
 
-type Percent = Int where 0 <= it <= 100
-type Doublings = Int where 0 <= it <= 7
-type NaturalShelter = Int where 0 <= it < 5
-
 test "a fish that's frightened on its way in doesn't disturb its shelter" {
   var lagoon = Lagoon(1)
   gather(edit lagoon, 3, 3)
@@ -423,6 +416,10 @@ test "a fish that's frightened on its way in doesn't disturb its shelter" {
   for _ in 0..100 { lagoon.raise_alarms(schools) }
   expect lagoon.society.alarms.sum() == 0
 }
+
+type Percent = Int where 0 <= it <= 100
+type Doublings = Int where 0 <= it <= 7
+type NaturalShelter = Int where 0 <= it < 5
 
 test "a diver who stays anywhere in a school disturbs that shelter, whatever the school's size" (
   shelter: NaturalShelter,
@@ -478,23 +475,11 @@ test "in the fourth month, fish still eat by night and feed their coral by day" 
   expect day.corals.sum() > night.corals.sum()
 }
 
-// The diver swims here, builds a cairn if there's room for one, hangs the torch, switches it on and
-// leaves for open water. Returns the shelter that has the torch.
-pub fn hang_torch_at(edit lagoon: Lagoon, at: Vec2) -> ShelterId {
-  put_diver(edit lagoon, at)
-  if lagoon.habitat.shelters_near(lagoon.diver.foot()).is_empty() { _ = lagoon.build_cairn() }
-  place = lagoon.hang_torch() else panic("the diver is beside a shelter")
-  put_diver(edit lagoon, vec2(100, 15))
-  lagoon.diver.is_torch_on = true
-  place.id
-}
-
-pub const over_lone_rock = vec2(104, 84)
-const over_far_rock = vec2(62, 42)
-
 test "each hunter circles a hung torch once a night for about three seconds, and isn't frightened" {
   var lagoon = Lagoon(1), earlier = Set<Int>()
-  id = hang_torch_at(edit lagoon, each(over_lone_rock, over_far_rock, vec2(16, 44)))
+  (from, needs_cairn) = each((over_lone_rock, false), (over_far_rock, false), (far_left_site, true))
+  if needs_cairn { _ = build_at(edit lagoon, from) }
+  id = hang_torch_and_leave(edit lagoon, from)
   for night in 1..=2 {
     run_until(edit lagoon, 0.56)
     var arrivals = [0; fish_count], ticks_beside = [0; fish_count]
@@ -537,13 +522,13 @@ fn is_drawn_from(edit lagoon: Lagoon, at: Vec2) -> Bool {
 
 test "a held torch draws from 18 units, and a hung one from 30 while the diver draws none" {
   var lagoon = Lagoon(1)
-  put_diver(edit lagoon, vec2(100, 15))
+  put_diver(edit lagoon, open_water)
   lagoon.diver.is_torch_on = true
   held = lagoon.diver.lure()
   expect is_drawn_from(edit lagoon, held + vec2(17, 0))
   expect not is_drawn_from(edit lagoon, held + vec2(19, 0))
 
-  hook = lagoon.habitat.shelters[hang_torch_at(edit lagoon, over_lone_rock)].hook()
+  hook = lagoon.habitat.shelters[hang_torch_and_leave(edit lagoon, over_lone_rock)].hook()
   expect not is_drawn_from(edit lagoon, held)
   expect not is_drawn_from(edit lagoon, hook + vec2(31, 0))
   expect is_drawn_from(edit lagoon, hook + vec2(29, 0))
@@ -554,20 +539,20 @@ test "a held torch draws from 18 units, and a hung one from 30 while the diver d
 
 test "a fish on its way to a hung torch isn't made fond of another rock that it passes" {
   var lagoon = Lagoon(1)
-  _ = hang_torch_at(edit lagoon, over_far_rock)
+  _ = hang_torch_and_leave(edit lagoon, over_far_rock)
   lagoon.calendar.hour = 0.8
   expect glimpse_lone_rock(edit lagoon, :following) == 0
 }
 
 test "a fish that has left the hung torch follows it once it's held, and grows no fonder that night" {
   var lagoon = Lagoon(1)
-  _ = hang_torch_at(edit lagoon, over_lone_rock)
+  _ = hang_torch_and_leave(edit lagoon, over_lone_rock)
   run_until(edit lagoon, 0.85)
   visitors = lagoon.snappers.filter(
     fish => fondness_of(lagoon, fish.id)[3] == 30 and fish.activity is not :following
   )
 
-  lagoon.diver.at = vec2(86, 86)
+  put_diver(edit lagoon, vec2(86, 86))
   expect lagoon.take_torch()
   carry_light_to(edit lagoon, lagoon.habitat.shelters[3].at, 8)
   back = visitors
@@ -581,8 +566,8 @@ test "a fish that has left the hung torch follows it once it's held, and grows n
 
 test "fish go back to hunting from a hung torch even if the diver hovers in front of it" {
   var lagoon = Lagoon(1)
-  _ = hang_torch_at(edit lagoon, over_lone_rock)
-  lagoon.diver.at = lagoon.habitat.shelters[3].hook()
+  _ = hang_torch_and_leave(edit lagoon, over_lone_rock)
+  put_diver(edit lagoon, lagoon.habitat.shelters[3].hook())
   run_until(edit lagoon, 0.76)
   drawn = lagoon.snappers.filter(fish => fish.activity is :following)
   lagoon.run(16)
@@ -592,7 +577,9 @@ test "fish go back to hunting from a hung torch even if the diver hovers in fron
 test "in two months a hung torch grows a reef that ruins no other, and that lasts without it" {
   set_time_limit(5m)
   var lagoon = Lagoon(each(1, 2))
-  id = hang_torch_at(edit lagoon, each(over_lone_rock, vec2(90, 60), vec2(16, 44)))
+  (from, needs_cairn) = each((over_lone_rock, false), (vec2(90, 60), true), (far_left_site, true))
+  if needs_cairn { _ = build_at(edit lagoon, from) }
+  id = hang_torch_and_leave(edit lagoon, from)
   lagoon.run(60 * day_seconds)
   expect lagoon.habitat.coral(id) >= 2000
   expect lagoon.habitat.ledger.corals[..3].all(coral => coral >= 3500)
@@ -606,7 +593,7 @@ test "in two months a hung torch grows a reef that ruins no other, and that last
 test "if the torch is switched off once Lone Rock is a reef, there are four reefs after 360 days" {
   set_time_limit(5m)
   var lagoon = Lagoon(7)
-  id = hang_torch_at(edit lagoon, over_lone_rock)
+  id = hang_torch_and_leave(edit lagoon, over_lone_rock)
   for _ in 0..360 {
     lagoon.run(day_seconds)
     if lagoon.habitat.coral(id) >= 2000 { lagoon.diver.is_torch_on = false }
@@ -618,11 +605,13 @@ test "if the torch is switched off once Lone Rock is a reef, there are four reef
 test "fish that are driven from Old Thicket go mostly to the rock that has the torch" {
   set_time_limit(3m)
   var lagoon = Lagoon(each(1, 2))
-  (over, other) = each((over_far_rock, 3), (over_lone_rock, 4))
-  id = hang_torch_at(edit lagoon, over)
-  lagoon.diver.at = lagoon.schools()[0].center()
+  (lone_rock, far_rock) = (3, 4)
+  (from, lit, unlit) =
+    each((over_far_rock, far_rock, lone_rock), (over_lone_rock, lone_rock, far_rock))
+  expect hang_torch_and_leave(edit lagoon, from) == lit
+  put_diver(edit lagoon, lagoon.schools()[0].center())
   lagoon.run(30 * day_seconds)
-  expect id == 7 - other and lagoon.habitat.coral(id) >= 2 * lagoon.habitat.coral(other) > 0
+  expect lagoon.habitat.coral(lit) >= 2 * lagoon.habitat.coral(unlit) > 0
 }
 
 // Sets the scene for another module's test. Each fish is in or out as the hour says, and a coral
@@ -677,17 +666,11 @@ pub fn let_choose(edit lagoon: Lagoon, id: FishId) {
   }
 }
 
-fn build_at(edit lagoon: Lagoon, x: F32, y: F32) -> Shelter {
-  put_diver(edit lagoon, vec2(x, y))
-  lagoon.build_cairn()
-}
-
 test "cairns are taken back from the newest to the oldest, and then all four can be built again" {
   var lagoon = Lagoon(1)
-  places: [(F32, F32); 4] = [(90, 61), (16, 44), (175, 44), (38, 51)]
   for _ in 0..2 {
-    for (x, y) in places { expect build_at(edit lagoon, x, y) succeeds }
-    expect build_at(edit lagoon, 190, 61) fails habitat.Refusal.no_stones
+    for site in cairn_sites { expect build_at(edit lagoon, site) succeeds }
+    expect build_at(edit lagoon, vec2(190, 61)) fails habitat.Refusal.no_stones
     for taken, name in ["Last Cairn", "Pilgrim Cairn", "Lantern Cairn", "Diver's Cairn"] {
       expect lagoon.take_back_cairn().name == name and lagoon.habitat.cairns_left() == taken + 1
     }
@@ -700,9 +683,9 @@ test "cairns are taken back from the newest to the oldest, and then all four can
 test "a cairn that's taken back before any time passes leaves the next two months as they were" {
   set_time_limit(3m)
   var lagoon = Lagoon(1)
-  _ = build_at(edit lagoon, 90, 61)
+  _ = build_at(edit lagoon, middle_site)
   _ = lagoon.take_back_cairn()
-  lagoon.diver = Diver {}
+  put_diver(edit lagoon, starting_place)
   lagoon.run(60 * day_seconds)
   expect lagoon.habitat.ledger.corals[..5] == [10_372, 7406, 7373, 1, 1]
 }
@@ -710,8 +693,8 @@ test "a cairn that's taken back before any time passes leaves the next two month
 test "a cairn that no fish has chosen in a month is taken back, and the grass grows over its place" {
   set_time_limit(3m)
   var lagoon = Lagoon(4)
-  cairn = build_at(edit lagoon, 175, 44)
-  lagoon.diver = Diver {}
+  cairn = build_at(edit lagoon, far_right_site)
+  put_diver(edit lagoon, starting_place)
   lagoon.run(30 * day_seconds)
   expect count_who_know(lagoon, cairn.id) > 100 and lagoon.habitat.grass_at(cairn.at) == 0
 
@@ -722,8 +705,8 @@ test "a cairn that no fish has chosen in a month is taken back, and the grass gr
 
 test "a cairn stays while it's home to even one fish, by day or night, and so do those before it" {
   var lagoon = Lagoon(1)
-  _ = build_at(edit lagoon, 16, 44)
-  gather(edit lagoon, hang_torch_at(edit lagoon, vec2(90, 61)), 1)
+  _ = build_at(edit lagoon, far_left_site)
+  gather(edit lagoon, build_lit_cairn_and_leave(edit lagoon, middle_site), 1)
   run_until(edit lagoon, each(F32(0.3), 0.8))
   before = copy lagoon
   expect lagoon.take_back_cairn() fails Hindrance.inhabited("Lantern Cairn", 1)
@@ -732,20 +715,10 @@ test "a cairn stays while it's home to even one fish, by day or night, and so do
   expect nutrients.contents(lagoon.habitat.ledger) == nutrients.contents(before.habitat.ledger)
 }
 
-// The diver hovers in a cairn's school until the moment when its last fish has moved out.
-pub fn empty_cairn(edit lagoon: Lagoon, id: ShelterId) {
-  expect lagoon.society.residents[id] > 20
-  lagoon.diver = Diver { at: lagoon.schools()[id].center() }
-  while lagoon.society.residents[id] > 0 {
-    expect lagoon.calendar.day < 40
-    lagoon.run(0.125)
-  }
-}
-
 test "a cairn that the diver has emptied gives its coral to the water, and nothing to the next" {
   set_time_limit(3m)
   var lagoon = Lagoon(each(1, 2))
-  _ = hang_torch_at(edit lagoon, vec2(90, 61))
+  _ = build_lit_cairn_and_leave(edit lagoon, middle_site)
   lagoon.run(20 * day_seconds)
   empty_cairn(edit lagoon, 5)
   (was, minds) = (copy lagoon.habitat.ledger, copy lagoon.society.minds)
@@ -753,7 +726,7 @@ test "a cairn that the diver has emptied gives its coral to the water, and nothi
   expect was.corals[5] > 200 and alarms[5] > 20 and minds.any(mind => mind.is_fond_of(5))
 
   _ = lagoon.take_back_cairn()
-  expect build_at(edit lagoon, 175, 44).name == "Diver's Cairn"
+  expect build_at(edit lagoon, far_right_site).name == "Diver's Cairn"
   now = lagoon.habitat.ledger
   expect now.water == was.water + was.corals[5] and now.corals == was.corals[..5] + [0, 0, 0, 0]
   expect now.meadow == was.meadow and now.bellies == was.bellies
@@ -767,9 +740,7 @@ test "a cairn that the diver has emptied gives its coral to the water, and nothi
 
 test "even the largest coral goes into the water whole, when the last cairn is taken back" {
   var lagoon = Lagoon(1)
-  for at in [vec2(90, 61), vec2(16, 44), vec2(175, 44), vec2(38, 51)] {
-    _ = build_at(edit lagoon, at.x, at.y)
-  }
+  for site in cairn_sites { _ = build_at(edit lagoon, site) }
 
   edit ledger = lagoon.habitat.ledger
   while ledger.pass(:coral(0), :water) {}
@@ -785,7 +756,7 @@ test "even the largest coral goes into the water whole, when the last cairn is t
 
 test "fish that circled a cairn's torch can grow fond of the next cairn in the same night" {
   var lagoon = Lagoon(1)
-  _ = hang_torch_at(edit lagoon, vec2(90, 61))
+  _ = build_lit_cairn_and_leave(edit lagoon, middle_site)
   run_until(edit lagoon, 0.8)
   circling = lagoon.snappers.filter(
     fish => fish.activity is :following and lagoon.society.minds[fish.id].is_fond_of(5)
@@ -793,14 +764,14 @@ test "fish that circled a cairn's torch can grow fond of the next cairn in the s
 
   _ = lagoon.take_back_cairn()
   expect lagoon.torch_hung_on is none and lagoon.diver.is_torch_on
-  _ = hang_torch_at(edit lagoon, vec2(90, 61))
+  _ = build_lit_cairn_and_leave(edit lagoon, middle_site)
   lagoon.run(0.25)
   expect circling.count(fish => lagoon.society.minds[fish.id].fondness[5] == 30) > 5
 }
 
 test "the barracuda swims off if its cairn is taken back, and keeps to any other school" {
   var lagoon = Lagoon(1)
-  _ = build_at(edit lagoon, 90, 61)
+  _ = build_at(edit lagoon, middle_site)
   haunt = each(5, 1)
   (lagoon.calendar.hour, lagoon.barracuda.haunt) = (0.15, haunt)
   lagoon.run(5)
