@@ -1,54 +1,19 @@
-import test_tabs {
-  BoundingBox, BrowserTab, TestColor, becomes_true, css, open_blank_tab, open_tab, wait,
-}
+import shading { vec2 }
+import test_tabs { BoundingBox, BrowserTab, becomes_true, css, open_blank_tab, open_tab, wait }
 import ./life/calendar { day_seconds }
-import ./life/staging { far_left_site, far_right_site, middle_site }
+import ./life/staging {
+  cairn_sites, far_left_site, far_right_site, middle_site, open_water, over_lone_rock,
+}
+import ./page/colors {
+  colors_in, colors_near, is_coral, is_grass, is_sand, is_silver, is_snapper, is_stone, is_turtle,
+  is_water, is_wetsuit, is_white_hot, look,
+}
+import ./page/helpers {
+  answer_to, build_at, figures_in, first_shelters, let_messages_go, messages, open_lagoon,
+  open_paused_lagoon, open_with_two_cairns, pass_time, press_at, swim_to, zoom,
+}
 
 with test_tabs
-
-// The window has the lagoon's own shape, at this many pixels to a unit.
-const zoom = 4.0
-
-fn open_lagoon() -> BrowserTab {
-  tab = open_blank_tab()
-  visit_lagoon(tab)
-  tab
-}
-
-// Drawing in software is slow, so frames are few, and are only drawn by `look`.
-fn visit_lagoon(tab: BrowserTab) {
-  tab.add_gpu()
-  tab.resize(800, 450)
-  tab.visit("/")
-  tab.set_frame_rate(4)
-  pass_time(tab, 500ms)
-}
-
-fn pass_time(tab: BrowserTab, time: Duration) {
-  tab.set_gpu_drawing(false)
-  wait(time)
-}
-
-fn look(tab: BrowserTab) {
-  tab.set_gpu_drawing(true)
-  wait(260ms)
-}
-
-// The colors at 25 points around a place in the lagoon, up to `reach` to each side and half as far
-// above and below.
-fn colors_near(tab: BrowserTab, x: F64, y: F64, reach: F64) -> List<TestColor> {
-  List.filled_by(25, k => {
-    (across, down) = (F64(k % 5 - 2) * reach / 2.0, F64(k / 5 - 2) * reach / 4.0)
-    tab.color_at(css("canvas"), (x + across) * zoom, (y + down) * zoom)
-  })
-}
-
-fn is_water(color: TestColor) -> Bool { color.b > color.g and color.g > color.r + 60 }
-fn is_grass(color: TestColor) -> Bool { color.g > color.b and color.g > color.r + 35 }
-fn is_sand(color: TestColor) -> Bool { color.r > 110 and color.g > color.r and color.b > 130 }
-fn is_coral(color: TestColor) -> Bool { color.r > 60 and max(color.r, color.b) > color.g + 40 }
-fn is_stone(color: TestColor) -> Bool { color.r > 60 and color.g < min(color.r + 25, 190) }
-fn is_snapper(color: TestColor) -> Bool { color.g > 110 and min(color.r, color.g) > color.b + 45 }
 
 test "the first picture has water, a meadow, three reefs on sand, and a bare rock" {
   set_time_limit(12m)
@@ -86,22 +51,13 @@ test "a browser without WebGPU is told so" {
   expect tab.is_visible("This page needs WebGPU.")
 }
 
-// The suit is dark, though the setting sun reddens it.
-fn is_wetsuit(color: TestColor) -> Bool { color.r < 120 and color.g < 90 and color.b < 115 }
-
-fn press_at(tab: BrowserTab, x: F64, y: F64) {
-  tab.point_at(css("canvas"), x * zoom, y * zoom)
-  tab.pointer_down()
-  tab.pointer_up()
-}
-
 test "the diver swims to a press, parts the school there, and leaves by the arrow keys" {
   set_time_limit(12m)
   tab = open_lagoon()
   look(tab)
   expect colors_near(tab, 99.5, 36.0, 1.0).count(is_wetsuit) >= 12
 
-  press_at(tab, 48.0, 75.0)
+  press_at(tab, vec2(48, 75))
   pass_time(tab, 7s)
   look(tab)
   expect not colors_near(tab, 99.5, 36.0, 1.0).any(is_wetsuit)
@@ -118,7 +74,7 @@ test "the diver swims to a press, parts the school there, and leaves by the arro
 test "the picture comes back after the GPU is lost, with the diver where they were" {
   set_time_limit(12m)
   tab = open_lagoon()
-  press_at(tab, 130.0, 20.0)
+  press_at(tab, vec2(130, 20))
   pass_time(tab, 7s)
   tab.lose_gpu(missing_for: 1s)
   pass_time(tab, 5s)
@@ -130,16 +86,12 @@ test "by night the torch lights the meadow ahead of the diver, and draws snapper
   set_time_limit(12m)
   tab = open_lagoon()
   tab.click("Torch")
-  press_at(tab, 104.0, 66.0)
+  press_at(tab, vec2(104, 66))
   pass_time(tab, 40s)
   look(tab)
   (ahead, behind) = (colors_near(tab, 127.0, 73.0, 8.0), colors_near(tab, 84.0, 62.0, 8.0))
   expect ahead.sum(color => color.g) > 2 * behind.sum(color => color.g)
   expect ahead.count(is_snapper) >= 8
-}
-
-fn figures_in(tab: BrowserTab, target: Str) -> List<Int> {
-  tab.texts(css(target)).map(text => text.replace(",", "").to_int() else panic("not a number"))
 }
 
 test "the page gives the date, each shelter's fish and room, and where the nutrients are" {
@@ -197,8 +149,6 @@ test "time stands still when it's paused, and months go by at the fastest pace" 
   expect colors_near(tab, 100.0, 24.0, 4.0).all(color => color.g > 100)
 }
 
-fn is_silver(color: TestColor) -> Bool { color.r > 110 and color.b > color.r }
-
 test "a barracuda swims in over the meadow on the second day" {
   set_time_limit(12m)
   tab = open_lagoon()
@@ -210,32 +160,11 @@ test "a barracuda swims in over the meadow on the second day" {
   expect not colors_near(tab, 21.0, 44.0, 3.0).any(is_silver)
 }
 
-// The colors of every few pixels in a part of the window, for finding small things.
-fn colors_in(
-  tab: BrowserTab,
-  left: Int,
-  top: Int,
-  width: Int,
-  height: Int,
-  stride: Int = 3,
-) -> List<TestColor> {
-  var colors = List<TestColor>()
-  for y in top..top + height by stride {
-    for x in left..left + width by stride {
-      colors.push(tab.color_at(css("canvas"), F64(x), F64(y)))
-    }
-  }
-
-  colors
-}
-
-fn is_white_hot(color: TestColor) -> Bool { color.r > 240 and color.g > 235 and color.b > 190 }
-
 test "bubbles rise from the diver, and by night the stirred water and each bite sparkle" {
   set_time_limit(12m)
   tab = open_lagoon()
   tab.click("Close up")
-  press_at(tab, 170.0, 24.0)
+  press_at(tab, vec2(170, 24))
   pass_time(tab, 9500ms)
   look(tab)
   expect colors_in(tab, 550, 100, 60, 60).count(color => color.r > 165) >= 3
@@ -264,7 +193,7 @@ test "sparks fall from a resting school into its coral" {
 test "a cairn appears under the diver, but not beside another shelter" {
   set_time_limit(12m)
   tab = open_lagoon()
-  press_at(tab, 90.0, 61.0)
+  press_at(tab, middle_site)
   pass_time(tab, 4s)
   tab.click("Build a cairn")
   pass_time(tab, 500ms)
@@ -281,19 +210,11 @@ test "a cairn appears under the diver, but not beside another shelter" {
   expect colors_near(tab, 90.0, 70.5, 3.0).count(is_stone) >= 15
 }
 
-// Presses a key, and returns what the page says to that.
-fn answer_to(tab: BrowserTab, key: Str) -> Text {
-  while tab.count(css(".toast")) > 0 { pass_time(tab, 1s) }
-  tab.press(key)
-  pass_time(tab, 500ms)
-  tab.texts(css(".toast")).join("").replace(" ×", "")
-}
-
 test "while time is paused, the torch is hung on a cairn and taken back only from beside it" {
   set_time_limit(12m)
   tab = open_lagoon()
   tab.click("Pause")
-  press_at(tab, 90.0, 61.0)
+  press_at(tab, middle_site)
   pass_time(tab, 4s)
   nutrients = figures_in(tab, ".nutrients dd")
   expect answer_to(tab, "h") == "Swim nearer to a shelter to hang your torch."
@@ -304,13 +225,13 @@ test "while time is paused, the torch is hung on a cairn and taken back only fro
   expect answer_to(tab, "h") == "Your torch is hanging on Diver's Cairn."
   expect tab.attribute("Torch", "aria-pressed") == "true" and tab.is_visible("Take the torch")
 
-  press_at(tab, 160.0, 80.0)
+  press_at(tab, vec2(160, 80))
   pass_time(tab, 8s)
   expect answer_to(tab, "h") == "Your torch is on Diver's Cairn. Swim back for it."
   tab.press("t")
   expect tab.attribute("Torch", "aria-pressed") == "false" and tab.is_visible("Take the torch")
 
-  press_at(tab, 90.0, 61.0)
+  press_at(tab, middle_site)
   pass_time(tab, 8s)
   tab.click("Take the torch")
   pass_time(tab, 500ms)
@@ -323,10 +244,10 @@ test "a hung torch shows in front of a full reef, and by night it glows while th
   set_time_limit(12m)
   tab = open_lagoon()
   tab.click("Pause")
-  press_at(tab, 48.0, 75.0)
+  press_at(tab, vec2(48, 75))
   pass_time(tab, 6s)
   tab.press("h")
-  press_at(tab, 104.0, 66.0)
+  press_at(tab, vec2(104, 66))
   pass_time(tab, 8s)
   tab.press("t")
   look(tab)
@@ -351,10 +272,10 @@ test "no label covers a torch that hangs on a cairn just below Far Rock" {
   tab = open_lagoon()
   tab.click("Pause")
   x = each(60.0, 64.0)
-  press_at(tab, x, 53.0)
+  press_at(tab, vec2(F32(x), 53))
   pass_time(tab, 7s)
   tab.press("c")
-  swim_to(tab, x, 64.0)
+  swim_to(tab, vec2(F32(x), 64))
   cairn = tab.bounding_box(css(".labels li", showing: "Diver's Cairn"))
   torch = BoundingBox {
     x: cairn.x + cairn.width / 2.0 - 2.5 * zoom,
@@ -368,33 +289,10 @@ test "no label covers a torch that hangs on a cairn just below Far Rock" {
   expect not tab.bounding_boxes(css(".labels li")).any(label => label.overlaps(torch))
 }
 
-fn open_paused_lagoon(has_touch_screen: Bool = false) -> BrowserTab {
-  tab = open_blank_tab()
-  if has_touch_screen { tab.add_touch_screen() }
-  visit_lagoon(tab)
-  tab.click("Pause")
-  tab
-}
-
-fn swim_to(tab: BrowserTab, x: F64, y: F64) {
-  press_at(tab, x, y)
-  pass_time(tab, 12s)
-}
-
-// Returns what the page says.
-fn build_at(tab: BrowserTab, x: F64, y: F64) -> Text {
-  swim_to(tab, x, y)
-  answer_to(tab, "c")
-}
-
-const first_shelters: List<Text> = [
-  "Old Thicket", "Cathedral", "Rose Garden", "Lone Rock", "Far Rock",
-]
-
 test "a diver who's sent to Far Rock by a press on it hangs the torch there, and takes it back" {
   set_time_limit(12m)
   tab = open_paused_lagoon()
-  swim_to(tab, 62.0, 53.0)
+  swim_to(tab, vec2(62, 53))
   expect answer_to(tab, "h") == "Your torch is hanging on Far Rock."
   expect answer_to(tab, "h") == "You have your torch again."
 }
@@ -411,8 +309,8 @@ test "in a new lagoon, there's no cairn to take back" {
 test "a cairn that's taken back leaves the picture and the logbook, and makes way for another" {
   set_time_limit(12m)
   tab = open_paused_lagoon()
-  _ = build_at(tab, 90.0, 61.0)
-  expect build_at(tab, 84.0, 58.0) == "That's too near Diver's Cairn. Swim out over open seabed."
+  _ = build_at(tab, middle_site)
+  expect build_at(tab, vec2(84, 58)) == "That's too near Diver's Cairn. Swim out over open seabed."
   look(tab)
   expect colors_near(tab, 90.0, 70.5, 3.0).count(is_stone) >= 15
 
@@ -432,8 +330,7 @@ test "four cairns are taken back newest first, and then four can be built again,
   set_time_limit(12m)
   tab = open_paused_lagoon()
   names = ["Diver's Cairn", "Lantern Cairn", "Pilgrim Cairn", "Last Cairn"]
-  places = [(90.0, 61.0), (16.0, 44.0), (175.0, 44.0), (38.0, 51.0)]
-  for (x, y) in places { _ = build_at(tab, x, y) }
+  for site in cairn_sites { _ = build_at(tab, site) }
   expect tab.is_disabled("Build a cairn")
   for _, name in reverse names {
     expect answer_to(tab, "u") == "You've taken back {name}."
@@ -441,26 +338,26 @@ test "four cairns are taken back newest first, and then four can be built again,
   }
 
   expect answer_to(tab, "u") == "You have no cairn to take back."
-  for k, place in places {
-    expect build_at(tab, place.0, place.1).starts_with("You've built {names[k]}.")
+  for k, site in cairn_sites {
+    expect build_at(tab, site).starts_with("You've built {names[k]}.")
   }
 
   expect tab.is_disabled("Build a cairn")
-  expect build_at(tab, 190.0, 61.0) == "You have no stones left."
+  expect build_at(tab, vec2(190, 61)) == "You have no stones left."
 }
 
 test "the torch comes back with its own cairn, from afar, and its switch stays as it was" {
   set_time_limit(12m)
   tab = open_paused_lagoon()
-  _ = build_at(tab, 90.0, 61.0)
+  _ = build_at(tab, middle_site)
   tab.press("h")
-  _ = build_at(tab, 16.0, 44.0)
+  _ = build_at(tab, far_left_site)
   is_on = each(true, false)
   if not is_on { tab.press("t") }
   expect answer_to(tab, "u") == "You've taken back Lantern Cairn."
   expect answer_to(tab, "h") == "Your torch is on Diver's Cairn. Swim back for it."
 
-  swim_to(tab, 160.0, 80.0)
+  swim_to(tab, vec2(160, 80))
   expect answer_to(tab, "u") == "You've taken back Diver's Cairn."
   expect tab.attribute("Torch", "aria-pressed") == "{is_on}" and tab.is_visible("Hang the torch")
 }
@@ -490,23 +387,6 @@ test "on a phone, the logbook's button takes back each cairn by name, and no mes
 
 const take_back = ".choices button:last-child"
 
-// The diver is left where C builds Lantern Cairn again.
-fn open_with_two_cairns() -> BrowserTab {
-  tab = open_paused_lagoon()
-  for (x, y) in [(90.0, 61.0), (16.0, 44.0)] { _ = build_at(tab, x, y) }
-  tab
-}
-
-fn let_messages_go(tab: BrowserTab) {
-  tab.set_frame_rate(4)
-  while tab.count(css(".toast")) > 0 { pass_time(tab, 1s) }
-}
-
-// The newest comes first.
-fn messages(tab: BrowserTab) -> List<Text> {
-  tab.texts(css(".toast")).map(text => text.replace(" ×", ""))
-}
-
 test "a double click takes back one cairn whenever it comes, and a later press takes the next" {
   set_time_limit(12m)
   (width, height, gap) = each((1280, 720, 100ms), (667, 375, 300ms))
@@ -515,6 +395,7 @@ test "a double click takes back one cairn whenever it comes, and a later press t
 
   // The button's name is brought up to date five times a second.
   for delay in [300ms, 370ms, 440ms] {
+    tab.set_frame_rate(4)
     let_messages_go(tab)
     tab.set_frame_rate(60)
     tab.press("l")
@@ -602,9 +483,9 @@ test "a second press that's held while the button changes its name takes nothing
 test "a cairn is taken back once its fish have left, and the chart gives its days to no other" {
   set_time_limit(12m)
   tab = open_paused_lagoon()
-  _ = build_at(tab, 90.0, 61.0)
+  _ = build_at(tab, middle_site)
   for key in ["h", "3"] { tab.press(key) }
-  press_at(tab, 100.0, 15.0)
+  press_at(tab, open_water)
   expect becomes_true(60s, () => tab.texts(css(".date")) == ["Day 12 · Night"])
   tab.click("Pause")
   tab.click("Logbook")
@@ -618,11 +499,11 @@ test "a cairn is taken back once its fish have left, and the chart gives its day
 
   tab.click("Back to the water")
   for key in ["t", "3"] { tab.press(key) }
-  press_at(tab, 90.0, 67.0)
+  press_at(tab, vec2(90, 67))
   expect becomes_true(60s, () => tab.texts(css(".labels span"))[5].starts_with("0 fish"))
   tab.click("Pause")
   expect answer_to(tab, "u") == "You've taken back Diver's Cairn."
-  _ = build_at(tab, 175.0, 44.0)
+  _ = build_at(tab, far_right_site)
   tab.click("Logbook")
   expect tab.is_visible(gray_note)
   expect tab.texts(css("td"))[35..] == ["Diver's Cairn", "0", "12", "0", "0", "0", "0"]
@@ -654,7 +535,7 @@ test "the five tools fit across a phone, with the torch held or hung" {
 test "a diver left in a school grows coral on a bare rock, and the news and the logbook say so" {
   set_time_limit(12m)
   tab = open_lagoon()
-  press_at(tab, 48.0, 75.0)
+  press_at(tab, vec2(48, 75))
   tab.click("Months")
   pass_time(tab, 8s)
   expect tab.texts(css(".labels li:first-child em")) == ["disturbed"]
@@ -685,16 +566,16 @@ test "a diver left in a school grows coral on a bare rock, and the news and the 
 test "Lone Rock's label is clear of the toolbar and the torch once it's a reef, even if disturbed" {
   set_time_limit(12m)
   tab = open_lagoon()
-  press_at(tab, 104.0, 84.0)
+  press_at(tab, over_lone_rock)
   pass_time(tab, 5s)
   tab.press("h")
-  press_at(tab, 48.0, 75.0)
+  press_at(tab, vec2(48, 75))
   tab.click("Months")
   expect becomes_true(100s, () => tab.has_text(css(".labels li:nth-child(4)"), "room for 54"))
 
   is_disturbed = each(false, true)
   if is_disturbed {
-    press_at(tab, 104.0, 85.0)
+    press_at(tab, vec2(104, 85))
     expect becomes_true(20s, () => tab.count(css(".labels li:nth-child(4) em")) == 1)
   }
 
@@ -723,14 +604,8 @@ test "on the first afternoon, the logbook has each reef known to the fish that l
 
 test "the logbook counts the fish that are fond of a cairn, and fits a phone with nine shelters" {
   set_time_limit(12m)
-  tab = open_lagoon()
-  tab.click("Pause")
-  for (x, y) in [(16.0, 44.0), (92.0, 57.0), (175.0, 44.0), (38.0, 51.0)] {
-    press_at(tab, x, y)
-    pass_time(tab, 12s)
-    tab.press("c")
-  }
-
+  tab = open_paused_lagoon()
+  for site in cairn_sites { _ = build_at(tab, site) }
   tab.press("h")
   tab.click("Months")
   pass_time(tab, 12s)
@@ -767,10 +642,7 @@ fn open_full_lagoon(has_touch_screen: Bool) -> BrowserTab {
   tab.press("3")
   pass_time(tab, 10s)
   tab.press("0")
-  for (x, y) in [(90.0, 61.0), (16.0, 44.0), (175.0, 44.0), (38.0, 51.0)] {
-    _ = build_at(tab, x, y)
-  }
-
+  for site in cairn_sites { _ = build_at(tab, site) }
   let_messages_go(tab)
   tab
 }
@@ -852,7 +724,7 @@ test "tagging rings the nearest fish, and shows what it thinks of its home" {
 test "a disturbed fish's card names its next home, and later a shelter that it's forgetting" {
   set_time_limit(12m)
   tab = open_lagoon()
-  press_at(tab, 48.0, 75.0)
+  press_at(tab, vec2(48, 75))
   pass_time(tab, 4s)
   tab.click("Tag a fish")
   tab.click("Months")
@@ -873,13 +745,13 @@ test "a disturbed fish's card names its next home, and later a shelter that it's
 test "a fish that the torch has won over is shown as fond of its home, on one line on a phone" {
   set_time_limit(12m)
   tab = open_lagoon()
-  press_at(tab, 175.0, 44.0)
+  press_at(tab, far_right_site)
   pass_time(tab, 8s)
   for key in ["c", "h", "3"] { tab.press(key) }
-  press_at(tab, 100.0, 15.0)
+  press_at(tab, open_water)
   expect becomes_true(60s, () => tab.texts(css(".date")) == ["Day 12 · Dusk"])
   tab.click("Pause")
-  press_at(tab, 175.0, 48.0)
+  press_at(tab, vec2(175, 48))
   pass_time(tab, 8s)
   tab.click("Tag a fish")
   pass_time(tab, 500ms)
@@ -946,7 +818,7 @@ test "the guide and the captions teach the gentle way and the costly one, in two
 test "the guide lists U and says when to switch the torch off, and messages keep clear of it" {
   set_time_limit(12m)
   tab = open_paused_lagoon()
-  _ = build_at(tab, 90.0, 61.0)
+  _ = build_at(tab, middle_site)
   tab.resize(1280, 720)
   for key in ["h", "?"] { tab.press(key) }
   pass_time(tab, 500ms)
@@ -998,9 +870,6 @@ test "a viewer who does just what the guide says empties a long-lit cairn within
   }
 }
 
-// Open water is far bluer than this, even in a shaft of light.
-fn is_turtle(color: TestColor) -> Bool { color.b < color.r + 85 }
-
 test "a turtle rows through the open water" {
   set_time_limit(12m)
   tab = open_lagoon()
@@ -1032,12 +901,12 @@ test "the meadow has blades, which stand out from the turf between them" {
 test "the diver casts a shadow on the sand" {
   set_time_limit(12m)
   tab = open_lagoon()
-  press_at(tab, 48.0, 36.0)
+  press_at(tab, vec2(48, 36))
   pass_time(tab, 6s)
   look(tab)
   clear = colors_near(tab, 68.0, 104.0, 2.0).sum(color => color.r)
 
-  press_at(tab, 68.0, 93.0)
+  press_at(tab, vec2(68, 93))
   tab.click("Pause")
   pass_time(tab, 6s)
   look(tab)
@@ -1106,7 +975,7 @@ test "on a touch screen, the toolbar is clear of every label and of a torch on L
 
   tab.resize(800, 450)
   pass_time(tab, 250ms)
-  swim_to(tab, 104.0, 84.0)
+  swim_to(tab, over_lone_rock)
   expect answer_to(tab, "h") == "Your torch is hanging on Lone Rock."
   tab.resize(844, 390)
   pass_time(tab, 3s)
@@ -1194,7 +1063,7 @@ const asked: List<Text> = ["Leave site?"]
 test "a reload asks first once a cairn has been built, even on day 1" {
   set_time_limit(12m)
   tab = open_lagoon()
-  press_at(tab, 90.0, 61.0)
+  press_at(tab, middle_site)
   pass_time(tab, 4s)
   tab.click("Build a cairn")
   pass_time(tab, 500ms)
@@ -1206,9 +1075,9 @@ test "a reload asks first once a cairn has been built, even on day 1" {
 test "on day 1, a reload asks only while a cairn is still standing" {
   set_time_limit(12m)
   tab = open_paused_lagoon()
-  _ = build_at(tab, 90.0, 61.0)
+  _ = build_at(tab, middle_site)
   has_second = each(false, true)
-  if has_second { _ = build_at(tab, 16.0, 44.0) }
+  if has_second { _ = build_at(tab, far_left_site) }
   expect answer_to(tab, "u").starts_with("You've taken back")
   tab.reload()
   expect tab.browser_messages() == (if has_second { asked } else { [] })
@@ -1245,7 +1114,7 @@ fn leave(tab: BrowserTab, exit: Exit) -> List<Text> {
 test "every way out asks first from the frame in which a cairn is built, even if it's the last" {
   set_time_limit(12m)
   tab = open_lagoon()
-  press_at(tab, 90.0, 61.0)
+  press_at(tab, middle_site)
   pass_time(tab, 4s)
   tab.set_frame_rate(50)
   pass_time(tab, 260ms)
