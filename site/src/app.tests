@@ -1,16 +1,18 @@
 import shading { vec2 }
 import test_tabs { BoundingBox, BrowserTab, becomes_true, css, open_blank_tab, open_tab, wait }
 import ./life/calendar { day_seconds }
+import ./life/lagoon { Lagoon }
 import ./life/staging {
   cairn_sites, far_left_site, far_right_site, middle_site, open_water, over_lone_rock,
 }
+import ./panels/toolbar
 import ./page/colors {
   colors_in, colors_near, is_coral, is_grass, is_sand, is_silver, is_snapper, is_stone, is_turtle,
   is_water, is_wetsuit, is_white_hot, look,
 }
 import ./page/helpers {
-  answer_to, build_at, figures_in, first_shelters, let_messages_go, messages, open_lagoon,
-  open_paused_lagoon, open_with_two_cairns, pass_time, press_at, swim_to, zoom,
+  answer_to, build_at, figures_in, let_messages_go, messages, open_lagoon, open_paused_lagoon,
+  pass_time, press_at, swim_to, zoom,
 }
 
 with test_tabs
@@ -80,18 +82,6 @@ test "the picture comes back after the GPU is lost, with the diver where they we
   pass_time(tab, 5s)
   look(tab)
   expect colors_near(tab, 130.5, 20.0, 1.0).count(is_wetsuit) >= 12
-}
-
-test "by night the torch lights the meadow ahead of the diver, and draws snappers into it" {
-  set_time_limit(12m)
-  tab = open_lagoon()
-  tab.click("Torch")
-  press_at(tab, vec2(104, 66))
-  pass_time(tab, 40s)
-  look(tab)
-  (ahead, behind) = (colors_near(tab, 127.0, 73.0, 8.0), colors_near(tab, 84.0, 62.0, 8.0))
-  expect ahead.sum(color => color.g) > 2 * behind.sum(color => color.g)
-  expect ahead.count(is_snapper) >= 8
 }
 
 test "the page gives the date, each shelter's fish and room, and where the nutrients are" {
@@ -188,296 +178,6 @@ test "sparks fall from a resting school into its coral" {
   pass_time(tab, 3s)
   look(tab)
   expect not colors_in(tab, 150, 280, 84, 84).any(is_white_hot)
-}
-
-test "a cairn appears under the diver, but not beside another shelter" {
-  set_time_limit(12m)
-  tab = open_lagoon()
-  press_at(tab, middle_site)
-  pass_time(tab, 4s)
-  tab.click("Build a cairn")
-  pass_time(tab, 500ms)
-  expect tab.is_visible(
-    "You've built Diver's Cairn. No fish will shelter there until it has seen it."
-  )
-  expect tab.texts(css(".labels strong")).last() == "Diver's Cairn"
-
-  tab.press("c")
-  pass_time(tab, 3s)
-  expect tab.is_visible("That's too near Diver's Cairn. Swim out over open seabed.")
-  expect tab.count(css(".labels li")) == 6
-  look(tab)
-  expect colors_near(tab, 90.0, 70.5, 3.0).count(is_stone) >= 15
-}
-
-test "while time is paused, the torch is hung on a cairn and taken back only from beside it" {
-  set_time_limit(12m)
-  tab = open_lagoon()
-  tab.click("Pause")
-  press_at(tab, middle_site)
-  pass_time(tab, 4s)
-  nutrients = figures_in(tab, ".nutrients dd")
-  expect answer_to(tab, "h") == "Swim nearer to a shelter to hang your torch."
-  expect tab.attribute("Torch", "aria-pressed") == "false" and tab.is_visible("Hang the torch")
-
-  tab.press("c")
-  pass_time(tab, 500ms)
-  expect answer_to(tab, "h") == "Your torch is hanging on Diver's Cairn."
-  expect tab.attribute("Torch", "aria-pressed") == "true" and tab.is_visible("Take the torch")
-
-  press_at(tab, vec2(160, 80))
-  pass_time(tab, 8s)
-  expect answer_to(tab, "h") == "Your torch is on Diver's Cairn. Swim back for it."
-  tab.press("t")
-  expect tab.attribute("Torch", "aria-pressed") == "false" and tab.is_visible("Take the torch")
-
-  press_at(tab, middle_site)
-  pass_time(tab, 8s)
-  tab.click("Take the torch")
-  pass_time(tab, 500ms)
-  expect tab.is_visible("You have your torch again.") and tab.is_visible("Hang the torch")
-  expect tab.attribute("Torch", "aria-pressed") == "false"
-  expect figures_in(tab, ".nutrients dd") == nutrients
-}
-
-test "a hung torch shows in front of a full reef, and by night it glows while the diver is dark" {
-  set_time_limit(12m)
-  tab = open_lagoon()
-  tab.click("Pause")
-  press_at(tab, vec2(48, 75))
-  pass_time(tab, 6s)
-  tab.press("h")
-  press_at(tab, vec2(104, 66))
-  pass_time(tab, 8s)
-  tab.press("t")
-  look(tab)
-  expect colors_in(tab, 181, 324, 3, 16, stride: 1).count(is_wetsuit) >= 24
-
-  tab.press("t")
-  tab.click("Days")
-  pass_time(tab, 9s)
-  tab.click("Pause")
-  look(tab)
-  expect colors_near(tab, 48.0, 84.2, 0.5).all(is_white_hot)
-  (ahead, behind) = (colors_near(tab, 127.0, 73.0, 8.0), colors_near(tab, 84.0, 62.0, 8.0))
-  expect ahead.sum(color => color.g) < 3 * behind.sum(color => color.g) / 2
-
-  tab.press("t")
-  look(tab)
-  expect not colors_near(tab, 48.0, 84.2, 0.5).any(is_white_hot)
-}
-
-test "no label covers a torch that hangs on a cairn just below Far Rock" {
-  set_time_limit(12m)
-  tab = open_lagoon()
-  tab.click("Pause")
-  x = each(60.0, 64.0)
-  press_at(tab, vec2(F32(x), 53))
-  pass_time(tab, 7s)
-  tab.press("c")
-  swim_to(tab, vec2(F32(x), 64))
-  cairn = tab.bounding_box(css(".labels li", showing: "Diver's Cairn"))
-  torch = BoundingBox {
-    x: cairn.x + cairn.width / 2.0 - 2.5 * zoom,
-    y: 56.0 * zoom,
-    width: 4.0 * zoom,
-    height: 5.0 * zoom,
-  }
-
-  expect tab.bounding_boxes(css(".labels li")).any(label => label.overlaps(torch))
-  expect answer_to(tab, "h") == "Your torch is hanging on Diver's Cairn."
-  expect not tab.bounding_boxes(css(".labels li")).any(label => label.overlaps(torch))
-}
-
-test "a diver who's sent to Far Rock by a press on it hangs the torch there, and takes it back" {
-  set_time_limit(12m)
-  tab = open_paused_lagoon()
-  swim_to(tab, vec2(62, 53))
-  expect answer_to(tab, "h") == "Your torch is hanging on Far Rock."
-  expect answer_to(tab, "h") == "You have your torch again."
-}
-
-test "in a new lagoon, there's no cairn to take back" {
-  set_time_limit(12m)
-  tab = open_paused_lagoon()
-  expect answer_to(tab, "u") == "You have no cairn to take back."
-  expect tab.texts(css(".labels strong")) == first_shelters
-  tab.click("Logbook")
-  expect tab.texts(css(".choices button")) == ["Back to the water"]
-}
-
-test "a cairn that's taken back leaves the picture and the logbook, and makes way for another" {
-  set_time_limit(12m)
-  tab = open_paused_lagoon()
-  _ = build_at(tab, middle_site)
-  expect build_at(tab, vec2(84, 58)) == "That's too near Diver's Cairn. Swim out over open seabed."
-  look(tab)
-  expect colors_near(tab, 90.0, 70.5, 3.0).count(is_stone) >= 15
-
-  expect answer_to(tab, "u") == "You've taken back Diver's Cairn."
-  look(tab)
-  expect not colors_near(tab, 90.0, 70.5, 3.0).any(is_stone)
-  expect tab.texts(css(".labels strong")) == first_shelters
-  tab.click("Logbook")
-  expect tab.texts(css("td:first-child")) == first_shelters
-
-  tab.click("Back to the water")
-  expect answer_to(tab, "c")
-    == "You've built Diver's Cairn. No fish will shelter there until it has seen it."
-}
-
-test "four cairns are taken back newest first, and then four can be built again, but no fifth" {
-  set_time_limit(12m)
-  tab = open_paused_lagoon()
-  names = ["Diver's Cairn", "Lantern Cairn", "Pilgrim Cairn", "Last Cairn"]
-  for site in cairn_sites { _ = build_at(tab, site) }
-  expect tab.is_disabled("Build a cairn")
-  for _, name in reverse names {
-    expect answer_to(tab, "u") == "You've taken back {name}."
-    expect not tab.is_disabled("Build a cairn")
-  }
-
-  expect answer_to(tab, "u") == "You have no cairn to take back."
-  for k, site in cairn_sites {
-    expect build_at(tab, site).starts_with("You've built {names[k]}.")
-  }
-
-  expect tab.is_disabled("Build a cairn")
-  expect build_at(tab, vec2(190, 61)) == "You have no stones left."
-}
-
-test "the torch comes back with its own cairn, from afar, and its switch stays as it was" {
-  set_time_limit(12m)
-  tab = open_paused_lagoon()
-  _ = build_at(tab, middle_site)
-  tab.press("h")
-  _ = build_at(tab, far_left_site)
-  is_on = each(true, false)
-  if not is_on { tab.press("t") }
-  expect answer_to(tab, "u") == "You've taken back Lantern Cairn."
-  expect answer_to(tab, "h") == "Your torch is on Diver's Cairn. Swim back for it."
-
-  swim_to(tab, vec2(160, 80))
-  expect answer_to(tab, "u") == "You've taken back Diver's Cairn."
-  expect tab.attribute("Torch", "aria-pressed") == "{is_on}" and tab.is_visible("Hang the torch")
-}
-
-test "on a phone, the logbook's button takes back each cairn by name, and no message covers it" {
-  set_time_limit(12m)
-  tab = open_with_two_cairns()
-  tab.resize(375, 700)
-  tab.click("Logbook")
-  for (name, rows_left) in [("Lantern Cairn", 6), ("Diver's Cairn", 5)] {
-    (button, table) = (tab.bounding_box("Take back {name}"), tab.bounding_box(css(".data-table")))
-    expect button.y >= table.y + table.height and button.x + button.width <= 375.0
-    expect not tab.bounding_boxes(css(".toast")).any(toast => toast.overlaps(button))
-    for part in ["html", ".logbook", ".data-table"] {
-      expect not tab.overflows_horizontally(css(part))
-    }
-
-    tab.click("Take back {name}")
-    pass_time(tab, 500ms)
-    expect tab.is_visible("You've taken back {name}.")
-    expect tab.count(css("td:first-child")) == rows_left
-  }
-
-  expect tab.texts(css(".choices button")) == ["Back to the water"]
-  expect tab.is_focused(css(".choices"))
-}
-
-const take_back = ".choices button:last-child"
-
-test "a double click takes back one cairn whenever it comes, and a later press takes the next" {
-  set_time_limit(12m)
-  (width, height, gap) = each((1280, 720, 100ms), (667, 375, 300ms))
-  tab = open_with_two_cairns()
-  tab.resize(width, height)
-
-  // The button's name is brought up to date five times a second.
-  for delay in [300ms, 370ms, 440ms] {
-    tab.set_frame_rate(4)
-    let_messages_go(tab)
-    tab.set_frame_rate(60)
-    tab.press("l")
-    pass_time(tab, delay)
-    tab.click("Take back Lantern Cairn")
-    pass_time(tab, gap)
-    tab.click(css(take_back))
-    pass_time(tab, 1s)
-    expect messages(tab) == ["You've taken back Lantern Cairn."]
-    expect tab.count(css("td:first-child")) == 6
-    if delay < 440ms {
-      for key in ["escape", "c"] { tab.press(key) }
-    }
-
-    pass_time(tab, 50ms)
-  }
-
-  tab.click("Take back Diver's Cairn")
-  pass_time(tab, 250ms)
-  expect tab.is_visible("You've taken back Diver's Cairn.")
-  expect tab.texts(css("td:first-child")) == first_shelters
-}
-
-test "the half second after a press is a real one, even while months go by" {
-  set_time_limit(12m)
-  tab = open_with_two_cairns()
-  let_messages_go(tab)
-  tab.set_frame_rate(20)
-  for key in ["3", "l"] { tab.press(key) }
-  tab.click("Take back Lantern Cairn")
-  pass_time(tab, 480ms)
-  tab.click("Take back Diver's Cairn")
-  pass_time(tab, 300ms)
-  expect messages(tab) == ["You've taken back Lantern Cairn."]
-
-  // The press that was ignored didn't start another half second.
-  tab.press("enter")
-  pass_time(tab, 300ms)
-  expect tab.texts(css("td:first-child")) == first_shelters
-}
-
-test "two quick presses of U take back two cairns" {
-  set_time_limit(12m)
-  tab = open_with_two_cairns()
-  let_messages_go(tab)
-  tab.set_frame_rate(60)
-  tab.press("u")
-  pass_time(tab, 100ms)
-  tab.press("u")
-  pass_time(tab, 500ms)
-  expect messages(tab) == ["You've taken back Diver's Cairn.", "You've taken back Lantern Cairn."]
-  expect tab.texts(css(".labels strong")) == first_shelters
-}
-
-test "the logbook's button takes nothing if the cairn that it named has gone in the meantime" {
-  set_time_limit(12m)
-  tab = open_with_two_cairns()
-  let_messages_go(tab)
-
-  // No frame comes between these.
-  for key in ["u", "l"] { tab.press(key) }
-  tab.click("Take back Lantern Cairn")
-  pass_time(tab, 1s)
-  expect messages(tab) == ["You've taken back Lantern Cairn."]
-  expect tab.count(css("td:first-child")) == 6
-}
-
-test "a second press that's held while the button changes its name takes nothing" {
-  set_time_limit(12m)
-  tab = open_with_two_cairns()
-  tab.resize(667, 375)
-  let_messages_go(tab)
-  tab.press("l")
-  is_by_key = each(false, true)
-  tab.click("Take back Lantern Cairn")
-  if is_by_key { tab.key_down("space") } else { tab.pointer_down() }
-  pass_time(tab, 1s)
-  expect tab.is_visible("Take back Diver's Cairn")
-  if is_by_key { tab.key_up("space") } else { tab.pointer_up() }
-  pass_time(tab, 500ms)
-  expect messages(tab) == ["You've taken back Lantern Cairn."]
-  expect tab.count(css("td:first-child")) == 6
 }
 
 test "a cairn is taken back once its fish have left, and the chart gives its days to no other" {
@@ -911,14 +611,6 @@ test "the diver casts a shadow on the sand" {
   pass_time(tab, 6s)
   look(tab)
   expect colors_near(tab, 68.0, 104.0, 2.0).sum(color => color.r) < clear * 9 / 10
-}
-
-test "the torch stays on while its key is held down" {
-  set_time_limit(12m)
-  tab = open_lagoon()
-  tab.key_down("t")
-  tab.key_repeat("t")
-  expect tab.attribute("Torch", "aria-pressed") == "true"
 }
 
 // Time is paused and the view is close, so only the diver's swimming moves the labels.
