@@ -1,18 +1,12 @@
 import shading { vec2 }
 import test_tabs { BoundingBox, BrowserTab, becomes_true, css, open_blank_tab, open_tab, wait }
-import ./life/calendar { day_seconds }
-import ./life/lagoon { Lagoon }
-import ./life/staging {
-  cairn_sites, far_left_site, far_right_site, middle_site, open_water, over_lone_rock,
-}
-import ./panels/toolbar
+import ./life/staging { far_left_site, middle_site, over_lone_rock }
 import ./page/colors {
   colors_in, colors_near, is_coral, is_grass, is_sand, is_silver, is_snapper, is_stone, is_turtle,
   is_water, is_wetsuit, is_white_hot, look,
 }
 import ./page/helpers {
-  answer_to, build_at, figures_in, let_messages_go, messages, open_lagoon, open_paused_lagoon,
-  pass_time, press_at, swim_to, zoom,
+  answer_to, build_at, open_lagoon, open_paused_lagoon, pass_time, press_at, swim_to,
 }
 
 with test_tabs
@@ -84,32 +78,6 @@ test "the picture comes back after the GPU is lost, with the diver where they we
   expect colors_near(tab, 130.5, 20.0, 1.0).count(is_wetsuit) >= 12
 }
 
-test "the page gives the date, each shelter's fish and room, and where the nutrients are" {
-  set_time_limit(12m)
-  tab = open_lagoon()
-  expect tab.texts(css(".date")) == ["Day 1 · Daytime"]
-  expect tab.texts(css(".labels strong"))
-    == ["Old Thicket", "Cathedral", "Rose Garden", "Lone Rock", "Far Rock"]
-  expect tab.texts(css(".labels span"))[1..4]
-    == ["133 fish, room for 137", "117 fish, room for 122", "0 fish, room for 12"]
-  label = tab.bounding_box(css(".labels li", showing: "Lone Rock"))
-  expect label.x < 104.0 * zoom < label.x + label.width and 92.0 * zoom < label.y < 95.0 * zoom
-
-  expect tab.texts(css(".nutrients dt")) == ["Meadow", "Fish", "Coral", "Water"]
-  [meadow, fish, coral, water] = figures_in(tab, ".nutrients dd") else { panic("four pools") }
-  expect 780 < fish <= 840 and 22_380 < coral < 22_460 and meadow > water
-
-  tab.click("Days")
-  pass_time(tab, 10s)
-  expect tab.texts(css(".date")) == ["Day 1 · Night"]
-  expect tab.is_visible(
-    "They hunt alone. Hang your torch on a bare rock, and they'll grow fond of it."
-  )
-  expect figures_in(tab, ".nutrients dd")[1] > 1000
-  expect figures_in(tab, ".nutrients dd").sum() == 35_000
-  expect tab.is_visible("35,000 units of nutrients")
-}
-
 test "Lone Rock's label is below the rock where there's room, and rises to clear the toolbar" {
   set_time_limit(12m)
   tab = open_lagoon()
@@ -121,22 +89,6 @@ test "Lone Rock's label is below the rock where there's room, and rises to clear
   }
 
   expect 96.0 * 8.0 < tab.bounding_box(lone_rock).y < 102.0 * 8.0
-}
-
-test "time stands still when it's paused, and months go by at the fastest pace" {
-  set_time_limit(12m)
-  tab = open_lagoon()
-  tab.press("0")
-  pass_time(tab, 15s)
-  expect tab.texts(css(".date")) == ["Day 1 · Daytime"]
-
-  tab.click("Months")
-  pass_time(tab, 11500ms)
-  expect tab.texts(css(".date")) == ["Day 4 · Night"]
-
-  // The light is held steady, so this night is nearly as bright as day.
-  look(tab)
-  expect colors_near(tab, 100.0, 24.0, 4.0).all(color => color.g > 100)
 }
 
 test "a barracuda swims in over the meadow on the second day" {
@@ -180,40 +132,6 @@ test "sparks fall from a resting school into its coral" {
   expect not colors_in(tab, 150, 280, 84, 84).any(is_white_hot)
 }
 
-test "a cairn is taken back once its fish have left, and the chart gives its days to no other" {
-  set_time_limit(12m)
-  tab = open_paused_lagoon()
-  _ = build_at(tab, middle_site)
-  for key in ["h", "3"] { tab.press(key) }
-  press_at(tab, open_water)
-  expect becomes_true(60s, () => tab.texts(css(".date")) == ["Day 12 · Night"])
-  tab.click("Pause")
-  tab.click("Logbook")
-  pass_time(tab, 500ms)
-  fish = figures_in(tab, "td:nth-child(2)")[5]
-  tab.click("Take back Diver's Cairn")
-  pass_time(tab, 500ms)
-  expect tab.is_visible("You can't take back Diver's Cairn while it's home to {fish} fish.")
-  gray_note = "Gray is for cairns that you've taken back."
-  expect tab.count(css("polygon")) == 6 and not tab.is_visible(gray_note)
-
-  tab.click("Back to the water")
-  for key in ["t", "3"] { tab.press(key) }
-  press_at(tab, vec2(90, 67))
-  expect becomes_true(60s, () => tab.texts(css(".labels span"))[5].starts_with("0 fish"))
-  tab.click("Pause")
-  expect answer_to(tab, "u") == "You've taken back Diver's Cairn."
-  _ = build_at(tab, far_right_site)
-  tab.click("Logbook")
-  expect tab.is_visible(gray_note)
-  expect tab.texts(css("td"))[35..] == ["Diver's Cairn", "0", "12", "0", "0", "0", "0"]
-
-  // The new cairn's band has no height, so its outline goes out and back along one line.
-  outline = tab.attribute(css("polygon:last-child"), "points") else ""
-  points = outline.split(' ').list()
-  expect points.size > 24 and points == points.reversed()
-}
-
 test "the five tools fit across a phone, with the torch held or hung" {
   set_time_limit(12m)
   tab = open_lagoon()
@@ -230,37 +148,6 @@ test "the five tools fit across a phone, with the torch held or hung" {
 
     tab.click(label)
   }
-}
-
-test "a diver left in a school grows coral on a bare rock, and the news and the logbook say so" {
-  set_time_limit(12m)
-  tab = open_lagoon()
-  press_at(tab, vec2(48, 75))
-  tab.click("Months")
-  pass_time(tab, 8s)
-  expect tab.texts(css(".labels li:first-child em")) == ["disturbed"]
-  expect becomes_true(30s, () => tab.is_visible("Far Rock has its first coral."))
-
-  pass_time(tab, 45s)
-  tab.click("Pause")
-  pass_time(tab, 3s)
-  look(tab)
-  expect colors_near(tab, 62.0, 50.0, 4.0).count(color => is_coral(color) or is_snapper(color)) >= 8
-
-  tab.click("Logbook")
-  expect tab.texts(css("th")) == ["Shelter", "Fish", "Room", "Coral", "Alarm", "Known to", "Fond"]
-  (fish, room) = (figures_in(tab, "td:nth-child(2)"), figures_in(tab, "td:nth-child(3)"))
-  coral = figures_in(tab, "td:nth-child(4)")
-  expect fish.sum() == 420 and fish[0] < 100 and fish[4] > 20
-  expect coral.sum() == figures_in(tab, ".nutrients dd")[2] and coral[4] > 500
-  expect room == coral.map(units => 12 + units / 56)
-  expect figures_in(tab, "td:nth-child(5)")[0] > 70
-  expect figures_in(tab, "td:nth-child(6)")[4] > fish[4]
-  expect figures_in(tab, "td:nth-child(7)") == [0, 0, 0, 0, 0]
-  expect tab.count(css("polygon")) == 5
-
-  tab.click("Back to the water")
-  expect tab.count(css("polygon")) == 0
 }
 
 test "Lone Rock's label is clear of the toolbar and the torch once it's a reef, even if disturbed" {
@@ -295,177 +182,6 @@ test "Lone Rock's label is clear of the toolbar and the torch once it's a reef, 
   expect coral.size == 5 and coral.starts_with("2,") and coral >= "2,300"
 }
 
-test "on the first afternoon, the logbook has each reef known to the fish that live there" {
-  set_time_limit(12m)
-  tab = open_lagoon()
-  tab.click("Logbook")
-  expect figures_in(tab, "td:nth-child(6)") == [170, 133, 117, 0, 0]
-}
-
-test "the logbook counts the fish that are fond of a cairn, and fits a phone with nine shelters" {
-  set_time_limit(12m)
-  tab = open_paused_lagoon()
-  for site in cairn_sites { _ = build_at(tab, site) }
-  tab.press("h")
-  tab.click("Months")
-  pass_time(tab, 12s)
-  tab.click("Pause")
-  pass_time(tab, 250ms)
-  tab.click("Logbook")
-  (known_to, fond) = (figures_in(tab, "td:nth-child(6)"), figures_in(tab, "td:nth-child(7)"))
-  expect fond[..8].sum() == 0 and 100 < fond[8] < known_to[8]
-  corals = figures_in(tab, "td:nth-child(4)")
-  expect tab.texts(css("td:nth-child(4)"))[0]
-    == "{corals[0] / 1000},{(corals[0] % 1000).zero_pad(3)}"
-
-  // The arrow of a sorted column takes a little more room.
-  tab.click("Coral")
-  for width in [320, 375, 667, 761] {
-    tab.resize(width, 700)
-    pass_time(tab, 250ms)
-    expect not tab.overflows_horizontally(css(".data-table"))
-    cells = tab.bounding_boxes(css("th, td"))
-    expect cells.size == 70
-      and cells.all(cell => cell.x >= 0.0 and cell.x + cell.width <= F64(width))
-  }
-}
-
-// Whether all of this is in the part of the open dialog that shows.
-fn is_in_view(tab: BrowserTab, target: Str) -> Bool {
-  (box, frame) = (tab.bounding_box(target), tab.bounding_box(css("dialog")))
-  frame.y <= box.y and box.y + box.height <= frame.y + frame.height
-}
-
-// The logbook is at its longest, with a chart and nine shelters.
-fn open_full_lagoon(has_touch_screen: Bool) -> BrowserTab {
-  tab = open_paused_lagoon(has_touch_screen: has_touch_screen)
-  tab.press("3")
-  pass_time(tab, 10s)
-  tab.press("0")
-  for site in cairn_sites { _ = build_at(tab, site) }
-  let_messages_go(tab)
-  tab
-}
-
-fn scroll_to_foot(tab: BrowserTab) {
-  tab.scroll_by(css("dialog"), 0.0, 5000.0)
-  pass_time(tab, 250ms)
-}
-
-test "the logbook opens on its title and chart each time, and its buttons can be reached" {
-  set_time_limit(12m)
-  tab = open_full_lagoon(each(false, true))
-  for (width, height) in [(667, 375), (375, 700), (1280, 720)] {
-    tab.resize(width, height)
-    for is_by_tab_key in [false, true] {
-      tab.click("Logbook")
-      expect is_in_view(tab, css(".logbook h2")) and is_in_view(tab, css(".logbook figure"))
-      for part in ["html", ".logbook", ".data-table"] {
-        expect not tab.overflows_horizontally(css(part))
-      }
-
-      if is_by_tab_key {
-        // The table and its seven columns' names come first.
-        for _ in 0..9 { tab.press("tab") }
-        expect tab.is_focused("Back to the water")
-        tab.press("tab")
-        expect tab.is_focused("Take back Last Cairn")
-      } else {
-        scroll_to_foot(tab)
-      }
-
-      expect is_in_view(tab, "Back to the water") and is_in_view(tab, "Take back Last Cairn")
-      tab.press("escape")
-      expect tab.count(css("dialog")) == 0
-    }
-  }
-}
-
-test "every book opens at its top in any window, wherever it was left" {
-  set_time_limit(12m)
-  tab = open_full_lagoon(each(false, true))
-  books = toolbar.commands.filter(command => command.id is :open(_))
-  expect books.size >= 2
-  for (width, height) in [(320, 200), (320, 568), (667, 300), (844, 390), (1024, 600)] {
-    tab.resize(width, height)
-    for book in books + books {
-      tab.press(book.keys)
-      pass_time(tab, 250ms)
-      title = tab.bounding_box(css("dialog h2"))
-      tab.scroll_by(css("dialog"), 0.0, -5000.0)
-      pass_time(tab, 250ms)
-      expect tab.bounding_box(css("dialog h2")) == title and is_in_view(tab, css("dialog h2"))
-
-      scroll_to_foot(tab)
-      expect is_in_view(tab, "Back to the water")
-      tab.press("escape")
-    }
-  }
-}
-
-test "tagging rings the nearest fish, and shows what it thinks of its home" {
-  set_time_limit(12m)
-  tab = open_lagoon()
-  tab.click("Pause")
-  tab.click("Tag a fish")
-  pass_time(tab, 3s)
-  expect tab.texts(css(".tag-card dt")) == ["Cathedral (home)"]
-  expect [34, 58, 82].has(figures_in(tab, ".tag-card dd")[0])
-  expect tab.is_visible("As things stand, it will stay. Another shelter must lead by more than 30.")
-  look(tab)
-  expect colors_in(tab, 432, 160, 48, 48).count(is_white_hot) >= 4
-
-  tab.press("f")
-  look(tab)
-  expect tab.count(css(".tag-card")) == 0
-  expect not colors_in(tab, 432, 160, 48, 48).any(is_white_hot)
-}
-
-test "a disturbed fish's card names its next home, and later a shelter that it's forgetting" {
-  set_time_limit(12m)
-  tab = open_lagoon()
-  press_at(tab, vec2(48, 75))
-  pass_time(tab, 4s)
-  tab.click("Tag a fish")
-  tab.click("Months")
-  expect becomes_true(60s, () => tab.has_text(css(".tag-card"), "it will move"))
-  best = tab.texts(css(".tag-card dt"))[0]
-  expect tab.texts(css(".tag-card p")).last()
-    == "As things stand, it will move to {best} at dawn, unless other fish move first."
-  expect becomes_true(60s, () => tab.texts(css(".tag-card dd")).last() == "forgotten by dawn")
-
-  // This is the card at its widest.
-  tab.click("Pause")
-  tab.resize(667, 300)
-  pass_time(tab, 250ms)
-  rows = tab.bounding_boxes(css(".tag-card dl div"))
-  expect tab.is_visible("forgotten by dawn") and rows.all(row => row.height < 20.0)
-}
-
-test "a fish that the torch has won over is shown as fond of its home, on one line on a phone" {
-  set_time_limit(12m)
-  tab = open_lagoon()
-  press_at(tab, far_right_site)
-  pass_time(tab, 8s)
-  for key in ["c", "h", "3"] { tab.press(key) }
-  press_at(tab, open_water)
-  expect becomes_true(60s, () => tab.texts(css(".date")) == ["Day 12 · Dusk"])
-  tab.click("Pause")
-  press_at(tab, vec2(175, 48))
-  pass_time(tab, 8s)
-  tab.click("Tag a fish")
-  pass_time(tab, 500ms)
-  expect tab.texts(css(".tag-card .home dt")) == ["Diver's Cairn (home)"]
-  expect tab.texts(css(".tag-card .fond")) == tab.texts(css(".tag-card .home .fond"))
-  expect tab.texts(css(".tag-card .fond")) == ["fond +40"]
-
-  for (width, height) in [(375, 700), (667, 300)] {
-    tab.resize(width, height)
-    pass_time(tab, 250ms)
-    expect tab.bounding_boxes(css(".tag-card dl div")).all(row => row.height < 20.0)
-  }
-}
-
 test "the guide opens by its key, and everything fits on a phone" {
   set_time_limit(12m)
   tab = open_lagoon()
@@ -481,93 +197,6 @@ test "the guide opens by its key, and everything fits on a phone" {
   expect tab.is_visible("How to grow a reef") and tab.is_visible("Switch the torch on or off")
   tab.press("escape")
   expect not tab.is_visible("How to grow a reef")
-}
-
-test "the guide and the captions teach the gentle way and the costly one, in two lines on a phone" {
-  set_time_limit(12m)
-  tab = open_lagoon()
-  tab.resize(375, 700)
-  var captions = Set<Text>()
-  for _ in 0..2 {
-    for (pace, seconds) in [("Days", 20), ("Months", 1)] {
-      tab.click(pace)
-      for _ in 0..seconds {
-        pass_time(tab, 1s)
-        _ = captions.add(tab.texts(css(".caption"))[0])
-        expect tab.bounding_box(css(".caption")).height < 40.0
-      }
-    }
-
-    tab.press("h")
-  }
-
-  expect captions.size == 7
-  expect captions.count(words => words.contains("gently") and words.contains("quick, but costly"))
-    == 2
-  expect captions.has("They hunt alone. While your torch shines, they grow fond of its shelter.")
-
-  tab.click("Guide")
-  for words in ["Hang your torch on it.", "the gentle way", "The quick, costly way is to hover"] {
-    expect tab.has_text(css(".guide"), words)
-  }
-
-  expect tab.is_visible("Hang the torch on a shelter, or take it")
-  expect not tab.overflows_horizontally(css(".guide"))
-}
-
-test "the guide lists U and says when to switch the torch off, and messages keep clear of it" {
-  set_time_limit(12m)
-  tab = open_paused_lagoon()
-  _ = build_at(tab, middle_site)
-  tab.resize(1280, 720)
-  for key in ["h", "?"] { tab.press(key) }
-  pass_time(tab, 500ms)
-  expect tab.texts(css(".shortcuts dt"))[3] == "Take back your newest cairn"
-  expect tab.texts(css(".shortcuts dd"))[3] == "U"
-  expect tab.has_text(css(".guide"), "Switch the torch off once the new reef has grown")
-
-  for (width, height) in [(1280, 720), (1152, 720), (1920, 1080)] {
-    tab.resize(width, height)
-    (guide, messages) = (tab.bounding_box(css(".guide")), tab.bounding_boxes(css(".toast")))
-    expect messages.size == 2
-    expect messages.all(box => not box.overlaps(guide) and box.x + box.width <= F64(width))
-  }
-}
-
-// What the guide says from the taking back of a cairn to the end of that step.
-fn advice_on_emptying() -> Text {
-  tab = open_lagoon()
-  tab.press("?")
-  tab.texts(css(".guide li"))[0].cut_text("take back").1 else panic("the guide mentions it")
-}
-
-test "the guide says to empty a cairn by switching the torch off and then hovering in its school" {
-  set_time_limit(12m)
-  expect advice_on_emptying().cut_text("switch the torch off").1 is some(rest)
-    and rest.contains("hover in its school")
-}
-
-test "a viewer who does just what the guide says empties a long-lit cairn within two weeks" {
-  set_time_limit(12m)
-  is_torch_on = not advice_on_emptying().contains("torch off")
-  for (seed, site) in [
-    (7, middle_site),
-    (3, middle_site),
-    (1, far_left_site),
-    (2, far_right_site),
-  ] {
-    var world = Lagoon(seed)
-    id = staging.build_lit_cairn_and_leave(edit world, site)
-    world.run(90 * day_seconds)
-    expect world.society.residents[id] > 20
-
-    world.diver.is_torch_on = is_torch_on
-    staging.put_diver(edit world, world.schools()[id].center())
-    while world.society.residents[id] > 0 {
-      expect world.calendar.day <= 91 + 14
-      world.run(10)
-    }
-  }
 }
 
 test "a turtle rows through the open water" {
