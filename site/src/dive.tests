@@ -3,7 +3,7 @@
 import ./life/calendar { day_seconds }
 import ./life/staging {
   build_at, build_lit_cairn_and_leave, cairn_sites, empty_cairn, far_left_site, far_right_site,
-  left_site, middle_site, over_far_rock, put_diver,
+  left_site, middle_site, open_water, over_far_rock, put_diver,
 }
 import ./rules/nutrients { contents }
 
@@ -199,6 +199,36 @@ test "a cairn that's home to fish isn't taken back, and the diver is told why" {
   expect dive.take_back_cairn()
     == "You can't take back Diver's Cairn while it's home to {fish} fish."
   expect dive.lagoon.torch_hung_on == 5
+}
+
+// The viewer builds a cairn, hangs the torch on it, and waits in open water for this many days.
+fn dive_with_lit_cairn(days: Int) -> Dive {
+  var dive = dive_with_cairn(middle_site), controls = Controls {}
+  expect dive.hang_or_take_torch(edit controls) == "Your torch is hanging on Diver's Cairn."
+  put_diver(edit dive.lagoon, open_water)
+  for _ in 0..days * 80 * 4 { dive.advance(controls, 0.25) }
+  dive
+}
+
+test "a refusal to take back a cairn leaves the torch on it, for a diver who's beside it to take" {
+  var dive = dive_with_lit_cairn(10)
+  put_diver(edit dive.lagoon, middle_site)
+  expect dive.take_back_cairn() == "You can't take back Diver's Cairn while it's home to 31 fish."
+  expect dive.lagoon.torch_hung_on == 5
+  expect use_torch_at(edit dive, middle_site) == "You have your torch again."
+}
+
+test "in two months with a lit cairn, no shelter moves or changes its name" {
+  set_time_limit(3m)
+  habitat = dive_with_lit_cairn(60).lagoon.habitat
+  expect habitat.shelters.map(place => (place.name, place.at, habitat.coral(place.id))) == [
+    ("Old Thicket", vec2(48, 90), 8927),
+    ("Cathedral", vec2(126, 58), 5353),
+    ("Rose Garden", vec2(160, 93), 7018),
+    ("Lone Rock", vec2(104, 95), 0),
+    ("Far Rock", vec2(62, 53), 0),
+    ("Diver's Cairn", vec2(90, 72), 3246),
+  ]
 }
 
 fn news_of_days(edit dive: Dive, days: Int) -> List<Text> {

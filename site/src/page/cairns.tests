@@ -1,8 +1,8 @@
 // Building a cairn, and taking one back with U. The logbook's button for that is in
 // take_back_button.tests.
 import shading { vec2 }
-import test_tabs { css }
-import ../life/staging { cairn_sites, far_left_site, middle_site }
+import test_tabs { becomes_true, css }
+import ../life/staging { cairn_sites, far_left_site, middle_site, over_lone_rock }
 import ./colors { colors_near, is_stone, look }
 import ./helpers {
   answer_to, build_at, first_shelters, labeled_shelters, let_messages_go, messages, open_lagoon,
@@ -37,6 +37,16 @@ test "in a new lagoon, there's no cairn to take back" {
   expect labeled_shelters(tab) == first_shelters
   tab.click("Logbook")
   expect tab.texts(css(".choices button")) == ["Back to the water"]
+}
+
+test "with no cairn to take back, U leaves the torch hanging and switched on" {
+  set_time_limit(12m)
+  tab = open_paused_lagoon()
+  swim_to(tab, over_lone_rock)
+  expect answer_to(tab, "h") == "Your torch is hanging on Lone Rock."
+  expect answer_to(tab, "u") == "You have no cairn to take back."
+  expect tab.attribute("Torch", "aria-pressed") == "true" and tab.is_visible("Take the torch")
+  expect answer_to(tab, "h") == "You have your torch again."
 }
 
 test "a cairn that's taken back leaves the picture and the logbook, and makes way for another" {
@@ -106,4 +116,20 @@ test "two quick presses of U take back two cairns" {
   pass_time(tab, 500ms)
   expect messages(tab) == ["You've taken back Diver's Cairn.", "You've taken back Lantern Cairn."]
   expect labeled_shelters(tab) == first_shelters
+}
+
+test "U, H, T and 3 do nothing while the logbook or the guide is open, nor once it's closed" {
+  set_time_limit(12m)
+  tab = open_with_two_cairns()
+  let_messages_go(tab)
+  tab.click(each("Logbook", "Guide"))
+  for key in ["u", "h", "t", "3"] { tab.press(key) }
+  expect not becomes_true(5s, () => not messages(tab).is_empty())
+
+  expect answer_to(tab, "escape") == "" and tab.count(css("dialog")) == 0
+  expect labeled_shelters(tab).size == 7
+  expect tab.attribute("Torch", "aria-pressed") == "false" and tab.is_visible("Hang the torch")
+  expect tab.attribute("Pause", "aria-pressed") == "true"
+  expect tab.texts(css(".date")) == ["Day 1 · Daytime"]
+  expect answer_to(tab, "u") == "You've taken back Lantern Cairn."
 }

@@ -44,6 +44,38 @@ test "on the first afternoon, the logbook has each reef known to the fish that l
   expect figures_under(tab, "Known to") == [170, 133, 117, 0, 0]
 }
 
+test "a click on Coral lists the shelters from the least coral up, and a second from the most" {
+  set_time_limit(12m)
+  tab = open_paused_lagoon()
+  tab.click("Logbook")
+  tab.click("Coral")
+  expect texts_under(tab, "Shelter")
+    == ["Lone Rock", "Far Rock", "Rose Garden", "Cathedral", "Old Thicket"]
+  tab.click("Coral")
+  expect texts_under(tab, "Shelter")
+    == ["Old Thicket", "Cathedral", "Rose Garden", "Lone Rock", "Far Rock"]
+}
+
+test "the logbook has no chart on day 1, and later one of the last 180 days" {
+  set_time_limit(12m)
+  no_chart_note = "A chart of where the fish shelter will begin tomorrow."
+  tab = open_paused_lagoon()
+  tab.click("Logbook")
+  expect tab.is_visible(no_chart_note) and tab.count(css(".logbook figure")) == 0
+  tab.press("escape")
+
+  for (today, first) in [(180, 1), (181, 2), (200, 21)] {
+    tab.click("Months")
+    expect becomes_true(11m, () => tab.texts(css(".date")) == ["Day {today} · Daytime"])
+    tab.click("Pause")
+    tab.click("Logbook")
+    expect tab.texts(css("figcaption span"))
+      == ["Day {first}", "Where the 420 snappers sheltered", "Day {today}"]
+    expect not tab.is_visible(no_chart_note)
+    tab.press("escape")
+  }
+}
+
 test "a diver left in a school grows coral on a bare rock, and the news and the logbook say so" {
   set_time_limit(12m)
   tab = open_lagoon()

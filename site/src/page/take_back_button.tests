@@ -64,6 +64,26 @@ test "a double click takes back one cairn whenever it comes, and a later press t
   expect texts_under(tab, "Shelter") == first_shelters
 }
 
+test "a double tap takes back one cairn, and a tap one second later takes the next" {
+  set_time_limit(12m)
+  tab = open_with_two_cairns(has_touch_screen: true)
+  tab.resize(375, 700)
+  let_messages_go(tab)
+  tab.set_frame_rate(60)
+  tab.tap("Logbook")
+  tab.tap("Take back Lantern Cairn")
+  pass_time(tab, each(100ms, 300ms))
+  tab.tap(take_back_button)
+  pass_time(tab, 1s)
+  expect messages(tab) == ["You've taken back Lantern Cairn."]
+  expect texts_under(tab, "Shelter").size == 6
+
+  tab.tap("Take back Diver's Cairn")
+  pass_time(tab, 250ms)
+  expect messages(tab).first() == "You've taken back Diver's Cairn."
+  expect texts_under(tab, "Shelter") == first_shelters
+}
+
 test "the half second after a press is a real one, even while months go by" {
   set_time_limit(12m)
   tab = open_with_two_cairns()
@@ -107,6 +127,25 @@ test "a second press that's held while the button changes its name takes nothing
   pass_time(tab, 1s)
   expect tab.is_visible("Take back Diver's Cairn")
   if is_by_key { tab.key_up("space") } else { tab.pointer_up() }
+  pass_time(tab, 500ms)
+  expect messages(tab) == ["You've taken back Lantern Cairn."]
+  expect texts_under(tab, "Shelter").size == 6
+}
+
+test "a press that's let go over the other button does nothing, and the next click still works" {
+  set_time_limit(12m)
+  tab = open_with_two_cairns()
+  let_messages_go(tab)
+  tab.click("Logbook")
+  tab.hover("Take back Lantern Cairn")
+  tab.pointer_down()
+  tab.point_at("Back to the water", 20.0, 10.0)
+  tab.pointer_up()
+  pass_time(tab, 1s)
+  expect messages(tab).is_empty() and tab.is_visible(css(".logbook"))
+  expect texts_under(tab, "Shelter").size == 7
+
+  tab.click("Take back Lantern Cairn")
   pass_time(tab, 500ms)
   expect messages(tab) == ["You've taken back Lantern Cairn."]
   expect texts_under(tab, "Shelter").size == 6
