@@ -121,10 +121,8 @@ pub fn Dive.take_back_named_cairn(edit self, press: Press) -> Text? {
 
 // Hanging the torch also switches it on. Returns a sentence that tells the viewer how it went.
 pub fn Dive.hang_or_take_torch(edit self, edit controls: Controls) -> Text {
-  if @lagoon.torch_hung_on is some(id) {
-    if @lagoon.take_torch() { return "You have your torch again." }
-    return "Your torch is on {@lagoon.habitat.shelters[id].name}. Swim back for it."
-  }
+  if @lagoon.take_torch() { return "You have your torch again." }
+  if @lagoon.torch_host() is some(host) { return "Your torch is on {host.name}. Swim back for it." }
 
   place = @lagoon.hang_torch() else return "Swim nearer to a shelter to hang your torch."
   controls.is_torch_on = true
@@ -147,9 +145,8 @@ pub fn Dive.light(self, pixel: F32) -> Light {
   natural = light.palette_at(hour)
   palette = natural + (light.palette_at(0.3) * 0.8 - natural) * (@steadiness * 0.85)
   power = if diver.is_torch_on { max(smoothstep(0.16, 0.6, natural.night), 0.2) } else { 0 }
-  torch = if @lagoon.torch_hung_on is some(id) {
-    hook = @lagoon.habitat.shelters[id].hook()
-    Torch { at: hook, lure: hook, power, halo: 1 }
+  torch = if @lagoon.torch_host() is some(host) {
+    Torch { at: host.hook(), lure: host.hook(), power, halo: 1 }
   } else {
     Torch { at: diver.torch(), lure: diver.lure(), power }
   }

@@ -64,7 +64,8 @@ pub fn Report.units_in(self, pool: Pool) -> Int { @units[Int(pool)] }
 // A label lies below its own shelter, and steps aside for a torch that hangs on the next one down.
 fn label_place(lagoon: Lagoon, place: Shelter) -> Vec2 {
   at = place.at + vec2(0, place.radius(lagoon.habitat.coral(place.id)) * 0.33 + 1.5)
-  torch = lagoon.habitat.shelters[lagoon.torch_hung_on else return at].hook()
+  host = lagoon.torch_host() else return at
+  torch = host.hook()
   offset = torch - at
   if offset.x.abs() >= label_reach.x or torch.y < place.at.y or offset.y > label_reach.y {
     return at

@@ -44,9 +44,7 @@ pub fn Scene.draw(self, canvas: HTMLCanvasElement, dive: Dive) {
     @draw_layers(edit pass, lagoon, figures, lighting)
 
     // Neither coral nor a school may hide it.
-    if lagoon.torch_hung_on is some(id) {
-      diver_figure.draw_hung_torch(edit pass, lagoon.habitat.shelters[id], lighting)
-    }
+    if lagoon.torch_host() is some(host) { diver_figure.draw_hung_torch(edit pass, host, lighting) }
 
     draw_shafts(edit pass, lighting)
     barracuda_figure.draw(edit pass, lagoon.barracuda, lighting)

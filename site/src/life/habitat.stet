@@ -78,12 +78,10 @@ pub fn Habitat.newest_cairn(self) -> Shelter? {
   if @has_cairn() { @shelters.last() } else { none }
 }
 
-// The shelters that leave no room for a cairn here. The torch can be hung or taken from as near.
-pub fn Habitat.shelters_near(self, foot: Vec2) -> List<Shelter> {
+// Whether this shelter leaves no room for a cairn that's built over this point of the seabed.
+pub fn Habitat.is_too_near(self, place: Shelter, foot: Vec2) -> Bool {
   at = seabed.keep_inside(foot, cairn_margin)
-  @shelters.filter(
-    place => seabed.distance(at, place.at) < place.radius(@coral(place.id)) + cairn_clearance
-  )
+  seabed.distance(at, place.at) < place.radius(@coral(place.id)) + cairn_clearance
 }
 
 // Piles up a new shelter. It's bare rock, and no fish knows of it until one swims by.
@@ -93,7 +91,9 @@ pub fn Habitat.build_cairn(edit self, near: Vec2) -> Shelter {
   claim @shelters.size == (old @shelters).size + (if succeeds { 1 } else { 0 })
 
   id = ShelterId.of(@shelters.size) else fail Refusal.no_stones
-  if @shelters_near(near).first() is some(place) { fail Refusal.too_near(place.name) }
+  if @shelters.first_where(place => @is_too_near(place, near)) is some(neighbor) {
+    fail Refusal.too_near(neighbor.name)
+  }
 
   at = seabed.keep_inside(near, cairn_margin)
   cairn = Shelter { id, name: shelter.cairn_names[shelter.cairn_names.size - @cairns_left()], at }

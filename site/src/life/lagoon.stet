@@ -16,6 +16,8 @@ import ./seabed
 import ./shelter { Shelter }
 import ./snapper { Snapper }
 
+part torch
+
 // Swimming is only smooth and stable in steps up to this long.
 const longest_step: F32 = 0.125
 
@@ -186,14 +188,6 @@ pub fn Lagoon.schools(self) -> List<School> {
   )
 }
 
-// The torch is only of use once the light has begun to fail.
-pub fn Lagoon.is_torch_shining(self) -> Bool { @diver.is_torch_on and @calendar.hour > 0.57 }
-
-fn Lagoon.lure(self) -> Lure {
-  id = @torch_hung_on else return :held(@diver.lure())
-  :hung(@habitat.shelters[id].hook(), @habitat.shelters[id].at)
-}
-
 pub fn Lagoon.build_cairn(edit self) -> Shelter { @habitat.build_cairn(@diver.foot()) }
 
 // Why no cairn can be taken back.
@@ -241,57 +235,6 @@ pub fn Lagoon.take_back_cairn(edit self) -> Shelter {
   @society.forget(cairn.id)
   @habitat.remove_newest_cairn()
   cairn
-}
-
-// How far the diver is from the middle of this rock's foot, in a straight line in the picture.
-spec fn Lagoon.gap_to(self, place: Shelter) -> F32 { (@diver.at - place.at).length() }
-
-// Returns the shelter that it now hangs on, or none if the diver isn't near one.
-pub fn Lagoon.hang_torch(edit self) -> Shelter? {
-  require @torch_hung_on is none
-  claim @torch_hung_on == result?.id
-
-  // A diver who's on a rock is never refused, and the torch goes to no rock that's farther away,
-  // nor to a newer one that's as near.
-  claim every place in @habitat.shelters {
-    if @gap_to(place) <= 8 {
-      result is some(host)
-        and identical(host, @habitat.shelters[host.id])
-        and @gap_to(host) <= @gap_to(place)
-        and (@gap_to(host) < @gap_to(place) or host.id <= place.id)
-    }
-  }
-
-  chosen = @rock_with_diver() else try @shelter_below_diver()
-  @torch_hung_on = chosen.id
-  chosen
-}
-
-// The nearest of the rocks that the diver is on, or the oldest if several are as near.
-fn Lagoon.rock_with_diver(self) -> Shelter? {
-  @habitat.shelters
-    .filter(place => place.is_touched_from(@diver.at))
-    .min_by(place => place.distance_from(@diver.at))
-}
-
-// The nearest of the shelters that are beside the seabed under the diver.
-fn Lagoon.shelter_below_diver(self) -> Shelter? {
-  foot = @diver.foot()
-  @habitat.shelters_near(foot).min_by(place => seabed.distance(foot, place.at))
-}
-
-// Returns whether the diver was near enough to the shelter that it hung on.
-pub fn Lagoon.take_torch(edit self) -> Bool {
-  claim @torch_hung_on == (if result { none } else { old @torch_hung_on })
-
-  // It can always be taken from a rock that the diver is on.
-  claim if old @torch_hung_on is some(id) and @gap_to(@habitat.shelters[id]) <= 8 { result }
-
-  host = @habitat.shelters[@torch_hung_on else return false]
-  is_near = host.is_touched_from(@diver.at)
-    or @habitat.shelters_near(@diver.foot()).any(place => place.id == host.id)
-  if is_near { @torch_hung_on = none }
-  is_near
 }
 
 // Whether every store, home, loyalty, memory, fondness and alarm is the same in both.

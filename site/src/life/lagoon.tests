@@ -642,7 +642,7 @@ pub fn let_visit(edit lagoon: Lagoon, id: FishId) {
     lagoon.follow_routine(id, 1)
   }
 
-  place = lagoon.habitat.shelters[lagoon.torch_hung_on else panic("the torch is hanging")]
+  place = copy (lagoon.torch_host() else panic("the torch is hanging"))
   edit fish = lagoon.snappers[id]
   (fish.at, fish.activity) = (place.at + vec2(15, -3), :hunting(place.at, 100))
   (lure, is_shining) = (lagoon.lure(), lagoon.is_torch_shining())

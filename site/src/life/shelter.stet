@@ -3,9 +3,6 @@ import shading { Vec2, sqrt, vec2 }
 import ../rules/nutrients { ShelterId }
 import ./seabed
 
-// A diver is on a rock within this far of the middle of its foot.
-const rock_reach: F32 = 8
-
 // `at` is the middle of the rock's foot, on the seabed.
 pub data Shelter { id: ShelterId, name: Text, at: Vec2 }
 
@@ -33,11 +30,6 @@ pub fn Shelter.radius(self, coral: Size) -> F32 { spread_of(coral) * @scale() }
 
 // Where a hung torch shines from. It's over the rock itself, so coral never moves it.
 pub fn Shelter.hook(self) -> Vec2 { @at - vec2(0, 5.5 * @scale()) }
-
-// This is a straight line in the picture, and not a distance over the seabed.
-pub fn Shelter.distance_from(self, point: Vec2) -> F32 { (point - @at).length() }
-
-pub fn Shelter.is_touched_from(self, point: Vec2) -> Bool { @distance_from(point) <= rock_reach }
 
 // A reef stands in a ring of bare sand, which widens as it grows.
 pub fn Shelter.keeps_bare(self, coral: Size, at: Vec2) -> Bool {
