@@ -10,7 +10,8 @@ import ./barracuda { Barracuda }
 import ./calendar { Calendar }
 import ./diver { Diver }
 import ./habitat { Habitat }
-import ./routine { Hunters, Lure }
+import ./lure { Lure, heed_torch }
+import ./routine { Hunters }
 import ./school { School }
 import ./seabed
 import ./shelter { Shelter }
@@ -342,7 +343,7 @@ fn Lagoon.tick(edit self, schools: [School]) {
       Lagoon.look_about(id: fish) called and Lagoon.digest(id: fish) called
     }
 
-    routine.heed_torch(edit @snappers[id], lure, tick_seconds, edit @rng)
+    heed_torch(edit @snappers[id], lure, tick_seconds, edit @rng)
     @look_about(id)
     @digest(id, schools)
   }

@@ -649,7 +649,7 @@ pub fn let_visit(edit lagoon: Lagoon, id: FishId) {
   school = lagoon.schools()[lagoon.society.home_of(id)]
   for _ in 0..40 {
     edit body = lagoon.snappers[id]
-    routine.heed_torch(edit body, if is_shining { some(lure) } else { none }, 0.25, edit lagoon.rng)
+    heed_torch(edit body, if is_shining { some(lure) } else { none }, 0.25, edit lagoon.rng)
     for _ in 0..2 { body.swim(routine.goal_of(body, school, lure, 0), [], 0.125) }
     lagoon.look_about(id)
   }

@@ -5,20 +5,13 @@ import shading { Vec2, direction, fract, vec2 }
 import ../rules/nutrients { patch_count }
 import ./calendar { Phase }
 import ./habitat { Habitat }
+import ./lure { Lure }
 import ./school { School, filing_speed, trail_length }
 import ./seabed
 import ./snapper { Activity, Goal, Snapper }
 
 const hunting_altitude: F32 = 2.4
-const torch_reach: F32 = 18
 const hunting_stride: F32 = 17
-
-// These two set how fast a hung torch grows a reef, and how much hunting time it costs.
-const hung_torch_reach: F32 = 30
-const circling_seconds: F32 = 3
-
-// The light that hunters are drawn to. A hung torch is over `foot`, on the seabed.
-pub type Lure = held(at: Vec2) | hung(at: Vec2, foot: Vec2)
 
 // Each fish comes in and goes out at its own moment, in the order of their turns.
 pub fn is_time_to_shelter(fish: Snapper, hour: F32) -> Bool {
@@ -36,52 +29,7 @@ pub fn goal_of(fish: Snapper, school: School, lure: Lure, time: F32) -> Goal {
       facing: fish.facing,
       pitch: 0.7,
     }
-    :following => match lure {
-      :held(at) => place_in_torchlight(fish, at, time)
-      :hung(at, foot) => place_round_hung_torch(fish, at, foot, time)
-    }
-  }
-}
-
-// The fish wheel round the light, each in a ring of its own.
-fn place_in_torchlight(fish: Snapper, lure: Vec2, time: F32) -> Goal {
-  radius = 2 + fish.slot.length() * 11
-  around = direction(fish.turn * 200 + time * 7 / radius)
-  at = lure + around * vec2(1, 0.6) * radius
-  altitude = max(4 + around.y * 2, seabed.far_edge + 10 - at.y)
-  Goal { at, altitude, top_speed: 15 + fish.turn * 3, facing: -around.y }
-}
-
-// These rings are tight enough that each fish can see even the smallest rock under the torch.
-fn place_round_hung_torch(fish: Snapper, torch: Vec2, foot: Vec2, time: F32) -> Goal {
-  radius = 3 + fish.slot.length() * 3.5
-  around = direction(fish.turn * 200 + time * 7 / radius)
-  altitude = foot.y - torch.y + fish.slot.y * 2
-  at = seabed.point_around(foot, around, radius) - vec2(0, altitude)
-  Goal { at, altitude, top_speed: 15 + fish.turn * 3, facing: -around.y }
-}
-
-// A hunter that's near the torchlight is soon drawn to it, and stays until it goes out, is carried
-// too far off or has been circled for long enough. `lure` is none while there's no light.
-pub fn heed_torch(edit fish: Snapper, lure: Lure?, seconds: F32, edit rng: Rng) {
-  (distance, reach) = match lure {
-    some(:held(at)) => ((at - fish.at).length(), torch_reach)
-    some(:hung(at, _)) if fish.circled < circling_seconds =>
-      ((at - fish.at).length(), hung_torch_reach)
-
-    // A light that's out, or that it has finished circling, might as well be across the lagoon.
-    else => (seabed.width, torch_reach)
-  }
-
-  match fish.activity {
-    :hunting(_, _) if distance < reach and rng.chance(0.25) => fish.activity = :following
-    :following if distance > reach * 2 =>
-      fish.activity = :hunting(seabed.keep_inside(fish.foot(), 2), 0)
-
-    // The way there counts for a little, so a fish gives up if the diver keeps it from the light.
-    :following if lure is some(:hung(_, _)) =>
-      fish.circled += seconds * (if distance < 8 { 1 } else { 0.2 })
-    else => {}
+    :following => lure.place_for(fish, time)
   }
 }
 

@@ -1,5 +1,5 @@
 // The torch: where it is, when it shines, and from where the diver can hang it or take it. How
-// hunters answer its light is in routine.stet.
+// hunters answer its light is in lure.stet.
 part of lagoon
 
 // The torch is only of use once the light has begun to fail, which is at this hour of the dusk.
