@@ -146,9 +146,9 @@ pub fn Dive.light(self, pixel: F32) -> Light {
   palette = natural + (light.palette_at(0.3) * 0.8 - natural) * (@steadiness * 0.85)
   power = if diver.is_torch_on { max(smoothstep(0.16, 0.6, natural.night), 0.2) } else { 0 }
   torch = if @lagoon.torch_host() is some(host) {
-    Torch { at: host.hook(), lure: host.hook(), power, halo: 1 }
+    Torch { at: host.hook(), lure: host.hook(), power, is_hung: true }
   } else {
-    Torch { at: diver.torch(), lure: diver.lure(), power }
+    Torch { at: diver.torch(), lure: diver.lure(), power, is_hung: false }
   }
 
   Light {

@@ -93,34 +93,42 @@ pub fn shadow(diver: Diver) -> Shadow {
 }
 
 pub fn draw(edit pass: RenderPass, diver: Diver, has_torch: Bool, light: Light) {
-  var members = body(diver.kick, has_torch)
+  draw_members(
+    edit pass,
+    body(diver.kick, has_torch),
+    diver.scale(),
+    light,
+    point => diver.place(point),
+  )
+}
+
+pub fn draw_hung_torch(edit pass: RenderPass, host: Shelter, light: Light) {
+  draw_members(
+    edit pass,
+    hung_torch(),
+    host.scale(),
+    light,
+    point => host.hook() + point * host.scale(),
+  )
+}
+
+// The members are in their own units. `place` says where in the picture each of their points goes.
+fn draw_members(
+  edit pass: RenderPass,
+  take members: List<Member>,
+  scale: F32,
+  light: Light,
+  place: fn(Vec2) -> Vec2,
+) {
   for edit part in members {
     part.limb = Limb {
-      from: diver.place(part.limb.from),
-      to: diver.place(part.limb.to),
-      from_radius: part.limb.from_radius * diver.scale(),
-      to_radius: part.limb.to_radius * diver.scale(),
+      from: place(part.limb.from),
+      to: place(part.limb.to),
+      from_radius: part.limb.from_radius * scale,
+      to_radius: part.limb.to_radius * scale,
     }
   }
 
-  draw_members(edit pass, members, light)
-}
-
-pub fn draw_hung_torch(edit pass: RenderPass, place: Shelter, light: Light) {
-  var members = hung_torch()
-  for edit part in members {
-    part.limb = Limb {
-      from: place.hook() + part.limb.from * place.scale(),
-      to: place.hook() + part.limb.to * place.scale(),
-      from_radius: part.limb.from_radius * place.scale(),
-      to_radius: part.limb.to_radius * place.scale(),
-    }
-  }
-
-  draw_members(edit pass, members, light)
-}
-
-fn draw_members(edit pass: RenderPass, members: [Member], light: Light) {
   pass.draw_quads(
     gpu.Buffer.of(members),
     :alpha,

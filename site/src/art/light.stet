@@ -53,22 +53,23 @@ pub fn palette_at(hour: F32) -> Palette {
 // the width of a pixel in the lagoon's units, and `sun_x` is where the sun stands over the surface.
 pub data Light { palette: Palette, time: F32, pixel: F32, sun_x: F32, torch: Torch }
 
-// The torch shines from `at` onto `lure`. A hung one has no aim, so those are the same, and it has
-// a `halo` of 1.0 in place of a cone. `power` runs from 0.0 to 1.0.
-pub data Torch { at: Vec2, lure: Vec2, power: F32, halo: F32 = 0 }
+// The torch shines from `at` onto `lure`. A hung one has no aim, so those are the same. `power`
+// runs from 0.0 to 1.0.
+pub data Torch { at: Vec2, lure: Vec2, power: F32, is_hung: Bool }
 
 const torchlight = rgb(1, 0.86, 0.6)
 
-// The light in the water.
+// The light in the water, which is a halo round a hung torch and a cone from a held one.
 pub fn Torch.beam(self, at: Vec2) -> Rgb {
-  (offset, aim) = (at - @at, (@lure - @at).normalize_or_zero())
-  cone = smoothstep(0.84, 0.98, offset.normalize_or_zero().dot(aim)) * smoothstep(
-    42,
-    4,
-    offset.length(),
-  ) + @halo * smoothstep(22, 0, offset.length()) * 0.5
+  offset = at - @at
+  glow = if @is_hung { smoothstep(22, 0, offset.length()) * 0.5 } else { @cone(offset) }
   torchlight
-    * (@power * (cone * 2.2 / (offset.length() + 3) + 0.25 / (offset.length_squared() + 0.1)))
+    * (@power * (glow * 2.2 / (offset.length() + 3) + 0.25 / (offset.length_squared() + 0.1)))
+}
+
+fn Torch.cone(self, offset: Vec2) -> F32 {
+  aim = (@lure - @at).normalize_or_zero()
+  smoothstep(0.84, 0.98, offset.normalize_or_zero().dot(aim)) * smoothstep(42, 4, offset.length())
 }
 
 // The light that it casts on things.
