@@ -6,6 +6,7 @@ import ./art/light { Light, Torch }
 import ./art/motes { Motes }
 import ./chronicle { Chronicle }
 import ./life/diver { Diver }
+import ./life/habitat { Refusal }
 import ./life/lagoon { Lagoon }
 import ./life/seabed
 import ./life/shelter { Shelter }
@@ -13,7 +14,7 @@ import ./rules/nutrients { FishId }
 
 const close_zoom: F32 = 2.3
 
-// A press that comes this soon after one that took a cairn is the rest of a double click.
+// A click that comes this soon after one that took a cairn is the rest of a double click.
 const double_click_milliseconds = 500.0
 
 // `rate` is how many of the lagoon's seconds pass in a real one. The diver always swims in real
@@ -35,12 +36,12 @@ pub data Controls {
   pace: Pace = :natural,
 }
 
-// A press of the logbook's button, with the cairn that the button named as it began. The times are
-// real ones, in milliseconds.
-pub data Press { cairn: Shelter, began: F64, ended: F64 }
+// A click on the logbook's button, with the cairn that the button named as it went down. The times
+// are real ones, in milliseconds.
+pub data TakeBackClick { cairn: Shelter, began: F64, ended: F64 }
 
 // `time` is in real seconds. `steadiness` rises to 1.0 while months go by, and evens out the light
-// so that day and night don't flash. `last_taking` is the latest press that took a cairn.
+// so that day and night don't flash. `last_taking` is the latest click that took a cairn.
 pub data Dive {
   lagoon: Lagoon,
   camera: Camera,
@@ -49,7 +50,7 @@ pub data Dive {
   time: F32 = 0,
   steadiness: F32 = 0,
   tagged: FishId? = none,
-  last_taking: Press? = none,
+  last_taking: TakeBackClick? = none,
 }
 
 pub fn Dive.new(seed: Int) -> Dive {
@@ -79,44 +80,46 @@ pub fn Dive.advance(edit self, controls: Controls, seconds: F32) {
   @camera.keep_in_view(@lagoon.diver.at)
 }
 
+fn explain(refusal: Refusal) -> Text {
+  match refusal {
+    :no_stones => "You have no stones left."
+    :too_near(name) => "That's too near {name}. Swim out over open seabed."
+    :no_cairn => "You have no cairn to take back."
+    :inhabited(name, fish) => "You can't take back {name} while it's home to {fish} fish."
+  }
+}
+
 // Returns a sentence that tells the viewer how it went.
 pub fn Dive.build_cairn(edit self) -> Text {
-  cairn = @lagoon.build_cairn() catch refusal {
-    return match refusal {
-      :no_stones => "You have no stones left."
-      :too_near(name) => "That's too near {name}. Swim out over open seabed."
-    }
-  }
-
+  cairn = @lagoon.build_cairn() catch refusal { return explain(refusal) }
   @motes.burst(cairn.at)
   "You've built {cairn.name}. No fish will shelter there until it has seen it."
 }
 
 // Returns a sentence that tells the viewer how it went.
 pub fn Dive.take_back_cairn(edit self) -> Text {
-  cairn = @lagoon.take_back_cairn() catch hindrance {
-    return match hindrance {
-      :no_cairn => "You have no cairn to take back."
-      :inhabited(name, fish) => "You can't take back {name} while it's home to {fish} fish."
-    }
-  }
-
-  @chronicle.forget(cairn.id, @lagoon)
-  "You've taken back {cairn.name}."
+  @take_back_or_refuse() catch refusal { explain(refusal) }
 }
 
-// Returns a sentence that tells the viewer how it went, or none if the press is ignored.
-pub fn Dive.take_back_named_cairn(edit self, press: Press) -> Text? {
-  if @last_taking is some(last) and press.began - last.ended < double_click_milliseconds {
+// Returns a sentence that tells the viewer how it went, or none if the click is ignored.
+pub fn Dive.take_back_named_cairn(edit self, click: TakeBackClick) -> Text? {
+  if @last_taking is some(last) and click.began - last.ended < double_click_milliseconds {
     return none
   }
 
-  // The button's name can lag behind the lagoon, and a press waits for the next frame.
-  if @lagoon.habitat.newest_cairn() != press.cairn { return none }
+  // The button's name can lag behind the lagoon, and a click waits for the next frame.
+  if @lagoon.habitat.newest_cairn() != click.cairn { return none }
 
-  answer = @take_back_cairn()
-  if @lagoon.habitat.newest_cairn() != press.cairn { @last_taking = press }
+  answer = @take_back_or_refuse() catch refusal { return explain(refusal) }
+  @last_taking = click
   answer
+}
+
+// Returns the sentence for a cairn that's gone, or fails with the Refusal.
+fn Dive.take_back_or_refuse(edit self) -> Text {
+  cairn = @lagoon.take_back_cairn()
+  @chronicle.forget(cairn.id, @lagoon)
+  "You've taken back {cairn.name}."
 }
 
 // Hanging the torch also switches it on. Returns a sentence that tells the viewer how it went.

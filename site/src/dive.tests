@@ -264,7 +264,7 @@ test "a press that's refused because fish live at the cairn doesn't silence the 
   dive.lagoon.run(10 * day_seconds)
   (cairn, fish) = (dive.lagoon.habitat.shelters[5], dive.lagoon.society.residents[5])
   for time in [0.0, 100.0] {
-    expect dive.take_back_named_cairn(Press { cairn, began: time, ended: time })
+    expect dive.take_back_named_cairn(TakeBackClick { cairn, began: time, ended: time })
       == "You can't take back Diver's Cairn while it's home to {fish} fish."
   }
 }
@@ -300,7 +300,7 @@ test "the button takes just the cairn that it names, and not within half a secon
         cairn = named else continue
         began = now + after.milliseconds
         now = began + held.milliseconds
-        answer = dive.take_back_named_cairn(Press { cairn, began, ended: now })
+        answer = dive.take_back_named_cairn(TakeBackClick { cairn, began, ended: now })
         if began >= quiet_until and before.last() == cairn {
           expect answer == "You've taken back {cairn.name}."
           expect dive.lagoon.habitat.shelters == before[..before.size - 1]

@@ -8,7 +8,7 @@ import widgets/shortcuts { Command }
 import widgets/toasts
 import ./art/scene { Scene }
 import ./chronicle { Morning }
-import ./dive { Controls, Dive, Pace, Press }
+import ./dive { Controls, Dive, Pace, TakeBackClick }
 import ./dossier { Dossier }
 import ./keyboard { Keyboard }
 import ./life/habitat { Habitat }
@@ -25,7 +25,7 @@ pub type Order =
   | hang_or_take_torch
   | build_cairn
   | take_back_cairn
-  | take_back_named_cairn(Press)
+  | take_back_named_cairn(TakeBackClick)
   | switch_tag
 
 var orders = List<Order>()
@@ -164,16 +164,16 @@ fn carry_out(edit dive: Dive, order: Order) {
     else => Lagoon.take_back_cairn.calls.size == 0
   }
 
-  // However late a press is carried out, the only cairn that can go is the one that it named.
-  claim if order is :take_back_named_cairn(press) {
-    every Lagoon.take_back_cairn returned gone { gone == press.cairn }
+  // However late a click is carried out, the only cairn that can go is the one that it named.
+  claim if order is :take_back_named_cairn(click) {
+    every Lagoon.take_back_cairn returned gone { gone == click.cairn }
   }
 
   match order {
     :hang_or_take_torch => toasts.show(dive.hang_or_take_torch(edit @controls))
     :build_cairn => toasts.show(dive.build_cairn())
     :take_back_cairn => toasts.show(dive.take_back_cairn())
-    :take_back_named_cairn(press) => if dive.take_back_named_cairn(press) is some(answer) {
+    :take_back_named_cairn(click) => if dive.take_back_named_cairn(click) is some(answer) {
       toasts.show(answer)
     }
     :switch_tag => dive.switch_tag()

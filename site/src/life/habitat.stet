@@ -64,19 +64,21 @@ pub fn Habitat.coral(self, id: ShelterId) -> Size { @ledger.corals[id] }
 
 pub fn Habitat.grass_at(self, at: Vec2) -> Size { @ledger.meadow[seabed.patch_at(at)] }
 
-pub type Refusal = no_stones | too_near(name: Text)
+// Why a cairn can't be built, or can't be taken back.
+pub type Refusal = no_stones | too_near(name: Text) | no_cairn | inhabited(name: Text, fish: Size)
+
+// Those that are standing, from the oldest to the newest.
+pub fn Habitat.cairns(self) -> [Shelter] { @shelters[shelter.natural_count..] }
 
 pub fn Habitat.cairns_left(self) -> Int {
   claim @shelters[5..].size + result == 4
 
-  shelter_limit - @shelters.size
+  shelter.cairn_names.size - @cairns().size
 }
 
-pub fn Habitat.has_cairn(self) -> Bool { @cairns_left() < shelter.cairn_names.size }
+pub fn Habitat.has_cairn(self) -> Bool { not @cairns().is_empty() }
 
-pub fn Habitat.newest_cairn(self) -> Shelter? {
-  if @has_cairn() { @shelters.last() } else { none }
-}
+pub fn Habitat.newest_cairn(self) -> Shelter? { @cairns().last() }
 
 // Whether this shelter leaves no room for a cairn that's built over this point of the seabed.
 pub fn Habitat.is_too_near(self, place: Shelter, foot: Vec2) -> Bool {
@@ -90,13 +92,12 @@ pub fn Habitat.build_cairn(edit self, near: Vec2) -> Shelter {
   claim (fails Refusal.no_stones) == ((old @shelters)[5..].size == 4)
   claim @shelters.size == (old @shelters).size + (if succeeds { 1 } else { 0 })
 
-  id = ShelterId.of(@shelters.size) else fail Refusal.no_stones
+  name = shelter.cairn_names.get(@cairns().size) else fail Refusal.no_stones
   if @shelters.first_where(place => @is_too_near(place, near)) is some(neighbor) {
     fail Refusal.too_near(neighbor.name)
   }
 
-  at = seabed.keep_inside(near, cairn_margin)
-  cairn = Shelter { id, name: shelter.cairn_names[shelter.cairn_names.size - @cairns_left()], at }
+  cairn = Shelter { id: @shelters.size, name, at: seabed.keep_inside(near, cairn_margin) }
   @shelters.push(cairn)
   cairn
 }

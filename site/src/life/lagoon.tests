@@ -670,12 +670,12 @@ test "cairns are taken back from the newest to the oldest, and then all four can
   var lagoon = Lagoon(1)
   for _ in 0..2 {
     for site in cairn_sites { expect build_at(edit lagoon, site) succeeds }
-    expect build_at(edit lagoon, vec2(190, 61)) fails habitat.Refusal.no_stones
+    expect build_at(edit lagoon, vec2(190, 61)) fails Refusal.no_stones
     for taken, name in ["Last Cairn", "Pilgrim Cairn", "Lantern Cairn", "Diver's Cairn"] {
       expect lagoon.take_back_cairn().name == name and lagoon.habitat.cairns_left() == taken + 1
     }
 
-    expect lagoon.take_back_cairn() fails Hindrance.no_cairn
+    expect lagoon.take_back_cairn() fails Refusal.no_cairn
     expect lagoon.habitat.shelters == shelter.natural_shelters()
   }
 }
@@ -709,7 +709,7 @@ test "a cairn stays while it's home to even one fish, by day or night, and so do
   gather(edit lagoon, build_lit_cairn_and_leave(edit lagoon, middle_site), 1)
   run_until(edit lagoon, each(F32(0.3), 0.8))
   before = copy lagoon
-  expect lagoon.take_back_cairn() fails Hindrance.inhabited("Lantern Cairn", 1)
+  expect lagoon.take_back_cairn() fails Refusal.inhabited("Lantern Cairn", 1)
   expect lagoon.habitat.shelters.size == 7 and lagoon.torch_hung_on == 6
   expect lagoon.society.minds == before.society.minds
   expect nutrients.contents(lagoon.habitat.ledger) == nutrients.contents(before.habitat.ledger)

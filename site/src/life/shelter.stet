@@ -6,6 +6,9 @@ import ./seabed
 // `at` is the middle of the rock's foot, on the seabed.
 pub data Shelter { id: ShelterId, name: Text, at: Vec2 }
 
+// The natural shelters come first in the lagoon's list, and the cairns follow.
+pub const natural_count = 5
+
 pub fn natural_shelters() -> List<Shelter> {
   [
     Shelter { id: 0, name: "Old Thicket", at: vec2(48, 90) },

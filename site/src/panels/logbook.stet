@@ -2,7 +2,7 @@
 import extra/data_table { column }
 import widgets/dialog
 import ../chronicle { Morning }
-import ../dive { Press }
+import ../dive { TakeBackClick }
 import ../life/shelter { Shelter }
 import ../play
 import ../report { Census, Report }
@@ -70,7 +70,8 @@ view TakeBack(cairn: Shelter) {
     on.keydown={if not event.repeat { @held = (cairn, event.time_stamp) }}
     on.click={
       (named, began) = @held.take() else (cairn, event.time_stamp)
-      play.give(:take_back_named_cairn(Press { cairn: named, began, ended: event.time_stamp }))
+      click = TakeBackClick { cairn: named, began, ended: event.time_stamp }
+      play.give(:take_back_named_cairn(click))
     }
   >
     "Take back {cairn.name}"
