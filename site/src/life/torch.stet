@@ -32,9 +32,12 @@ fn Lagoon.is_in_reach(self, place: Shelter) -> Bool {
 
 // A rock that the diver is on comes before any other. Of two that are as near, it's the older.
 fn Lagoon.nearest_in_reach(self) -> Shelter? {
-  in_reach = @habitat.shelters.filter(place => @is_in_reach(place))
-  rock = in_reach.filter(place => @is_on_rock(place)).min_by(place => @distance_to(place))
-  rock else try in_reach.min_by(place => seabed.distance(@diver.foot(), place.at))
+  rocks = @habitat.shelters.filter(place => @is_on_rock(place))
+  if not rocks.is_empty() { return rocks.min_by(place => @distance_to(place)) }
+
+  @habitat.shelters
+    .filter(place => @is_in_reach(place))
+    .min_by(place => seabed.distance(@diver.foot(), place.at))
 }
 
 // How far the diver is from the middle of this rock's foot, in a straight line in the picture.
