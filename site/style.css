@@ -7,8 +7,8 @@
   --font-size: 14px;
   --radius: 10px;
   --glass: rgb(4 26 48 / 0.62);
+  --solid-panel: #082440;
   --edge: 1.1rem;
-  --tools-reach: 3.3rem;
 }
 
 html, body { height: 100%; overflow: hidden; background: #04223c; }
@@ -66,7 +66,7 @@ canvas {
 
 .tag-card {
   /* The labels slide under the card, and would show through glass. */
-  background: #082440;
+  background: var(--solid-panel);
 
   h2 { margin: 0; font: 1rem var(--font-heading); }
   p { margin: 0; color: #c5dcec; }
@@ -93,9 +93,10 @@ canvas {
 
   /* A label slides up to clear the toolbar, as far as its limit. */
   li {
+    --floor: calc(100cqh - var(--tools-top) - 0.2rem);
     position: absolute;
     top: var(--top);
-    translate: -50% clamp(var(--limit) - var(--top), 100cqh - var(--tools-reach) - var(--top) - 100%, 0px);
+    translate: -50% clamp(var(--limit) - var(--top), var(--floor) - var(--top) - 100%, 0px);
     display: grid;
     margin: 0;
     padding: 0.15rem 0.55rem;
@@ -125,23 +126,58 @@ canvas {
   button[aria-pressed="true"] { background: #ffd83d; color: #1b1a08; }
 }
 
-.tools { position: fixed; inset: auto 0 0.6rem; margin: auto; }
+/* The toolbar's size is settled here alone. --tools-top is how far above the window's foot it
+   reaches, and the labels, the tag card and the messages each keep a gap above that. */
+:root {
+  --tools-margin: 0.6rem;
+  --tools-padding: 0.25rem;
+  --wide-tool-height: 2rem;
+  --narrow-tool-height: 2.5rem;
+  --finger-tool-height: 2.75rem;
 
-/* A finger's buttons are 12px higher. The labels have no more room to rise in a low window, so the
+  --wide-tools-top: calc(var(--tools-margin) + 2 * var(--tools-padding) + var(--wide-tool-height));
+  --narrow-tools-top: calc(var(--tools-margin) + 2 * var(--tools-padding) + var(--narrow-tool-height));
+  --tools-top: var(--wide-tools-top);
+}
+
+.tools {
+  position: fixed;
+  inset: auto 0 var(--tools-margin);
+  margin: auto;
+  padding: var(--tools-padding);
+
+  button { height: var(--wide-tool-height); }
+}
+
+/* A finger's buttons are higher. The labels have no more room to rise in a low window, so the
    toolbar gives up its own padding and margin, and reaches no higher or wider than for a mouse. */
 @media (pointer: coarse) {
-  .tools { bottom: 0.35rem; padding: 0; border-radius: var(--radius); }
-  .tools button { font-size: var(--font-size); }
+  .tools { bottom: calc(var(--wide-tools-top) - var(--finger-tool-height)); padding: 0; border-radius: var(--radius); }
+  .tools button { min-height: var(--finger-tool-height); font-size: var(--font-size); }
+}
+
+/* In a narrow window, each tool has its icon over its words. */
+@media (max-width: 640px) {
+  :root { --tools-top: var(--narrow-tools-top); }
+
+  .tools button {
+    flex-direction: column;
+    gap: 0;
+    height: auto;
+    max-height: var(--narrow-tool-height);
+    padding: 0.3rem min(0.6rem, 1.25vw);
+    font-size: 0.72rem;
+  }
 }
 
 dialog {
   width: min(42rem, 100% - 1rem);
   max-width: none;
-  background: #082440;
-  --background: #082440;
-  --card: #082440;
-  --popover: #082440;
-  --row-background: #082440;
+  background: var(--solid-panel);
+  --background: var(--solid-panel);
+  --card: var(--solid-panel);
+  --popover: var(--solid-panel);
+  --row-background: var(--solid-panel);
 
   h2 { font-size: 1.5rem; font-weight: 500; outline: none; }
   &::backdrop { background: rgb(0 10 25 / 0.35); backdrop-filter: none; }
@@ -164,7 +200,7 @@ dialog {
 }
 
 .toasts { --toasts-inset: var(--edge) 20rem auto auto; }
-.toast { background: #082440; }
+.toast { background: var(--solid-panel); }
 
 /* They keep to the water beside the guide, which is 42rem wide. */
 @media (min-width: 1151px) {
@@ -172,7 +208,8 @@ dialog {
 }
 
 @media (max-width: 1150px) {
-  .toasts { --toasts-inset: auto 0.6rem 4rem auto; }
+  /* This clears the toolbar at its tallest. */
+  .toasts { --toasts-inset: auto 0.6rem calc(var(--narrow-tools-top) + 0.4rem) auto; }
 
   /* Down there, they would cover the logbook's buttons. */
   main:has(.logbook) .toasts { --toasts-inset: 0 0.6rem auto auto; }
@@ -196,7 +233,7 @@ dialog {
 }
 
 @media (max-width: 640px) {
-  :root { --edge: 0.7rem; --tools-reach: 3.8rem; }
+  :root { --edge: 0.7rem; }
   .top { flex-direction: column; }
   .top > div:last-child { flex: none; }
   .heading h1 { font-size: 1.25rem; }
@@ -205,8 +242,7 @@ dialog {
   .nutrients dl div { display: flex; gap: 0.3em; font-size: 0.7rem; }
   .books { position: absolute; top: 0; right: 0; }
   .books span { display: none; }
-  .tag-card { position: fixed; inset: auto var(--edge) 4.8rem; width: auto; }
-  .tools button { flex-direction: column; gap: 0; height: auto; padding: 0.3rem min(0.6rem, 1.25vw); font-size: 0.72rem; }
+  .tag-card { position: fixed; inset: auto var(--edge) calc(var(--tools-top) + 1.2rem); width: auto; }
 }
 
 @media (max-height: 560px) {
