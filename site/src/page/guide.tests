@@ -1,11 +1,14 @@
-// What the guide and the captions teach, and whether that advice works.
-import test_tabs { css }
+// What the guide, the captions and README.md teach, and whether that advice works.
+import shading { vec2 }
+import test_tabs { becomes_true, css }
 import ../life/calendar { day_seconds }
 import ../life/lagoon { Lagoon }
 import ../life/staging {
-  build_lit_cairn_and_leave, far_left_site, far_right_site, middle_site, put_diver,
+  build_lit_cairn_and_leave, far_left_site, far_right_site, middle_site, open_water, put_diver,
 }
-import ./helpers { build_at, open_lagoon, open_paused_lagoon, pass_time }
+import ./helpers {
+  answer_to, build_at, open_lagoon, open_paused_lagoon, pass_time, press_at, swim_to,
+}
 
 with test_tabs
 
@@ -94,4 +97,17 @@ test "a viewer who does just what the guide says empties a long-lit cairn within
       world.run(10)
     }
   }
+}
+
+test "README.md's steps grow a first reef within three minutes" {
+  set_time_limit(12m)
+  tab = open_lagoon()
+  swim_to(tab, vec2(104, 93))
+  expect answer_to(tab, "h") == "Your torch is hanging on Lone Rock."
+  press_at(tab, open_water)
+  tab.press("3")
+  expect becomes_true(1m, () => tab.is_visible("Lone Rock has its first coral."))
+  expect becomes_true(2m, () => tab.is_visible("Lone Rock has grown into a reef!"))
+  tab.press("t")
+  expect tab.attribute("Torch", "aria-pressed") == "false"
 }
