@@ -3,7 +3,7 @@
 import ./life/calendar { day_seconds }
 import ./life/staging {
   build_at, build_lit_cairn_and_leave, cairn_sites, empty_cairn, far_left_site, far_right_site,
-  left_site, middle_site, open_water, over_far_rock, put_diver,
+  left_site, middle_site, over_far_rock, put_diver,
 }
 import ./rules/nutrients { contents }
 
@@ -190,24 +190,21 @@ test "wherever the cairns stand, a diver on a rock is told that the torch hangs 
 
 // What U and the logbook's button do and say.
 
-test "a cairn that's home to fish isn't taken back, and the diver is told why" {
+// The torch has hung on Diver's Cairn for this many days, with the diver in open water.
+fn dive_with_lit_cairn(days: F32) -> Dive {
   var dive = Dive(1)
   _ = build_lit_cairn_and_leave(edit dive.lagoon, middle_site)
-  dive.lagoon.run(10 * day_seconds)
+  dive.lagoon.run(days * day_seconds)
+  dive
+}
+
+test "a cairn that's home to fish isn't taken back, and the diver is told why" {
+  var dive = dive_with_lit_cairn(10)
   fish = dive.lagoon.society.minds.count(mind => mind.home == 5)
   expect fish > 1
   expect dive.take_back_cairn()
     == "You can't take back Diver's Cairn while it's home to {fish} fish."
   expect dive.lagoon.torch_hung_on == 5
-}
-
-// The viewer builds a cairn, hangs the torch on it, and waits in open water for this many days.
-fn dive_with_lit_cairn(days: Int) -> Dive {
-  var dive = dive_with_cairn(middle_site), controls = Controls {}
-  expect dive.hang_or_take_torch(edit controls) == "Your torch is hanging on Diver's Cairn."
-  put_diver(edit dive.lagoon, open_water)
-  for _ in 0..days * 80 * 4 { dive.advance(controls, 0.25) }
-  dive
 }
 
 test "a refusal to take back a cairn leaves the torch on it, for a diver who's beside it to take" {
@@ -259,9 +256,7 @@ test "a cairn that's taken back on the dawn when its fish leave has no news, and
 }
 
 test "a press that's refused because fish live at the cairn doesn't silence the next" {
-  var dive = Dive(1)
-  _ = build_lit_cairn_and_leave(edit dive.lagoon, middle_site)
-  dive.lagoon.run(10 * day_seconds)
+  var dive = dive_with_lit_cairn(10)
   (cairn, fish) = (dive.lagoon.habitat.shelters[5], dive.lagoon.society.residents[5])
   for time in [0.0, 100.0] {
     expect dive.take_back_named_cairn(TakeBackClick { cairn, began: time, ended: time })

@@ -4,10 +4,7 @@ import test_tabs { BrowserTab, becomes_true, css }
 import ../life/staging { cairn_sites, far_right_site, middle_site, open_water }
 import ../panels/toolbar
 import ./colors { colors_near, is_coral, is_snapper, look }
-import ./helpers {
-  answer_to, build_at, figures_under, first_shelters, let_messages_go, open_lagoon,
-  open_paused_lagoon, pass_time, press_at, texts_under, units_in,
-}
+import ./helpers { answer_to, build_at, figures_under, first_shelters, label_of, let_messages_go, open_lagoon, open_paused_lagoon, pass_time, press_at, texts_under, units_in }
 
 with test_tabs
 
@@ -82,7 +79,7 @@ test "a diver left in a school grows coral on a bare rock, and the news and the 
   press_at(tab, vec2(48, 75))
   tab.click("Months")
   pass_time(tab, 8s)
-  expect tab.texts(css(".labels li:first-child em")) == ["disturbed"]
+  expect tab.has_text(label_of("Old Thicket"), "disturbed")
   expect becomes_true(30s, () => tab.is_visible("Far Rock has its first coral."))
 
   pass_time(tab, 45s)
