@@ -14,7 +14,7 @@ Start the page from the project's top, and open http://127.0.0.1:8080 in a wide 
 4. Press 3 to let months go by. Hunters circle the torch each night, and some move in. The page soon says "Lone Rock has its first coral."
 5. After two or three minutes, it says "Lone Rock has grown into a reef!" Press T to switch the torch off, since a torch that's left on for a year can wear an old reef away.
 
-Hovering in a school drives its fish to a calmer home, which is quicker but ruins their reef. You can also carry the lit torch, build cairns as new shelters, tag a fish and read the logbook. To empty a cairn so that you can take it back, switch the torch off and hover in its school for some days. Press ? for the guide, which lists the keys.
+You can also swim by dragging or with the arrow keys, and set the pace from a day in 80 seconds to a month in 100. Hovering in a school drives its fish to a calmer home, which is quicker than the torch but ruins their reef. C builds a cairn as a new shelter, and U takes it back. To empty it first, switch the torch off and hover in its school for some days. Press ? for the guide, which lists the other keys.
 
 ## The rules
 
@@ -45,7 +45,7 @@ It's only tested how far a school reaches, that a resting fish does give up its 
 These are proved:
 
 - A fish chooses once each time that it comes in from hunting, and at no other time. Each sees, eats and chooses for itself alone.
-- It moves just when a shelter that it remembers leads its home by more than its loyalty, and then to the best that it remembers. Ties are settled in a fixed order, with the cairns last.
+- When it chooses, it moves just if a shelter that it remembers leads its home by more than its loyalty, and then to the best that it remembers. Ties are settled in a fixed order, with the cairns last.
 - Loyalty grows by 3 a day up to 30, and starts again from 0 after a move.
 - Fish start with no memories. When they look about, each notices just the shelters within its sight, and nothing else adds to a memory. It forgets a standing shelter on the seventh dawn after it last saw it.
 - A rating comes from the shelter's present coral and alarm, the true number of other fish there, and the fish's fondness for it. More coral never lowers it, and more alarm always does. Other things being equal, a fish prefers a shelter with room for it, and on a reef it prefers more neighbors, up to 20.
@@ -99,13 +99,14 @@ These are only tested:
 
 ### The tag card shows a fish's next choice
 
-It's proved that if nothing changes but the day, the card's forecast comes true. The fish has those ratings and that loyalty, and goes where they said.
+It's proved that if nothing changes but the day, the forecast behind the card comes true. The fish has those ratings and that loyalty, and goes where they said.
 
 These are only tested:
 
+- The card looks ahead to the right dawn, and words that forecast rightly.
 - Each rating has today's coral and company, and the alarm and the fondness as they will be when the fish next chooses. During dawn, for a fish that's still out, those are the present ones.
 - A fondness above 0 is also shown by itself, as "fond +20".
-- A shelter that the fish will have forgotten by then comes last, with no rating, but its home always has one. Of two that lead by as much, it takes the one that's listed first.
+- A shelter that the fish will have forgotten by then comes last, with no rating, but its home always has one. Of two that lead by as much, the fish takes the one that's listed first.
 
 The card doesn't foresee a new sight, a visit to the torch, a disturbance, a change in the coral, or the fish that come in earlier and take the room. With a diver in Old Thicket for a month, about half of the moves that it forecasts late at night take place.
 
