@@ -4,7 +4,10 @@ import test_tabs { BrowserTab, becomes_true, css }
 import ../life/staging { cairn_sites, far_right_site, middle_site, open_water }
 import ../panels/toolbar
 import ./colors { colors_near, is_coral, is_snapper, look }
-import ./helpers { answer_to, build_at, figures_under, first_shelters, label_of, let_messages_go, open_lagoon, open_paused_lagoon, pass_time, press_at, texts_under, units_in }
+import ./helpers {
+  answer_to, build_at, figures_under, first_shelters, label_of, let_messages_go, open_lagoon,
+  open_paused_lagoon, pass_time, press_at, texts_under, units_in,
+}
 
 with test_tabs
 
